@@ -1,0 +1,70 @@
+// The operator's description of the network.
+import error
+import json { Json }
+import settings
+import system
+import web
+import ./channel { Channel, Megahertz }
+import ./network { Link, Span }
+import ./policy { Policy }
+import ./radio { Ends, Radio }
+
+pub data ConfigFile is Json {
+  home: Name,
+  links: List<LinkEntry>,
+  policy: Policy = Policy {},
+  ca_file: Path?,
+}
+
+pub data LinkEntry {
+  name: Name,
+  near: EndEntry,
+  far: EndEntry,
+  width: Megahertz,
+  frequencies: List<Megahertz>,
+}
+
+pub data EndEntry { mast: Name, url: system.Setting }
+
+// A link's name is also the name of a file, and a mast mustn't have two spellings.
+pub type Name = Text where is_name(it), "has to be 1 to 100 small letters, digits and dashes"
+
+fn is_name(text: Str) -> Bool {
+  1 <= text.size <= 100 and text.bytes.all(byte => byte is 'a'..='z' | '0'..='9' | '-')
+}
+
+// `links` and `radios` are both indexed by LinkId.
+pub data Config { links: List<Link>, radios: List<Ends>, policy: Policy }
+
+pub fn Config.from_file(file: ConfigFile) -> Config {
+  if file.links.is_empty() { fail error.other("there are no links") }
+  Config {
+    links: network.build(file.home, file.links.map(link => link.span())),
+    radios: file.radios(),
+    policy: file.policy,
+  }
+}
+
+fn LinkEntry.span(self) -> Span {
+  channels = @frequencies.map(mhz => Channel { mhz, width: @width })
+  Span { name: @name, near_mast: @near.mast, far_mast: @far.mast, channels }
+}
+
+fn ConfigFile.radios(self) -> List<Ends> {
+  var urls = Set<Text>(), connections = web.Network {}
+  if @ca_file is some(path) { connections.add_roots(path) }
+  @links.map(link => Ends {
+    near: link.near.radio(connections, edit urls),
+    far: link.far.radio(connections, edit urls),
+  })
+}
+
+fn EndEntry.radio(self, connections: web.Network, edit seen: Set<Text>) -> Radio {
+  url = settings.parse_url(@url)
+    else fail error.other("a radio on {@mast} has no http or https URL")
+  if not seen.add(@url.text().lower_ascii().trim_suffix("/")) {
+    fail error.other("two radios have the URL {@url.text()}")
+  }
+
+  Radio(url, connections)
+}
