@@ -38,6 +38,7 @@ pub data Config { links: List<Link>, radios: List<Ends>, policy: Policy }
 
 pub fn Config.from_file(file: ConfigFile) -> Config {
   if file.links.is_empty() { fail error.other("there are no links") }
+  file.refuse_repeated_urls()
   Config {
     links: network.build(file.home, file.links.map(link => link.span())),
     radios: file.radios(),
@@ -51,20 +52,26 @@ fn LinkEntry.span(self) -> Span {
 }
 
 fn ConfigFile.radios(self) -> List<Ends> {
-  var urls = Set<Text>(), connections = web.Network {}
+  var connections = web.Network {}
   if @ca_file is some(path) { connections.add_roots(path) }
+  timeout = @policy.call_timeout()
   @links.map(link => Ends {
-    near: link.near.radio(connections, edit urls),
-    far: link.far.radio(connections, edit urls),
+    near: Radio(link.near.address(), connections, timeout),
+    far: Radio(link.far.address(), connections, timeout),
   })
 }
 
-fn EndEntry.radio(self, connections: web.Network, edit seen: Set<Text>) -> Radio {
-  url = settings.parse_url(@url)
-    else fail error.other("a radio on {@mast} has no http or https URL")
-  if not seen.add(@url.text().lower_ascii().trim_suffix("/")) {
-    fail error.other("two radios have the URL {@url.text()}")
-  }
+fn EndEntry.address(self) -> Url {
+  settings.parse_url(@url) else fail error.other("a radio on {@mast} has no http or https URL")
+}
 
-  Radio(url, connections)
+// A line that was copied and not edited would have the keeper retune the wrong radio.
+fn ConfigFile.refuse_repeated_urls(self) {
+  var seen = Set<Text>()
+  for link in @links {
+    for url in [link.near.url.text(), link.far.url.text()] {
+      is_new = seen.add(url.lower_ascii().trim_suffix("/"))
+      if not is_new { fail error.other("two radios have the URL {url}") }
+    }
+  }
 }

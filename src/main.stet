@@ -1,8 +1,10 @@
 // The command line. README.md says how to use it.
 import cli
+import client
 import io
 import settings
 import ./config { Config, ConfigFile }
+import ./report
 
 // Moves a network's radio links away from interference.
 data Options {
@@ -11,7 +13,8 @@ data Options {
 }
 
 type Command =
-  | check  // check the network's description, and call no radio
+  | check   // check the network's description, and call no radio
+  | status  // ask every link how it is, and change nothing
 
 Options is cli.Cli { command as "COMMAND" }
 
@@ -21,19 +24,15 @@ fn load_config() -> Config {
   }))
 }
 
-fn print_routes(config: Config) -> u8 {
-  for link in config.links {
-    masts = link.upstream.map(id => config.links[id].near_mast) + [link.near_mast, link.far_mast]
-    Console.print("{link.name}: {masts.join(" > ")}")
-  }
-
-  0
-}
-
 fn main() -> u8 {
   options = cli.read<Options>("keeper") catch e { return cli.report(e) }
   config = load_config() catch e { return io.report(2, "keeper: {e}") }
-  match options.command {
-    :check => print_routes(config)
+
+  // Otherwise a dark mast would put two lines in the log at every poll.
+  with Http = client.new_pool(quiet: true) {
+    match options.command {
+      :check => report.print_routes(config)
+      :status => report.print_status(config)
+    }
   }
 }

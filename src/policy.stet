@@ -31,3 +31,8 @@ pub Policy is Json {
   poor_below as "poor_below_db"
   min_gain as "min_gain_db"
 }
+
+// All of a change's calls have to fit in the time before its reversal, so their limits follow it.
+pub fn Policy.call_timeout(self) -> Duration { @reverse_after / 24 }
+
+pub fn Policy.scan_timeout(self) -> Duration { @reverse_after / 2 }

@@ -1,0 +1,39 @@
+// The commands that only look.
+import tasks
+import ./config { Config }
+import ./network { Link }
+import ./radio
+import ./status { Condition }
+
+pub fn print_routes(config: Config) -> u8 {
+  for link in config.links {
+    masts = link.upstream.map(id => config.links[id].near_mast) + [link.near_mast, link.far_mast]
+    Console.print("{link.name}: {masts.join(" > ")}")
+  }
+
+  0
+}
+
+// Returns 1 unless every link is good.
+pub fn print_status(config: Config) -> u8 {
+  rows =
+    tasks.map(config.links, max_tasks: radio.max_links_asked_at_once, link => inspect(config, link))
+  for (_, line) in rows { Console.print(line) }
+  if rows.all(((condition, _)) => condition is :good) { 0 } else { 1 }
+}
+
+fn inspect(config: Config, link: Link) -> (Condition, Text) {
+  ends = config.radios[link.id]
+  reading = ends.read()
+  condition = reading.condition(config.policy.poor_below)
+  var line = "{link.name}: {condition.name}"
+  if reading.near is some(near) { line.add(" on {near.channel}") }
+  if reading.snr() is some(snr) { line.add(", {snr} dB") }
+  if reading.near is none {
+    if ends.near.trouble() is some(why) { line.add(" (near end: {why})") }
+  } else if reading.far is none {
+    if ends.far.trouble() is some(why) { line.add(" (far end: {why})") }
+  }
+
+  (condition, line)
+}

@@ -1,0 +1,35 @@
+// What radios say about themselves.
+import json { Json }
+import ./channel { Channel }
+import ./policy { Decibels }
+
+pub data Status is Json {
+  channel: Channel,
+  saved: Channel,            // where it goes back to
+  change: Text? = none,      // the change whose reversal is armed
+  snr_db: Decibels? = none,  // none unless it hears the other end
+}
+
+pub fn Status.is_changing(self) -> Bool { @change is not none or @channel != @saved }
+
+// The answers of a link's two ends. A radio that didn't answer has none.
+pub data Reading { near: Status?, far: Status? }
+
+// A link is as good as its worse end. Returns none if it's down.
+pub fn Reading.snr(self) -> Decibels? {
+  (some(near), some(far)) = (@near, @far) else return none
+  min(try near.snr_db, try far.snr_db)
+}
+
+pub fn Reading.is_changing(self) -> Bool {
+  (@near is some(near) and near.is_changing()) or (@far is some(far) and far.is_changing())
+}
+
+pub type Condition = good | poor | changing | down | unreachable
+
+pub fn Reading.condition(self, poor_below: Decibels) -> Condition {
+  if @near is none { return :unreachable }
+  if @is_changing() { return :changing }
+  snr = @snr() else return :down
+  if snr < poor_below { :poor } else { :good }
+}
