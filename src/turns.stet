@@ -1,0 +1,68 @@
+// Work on a link interrupts everything beyond it, so the links of one chain take turns. Separate
+// branches work at the same time.
+import tasks
+import ./network { Link }
+
+// The right to scan or change one link, until it's dropped.
+pub unique type Turn { ticket: Int, pub readonly link: Link } cleanup Turns.leave(ticket)
+
+// Returns none if the task is canceled first.
+pub fn wait_for(link: Link) -> Turn? {
+  claim if result is some(turn) {
+    turn.link == link and Turns.try_start(turn.ticket) returned true
+  }
+
+  turn = Turn { ticket: Turns.join(link), link }
+  while not tasks.is_canceled() {
+    if Turns.try_start(turn.ticket) { return turn }
+    _ = someone_left.wait_until(() => Turns.may_start(turn.ticket))
+  }
+
+  none
+}
+
+pub shared port Turns = Line { join, may_start, try_start, leave }
+
+const someone_left = tasks.Notify.new()
+
+data Place { ticket: Int, link: Link }
+
+pub type Line { waiting: List<Place> = [], working: List<Place> = [], last_ticket: Int = 0 }
+  // No link has two turns at once, or has one together with a link beyond it.
+  claim every i, a in @working {
+    every j, b in @working {
+      i == j or (a.link.id != b.link.id and not a.link.upstream.has(b.link.id))
+    }
+  }
+
+pub fn Line.new() -> Line { Line {} }
+
+fn Line.join(edit self, link: Link) -> Int {
+  @last_ticket += 1
+  @waiting.push(Place { ticket: @last_ticket, link })
+  @last_ticket
+}
+
+// Nobody passes an earlier link of the same chain, or busy branches could hold up their trunk
+// forever.
+fn Line.may_start(self, ticket: Int) -> Bool {
+  at = @waiting.find_where(place => place.ticket == ticket) else return false
+  link = @waiting[at].link
+  not @working.any(place => place.link.shares_chain_with(link))
+    and not @waiting[..at].any(place => place.link.shares_chain_with(link))
+}
+
+fn Line.try_start(edit self, ticket: Int) -> Bool {
+  claim if result { @working.any(place => place.ticket == ticket) }
+
+  if not @may_start(ticket) { return false }
+  at = @waiting.find_where(place => place.ticket == ticket) else panic("may_start found it")
+  @working.push(@waiting.remove(at))
+  true
+}
+
+fn Line.leave(edit self, ticket: Int) {
+  @waiting.retain(place => place.ticket != ticket)
+  @working.retain(place => place.ticket != ticket)
+  someone_left.wake_all()
+}
