@@ -1,6 +1,6 @@
 // Networks and channels that the tests share.
 import ./channel { Channel, Megahertz }
-import ./network { Link, Span }
+import ./network { Link, LinkId, Span }
 
 pub fn at(mhz: Megahertz) -> Channel { Channel { mhz, width: 20 } }
 
@@ -20,10 +20,10 @@ pub const valley: List<Span> = [
   span("market", "clinic"),
 ]
 
-pub const hill = 0
-pub const market = 1
-pub const school = 2
-pub const clinic = 3
+pub const hill: LinkId = 0
+pub const market: LinkId = 1
+pub const school: LinkId = 2
+pub const clinic: LinkId = 3
 
 pub fn valley_links() -> List<Link> { network.build("town", valley) }
 

@@ -1,0 +1,89 @@
+// Chooses where a poor link goes, and who makes room for it. A plan is only a proposal:
+// `Assignments.reserve` decides on each step when its time comes.
+import ./assignments { Assignment, Assignments }
+import ./channel { Channel }
+import ./network { Link, LinkId }
+import ./policy { Decibels, Policy }
+
+// What's known of a link that is up and has been scanned. `noise` is in dBm, at the louder end.
+pub data Outlook { snr: Decibels, noise: Map<Channel, Decibels>, avoided: List<Channel> = [] }
+
+pub data Step { link: LinkId, from: Channel, to: Channel }
+
+// Returns the steps in order, with the poor link's own last. A plan that should cure the link beats
+// one that only helps it. After that the one with fewer steps wins, and then the quieter channel.
+pub fn plan(
+  poor: LinkId,
+  assignments: Assignments,
+  outlooks: Map<LinkId, Outlook>,
+  policy: Policy,
+) -> List<Step>? {
+  situation = Situation { links: assignments.links, held: assignments.held, outlooks, policy }
+  outlook = try outlooks.get(poor)
+  :on(from) = situation.held[poor] else return none
+
+  // A scan doesn't show our own radios, so it can't tell what leaving one of them would gain.
+  is_crowded = not situation.blockers(poor, from).is_empty()
+  plans = situation.prospects(poor)
+    .filter(prospect => is_crowded or prospect.snr >= outlook.snr + policy.min_gain)
+    .filter_map(prospect => (prospect.snr, try situation.clear_the_way(prospect.step)))
+  (_, best) = try plans.min_by(((snr, steps)) => (snr < policy.poor_below, steps.size, -snr))
+  best
+}
+
+data Situation {
+  links: [Link],
+  held: List<Assignment>,
+  outlooks: read Map<LinkId, Outlook>,
+  policy: Policy,
+}
+
+// A step, and the signal-to-noise ratio that the link's scan promises after it.
+data Prospect { step: Step, snr: Int }
+
+fn Situation.prospects(self, link: LinkId) -> List<Prospect> {
+  :on(from) = @held[link] else return []
+  outlook = @outlooks.get(link) else return []
+  noise_now = outlook.noise.get(from) else return []
+  @links[link].channels.filter(to => to != from and not outlook.avoided.has(to)).filter_map(to => {
+    noise = try outlook.noise.get(to)
+    Prospect { step: Step { link, from, to }, snr: outlook.snr + noise_now - noise }
+  })
+}
+
+fn Situation.blockers(self, link: LinkId, channel: Channel) -> List<LinkId> {
+  var found = List<LinkId>()
+  for other in @links {
+    if @held[other.id].blocks(channel) and other.is_neighbor_of(@links[link]) {
+      found.push(other.id)
+    }
+  }
+
+  found
+}
+
+// The free channels that a link could shift to, to stay clear of `wanted`. A favor mustn't make it
+// poor, or poorer.
+fn Situation.refuges(self, link: LinkId, wanted: Channel) -> List<Prospect> {
+  outlook = @outlooks.get(link) else return []
+  @prospects(link).filter(
+    prospect => prospect.snr >= min(outlook.snr, @policy.poor_below)
+      and not prospect.step.to.overlaps(wanted)
+      and @blockers(link, prospect.step.to).is_empty()
+  )
+}
+
+// Returns a shift for each neighbor that's in the way of `goal`, and then `goal` itself. The
+// neighbor with the fewest places to go chooses first.
+fn Situation.clear_the_way(take self, goal: Step) -> List<Step>? {
+  blockers = @blockers(goal.link, goal.to).sorted_by(link => @refuges(link, goal.to).size)
+  var steps = List<Step>()
+  for blocker in blockers {
+    refuges = @refuges(blocker, goal.to)
+    shift = (try refuges.max_by(refuge => refuge.snr)).step
+    @held[blocker] = :on(shift.to)
+    steps.push(shift)
+  }
+
+  steps + [goal]
+}

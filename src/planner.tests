@@ -1,0 +1,109 @@
+import random
+import ./samples { at, band, clinic, hill, market, school, tree, valley_links }
+
+const quiet = [-90, -90, -90, -90, -90]
+
+// The links are on 5180, 5200, 5220 and 5180, and every signal arrives at -60 dBm. A scan has the
+// noise on 5180, 5200, 5220, 5240 and 5260.
+fn plan_for_hill(
+  hill_scan: [Int; 5],
+  market_scan: [Int; 5] = quiet,
+  avoided: [Channel] = [],
+) -> List<(Int, Int)>? {
+  var all = Assignments(valley_links()), outlooks = Map<LinkId, Outlook>()
+  for (link, mhz, scan) in [
+    (hill, 5180, hill_scan),
+    (market, 5200, market_scan),
+    (school, 5220, quiet),
+    (clinic, 5180, quiet),
+  ] {
+    var noise = Map<Channel, Decibels>()
+    for i, channel in band { noise[channel] = scan[i] }
+    all.observe(link, at(mhz))
+    outlooks[link] = Outlook { snr: -60 - noise[at(mhz)], noise, avoided }
+  }
+
+  steps = try plan(hill, all, outlooks, Policy {})
+  steps.map(step => (step.link, step.to.mhz))
+}
+
+test "a free channel that cures the link beats a quieter one that is taken" {
+  expect plan_for_hill([-65, -99, -99, -80, -85]) == [(hill, 5260)]
+}
+
+test "a neighbor shifts first if the free channels would leave the link poor" {
+  expect plan_for_hill([-65, -90, -65, -72, -65], [-90, -90, -90, -80, -85])
+    == [(market, 5260), (hill, 5200)]
+}
+
+test "a neighbor isn't made poor, so the link takes what help there is" {
+  expect plan_for_hill([-65, -90, -65, -72, -65], [-90, -90, -90, -74, -74]) == [(hill, 5240)]
+}
+
+test "a small gain isn't worth a move" {
+  expect plan_for_hill([-72, -77, -77, -77, -77]) is none
+  expect plan_for_hill([-72, -77, -77, -77, -78]) == [(hill, 5260)]
+}
+
+test "a tie goes to the channel that's listed first, unless that one has failed" {
+  expect plan_for_hill([-65, -65, -65, -90, -90]) == [(hill, 5240)]
+  expect plan_for_hill([-65, -65, -65, -90, -90], avoided: [at(5240)]) == [(hill, 5260)]
+}
+
+test "a link that was set on top of its neighbor moves away, though its scan is quiet" {
+  var all = Assignments(valley_links())
+  for link, mhz in [5180, 5180, 5220, 5240] { all.observe(link, at(mhz)) }
+  outlook = Outlook { snr: 5, noise: Map.of(band, channel => (channel, -90)) }
+  expect plan(hill, all, Map.of_pairs([(hill, outlook)]), Policy {})
+    == [Step { link: hill, from: at(5180), to: at(5200) }]
+}
+
+test "two neighbors make room for a wide link, and the choosier one goes first" {
+  (old_wide, new_wide) = (Channel { mhz: 5500, width: 40 }, Channel { mhz: 5210, width: 40 })
+  var links = valley_links()
+  links[hill].channels = [new_wide]
+  links[market].channels = [at(5240), at(5260)]
+  links[school].channels = [at(5240)]
+  var all = Assignments(links)
+  for link, channel in [old_wide, at(5200), at(5220), at(5180)] { all.observe(link, channel) }
+
+  jammed = Outlook { snr: 5, noise: Map.of_pairs([(old_wide, -65), (new_wide, -90)]) }
+  good = Outlook { snr: 30, noise: Map.of(band, channel => (channel, -90)) }
+  outlooks = Map.of_pairs([(hill, jammed), (market, good), (school, good)])
+  expect plan(hill, all, outlooks, Policy {}) == [
+    Step { link: school, from: at(5220), to: at(5240) },
+    Step { link: market, from: at(5200), to: at(5260) },
+    Step { link: hill, from: old_wide, to: new_wide },
+  ]
+}
+
+test "in crowded networks of mixed widths, each step of a plan is free when its time comes" {
+  var rng = random.new(1), longest = 0
+  for _ in 0..3000 {
+    var spans = tree(List.filled_by(6, _ => u8(rng.below(256))))
+    for edit span in spans {
+      width = 10 << rng.below(3)
+      span.channels = List.filled_by(12, i => Channel { mhz: 5180 + 10 * i, width })
+    }
+
+    var all = Assignments(network.build("m0", spans)), outlooks = Map<LinkId, Outlook>()
+    for link, span in spans {
+      all.observe(link, span.channels[rng.below(12)])
+      outlooks[link] = Outlook {
+        snr: rng.below(25),
+        noise: Map.of(span.channels, channel => (channel, -95 + rng.below(30))),
+      }
+    }
+
+    poor = rng.below(6)
+    steps = plan(poor, all, outlooks, Policy {}) else continue
+    longest = max(longest, steps.size)
+    expect steps.last()?.link == poor
+    for step in steps {
+      expect all.reserve(step.link, step.from, step.to)
+      all.finish(step.link, true)
+    }
+  }
+
+  expect longest >= 3
+}
