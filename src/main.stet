@@ -4,17 +4,20 @@ import client
 import io
 import settings
 import ./config { Config, ConfigFile }
+import ./records { Records }
 import ./report
 
 // Moves a network's radio links away from interference.
 data Options {
   network: cli.File?,  // the network's description (default: network.json)
+  data: cli.File?,     // the folder that moves are recorded in (default: data)
   command: Command,
 }
 
 type Command =
-  | check   // check the network's description, and call no radio
-  | status  // ask every link how it is, and change nothing
+  | check    // check the network's description, and call no radio
+  | status   // ask every link how it is, and change nothing
+  | history  // list the moves so far
 
 Options is cli.Cli { command as "COMMAND" }
 
@@ -24,15 +27,21 @@ fn load_config() -> Config {
   }))
 }
 
+fn perform(command: Command, config: Config, records: Records) -> u8 {
+  match command {
+    :check => report.print_routes(config)
+    :status => report.print_status(config)
+    :history => report.print_history(config, records)
+  }
+}
+
 fn main() -> u8 {
   options = cli.read<Options>("keeper") catch e { return cli.report(e) }
   config = load_config() catch e { return io.report(2, "keeper: {e}") }
+  records = Records { folder: options.data?.path() else "data" }
 
-  // Otherwise a dark mast would put two lines in the log at every poll.
+  // Unless it's quiet, a dark mast puts two lines in the log at every poll.
   with Http = client.new_pool(quiet: true) {
-    match options.command {
-      :check => report.print_routes(config)
-      :status => report.print_status(config)
-    }
+    perform(options.command, config, records) catch e { io.report(1, "keeper: {e}") }
   }
 }

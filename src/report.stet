@@ -4,6 +4,7 @@ import ./config { Config }
 import ./network { Link }
 import ./radio
 import ./status { Condition }
+import ./records { Records }
 
 pub fn print_routes(config: Config) -> u8 {
   for link in config.links {
@@ -36,4 +37,20 @@ fn inspect(config: Config, link: Link) -> (Condition, Text) {
   }
 
   (condition, line)
+}
+
+pub fn print_history(config: Config, records: Records) -> u8 {
+  moves = config.links.flat_map(link => records.moves(link.name).map(move => (link.name, move)))
+  for (link, move) in moves.sorted_by(((_, each_move)) => each_move.began) {
+    reason = if move.makes_room_for is some(other) {
+      "to make room for {other}"
+    } else {
+      "at {move.snr_before} dB"
+    }
+
+    outcome = move.outcome?.name else "not settled"
+    Console.print("{move.began} {link} {move.from} > {move.to} {reason}: {outcome}")
+  }
+
+  0
 }

@@ -1,0 +1,51 @@
+// The moves of each link, in a file of its own. A move is saved before any radio is touched, so one
+// with no outcome is what a restart has to settle.
+import io
+import json { Json }
+import ./channel { Channel }
+import ./policy { Decibels }
+import ./turns { Turn }
+
+pub type Outcome = kept | reversed
+
+pub data Move {
+  id: Text,
+  began: Moment,
+  from: Channel,
+  to: Channel,
+  makes_room_for: Text? = none,
+  snr_before: Decibels,
+  outcome: Outcome? = none,
+}
+
+data LinkFile { moves: List<Move> }
+
+LinkFile is Json { is_saved = true }
+
+pub type Damaged { link: Text, why: json.Error }
+
+pub Damaged is Shown {
+  fn text(self) -> LogLine { "the record of {@link} is damaged: {@why}" }
+}
+
+pub data Records { folder: Path }
+
+fn Records.path(self, link: Str) -> Path { "{@folder}/{link}.json" }
+
+// Returns the link's moves, oldest first.
+pub fn Records.moves(self, link: Str) -> List<Move> {
+  saved = io.read(@path(link)) catch io.Error { reason: :missing, .. } { return [] }
+  file = json.decode<LinkFile>(saved) catch why { fail Damaged { link, why } }
+  file.moves
+}
+
+// Adds the move, or replaces it if it's there already, so it's safe to repeat after a failure. The
+// turn keeps other tasks from saving the same file meanwhile.
+pub fn Records.save(self, turn: Turn, move: Move) {
+  claim if succeeds { io.save returned _ }
+
+  var moves = @moves(turn.link.name)
+  moves.retain(earlier => earlier.id != move.id)
+  moves.push(move)
+  io.save(@path(turn.link.name), json.encode(LinkFile { moves }))
+}
