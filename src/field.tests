@@ -52,19 +52,19 @@ pub shared type Field {
 
 //     town ── hill ─┬─ market ── clinic
 //                   └─ school
-pub fn valley() -> Field {
-  Field {
-    links: Map.of_pairs([
-      ("hill", link_on("town", 5180)),
-      ("market", link_on("hill", 5200)),
-      ("school", link_on("hill", 5220)),
-      ("clinic", link_on("market", 5180)),
-    ]),
-  }
+pub fn valley_links() -> Map<Text, FakeLink> {
+  Map.of_pairs([
+    ("hill", link_on("town", 5180)),
+    ("market", link_on("hill", 5200)),
+    ("school", link_on("hill", 5220)),
+    ("clinic", link_on("market", 5180)),
+  ])
 }
 
+pub fn valley() -> Field { Field { links: valley_links() } }
+
 // Returns the network.json for these links.
-pub fn describe(links: Map<Text, FakeLink>, policy: Str = `{}`) -> Text {
+pub fn describe(links: Map<Text, FakeLink>, policy: Str) -> Text {
   air = peer_address("air")
   entries = links.map(
     (name, link) => json.object()
@@ -89,6 +89,7 @@ pub Field is Peers {
 
     response = match call {
       "status" => @status(name, is_far)
+      "scan" => @scan(name, request)
       else => FakeResponse { status: 404 }
     }
 
@@ -141,4 +142,13 @@ fn Field.status(edit self, name: Str, is_far: Bool) -> FakeResponse {
   }
 
   FakeResponse { body: json.encode(body) }
+}
+
+fn Field.scan(edit self, name: Str, request: PeerRequest) -> FakeResponse {
+  @scans.push(name)
+  noise = List.filled_by(
+    request.int_at("channels.size"),
+    i => @links[name].scanned(request.int_at("channels.{i}.mhz")),
+  )
+  FakeResponse { body: json.object().put("noise_dbm", noise).finish() }
 }

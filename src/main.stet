@@ -3,7 +3,9 @@ import cli
 import client
 import io
 import settings
+import sockets
 import ./config { Config, ConfigFile }
+import ./keeper
 import ./records { Records }
 import ./report
 
@@ -15,6 +17,7 @@ data Options {
 }
 
 type Command =
+  | run      // watch the links and move the poor ones, until stopped
   | check    // check the network's description, and call no radio
   | status   // ask every link how it is, and change nothing
   | history  // list the moves so far
@@ -27,8 +30,14 @@ fn load_config() -> Config {
   }))
 }
 
+fn run_until_stopped(config: Config, records: Records) -> u8 {
+  _ = sockets.until_signal([:int, :term, :hup], forever, () => keeper.run(config, records))
+  0
+}
+
 fn perform(command: Command, config: Config, records: Records) -> u8 {
   match command {
+    :run => run_until_stopped(config, records)
     :check => report.print_routes(config)
     :status => report.print_status(config)
     :history => report.print_history(config, records)

@@ -1,8 +1,11 @@
 // Talks to radios, by the protocol in PROTOCOL.md. Silence is an everyday answer here, so it's a
 // value and not a failure.
+import json { Json }
 import settings
 import tasks
 import web
+import ./channel { Channel }
+import ./policy { Decibels }
 import ./status { Reading, Status }
 
 // This keeps a sweep of the whole network from crowding its first link.
@@ -32,4 +35,23 @@ pub fn Radio.trouble(self) -> LogLine? {
 pub fn Ends.read(self) -> Reading {
   (near, far) = tasks.all(() => @near.status(), () => @far.status())
   Reading { near, far }
+}
+
+// Returns the noise on each channel, at whichever end is louder. The ends scan one after the other,
+// since a near end that is scanning can't pass on a call.
+pub fn Ends.scan(self, channels: [Channel], timeout: Duration) -> Map<Channel, Decibels>? {
+  far = try @far.scan(channels, timeout)
+  near = try @near.scan(channels, timeout)
+  var noise = Map<Channel, Decibels>()
+  for i, channel in channels { noise[channel] = max(near[i], far[i]) }
+  noise
+}
+
+data ScanResult is Json { noise_dbm: List<Decibels> }
+
+fn Radio.scan(self, channels: [Channel], timeout: Duration) -> List<Decibels>? {
+  body = json.object().put("channels", copy channels).finish()
+  request = web.Request { method: "POST", body: :json(body), timeout }
+  found = @api.request("/scan", request).parse_json<ScanResult>() catch _ { return none }
+  if found.noise_dbm.size == channels.size { found.noise_dbm } else { none }
 }

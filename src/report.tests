@@ -1,13 +1,8 @@
 import server/scenarios { CommandResult, Peers, run_command, set_peer, write_file }
 import ./field
-import ./main
+import ./scenes { with_keeper }
 
 with scenarios, Peers = field.valley()
-
-fn with_keeper(scene: fn()) {
-  description = field.describe(copy Peers.links)
-  scenarios.run(main.main, autostart: false, files: [("network.json", description)], scene)
-}
 
 test "status shows each link, and succeeds only if all are good" {
   with_keeper(() => {

@@ -1,0 +1,31 @@
+// What the keeper's tasks know between them.
+import ./assignments { Assignment, Assignments }
+import ./channel { Channel }
+import ./health { Health }
+import ./network { Link, LinkId }
+import ./policy { Decibels, Policy }
+import ./status { Reading }
+
+pub shared port Board = Knowledge { assignment, observe, health, add_poll, add_scan }
+
+pub type Knowledge { policy: Policy, assignments: Assignments, healths: List<Health> }
+
+pub fn Knowledge.new(links: List<Link>, policy: Policy) -> Knowledge {
+  Knowledge { policy, assignments: Assignments(links), healths: links.map(_ => Health()) }
+}
+
+pub fn Knowledge.assignment(self, link: LinkId) -> Assignment { @assignments.held[link] }
+
+pub fn Knowledge.observe(edit self, link: LinkId, channel: Channel) {
+  @assignments.observe(link, channel)
+}
+
+pub fn Knowledge.health(self, link: LinkId) -> Health { @healths[link] }
+
+pub fn Knowledge.add_poll(edit self, link: LinkId, reading: Reading) {
+  @healths[link].add_poll(reading, @policy)
+}
+
+pub fn Knowledge.add_scan(edit self, link: LinkId, take noise: Map<Channel, Decibels>) {
+  @healths[link].noise = noise
+}

@@ -1,0 +1,41 @@
+// What the polls and scans of one link add up to. None of it is saved, since a restart can measure
+// it again.
+import ./channel { Channel }
+import ./planner { Outlook }
+import ./policy { Decibels, Policy }
+import ./status { Reading }
+
+pub type Health {
+  pub readonly latest: Reading = Reading { near: none, far: none },
+  pub noise: Map<Channel, Decibels> = Map(),
+  snr: Decibels? = none,
+  poor_polls: Int = 0,
+  missed_polls: Int = 0,
+}
+
+pub fn Health.new() -> Health { Health {} }
+
+// A poll that measures nothing neither adds to a run of poor ones nor ends it. It may only have met
+// a scan on the way, and a link that drops out now and then is just the kind that needs to move.
+pub fn Health.add_poll(edit self, reading: Reading, policy: Policy) {
+  @latest = reading
+  if reading.snr() is some(snr) and not reading.is_changing() {
+    @snr = snr
+    @poor_polls = if snr < policy.poor_below { @poor_polls + 1 } else { 0 }
+    @missed_polls = 0
+  } else {
+    @missed_polls += 1
+  }
+}
+
+pub fn Health.is_up(self) -> Bool { @snr is not none and @missed_polls == 0 }
+
+pub fn Health.stays_poor(self, policy: Policy) -> Bool {
+  @is_up() and @poor_polls >= policy.poor_polls
+}
+
+// Returns none for a link that has been gone for a while, so that no plan depends on it.
+pub fn Health.outlook(self, policy: Policy) -> Outlook? {
+  if @missed_polls >= policy.poor_polls { return none }
+  Outlook { snr: try @snr, noise: @noise }
+}

@@ -1,0 +1,32 @@
+import ./samples { at }
+import ./status { Status }
+
+const three_polls = Policy { poor_polls: 3 }
+
+// The near end always hears well.
+fn after_polls(far_snrs: [Decibels?]) -> Health {
+  near = Status { channel: at(5180), saved: at(5180), snr_db: 30 }
+  var health = Health()
+  for snr_db in far_snrs {
+    health.add_poll(Reading { near, far: Status { ..near, snr_db } }, three_polls)
+  }
+
+  health
+}
+
+test "a link stays poor after enough poor polls with no good one between" {
+  expect after_polls([14, 14, 14]).stays_poor(three_polls)
+  expect not after_polls([]).stays_poor(three_polls)
+  expect not after_polls([14, 14, 15, 14, 14]).stays_poor(three_polls)
+}
+
+test "a missed poll doesn't count either way, and a link that's down isn't moved" {
+  expect after_polls([5, none, 5, none, 5]).stays_poor(three_polls)
+  expect not after_polls([5, none, none, 5]).stays_poor(three_polls)
+  expect not after_polls([5, 5, 5, none]).stays_poor(three_polls)
+}
+
+test "a link that has been gone for a while is left out of plans" {
+  expect after_polls([20, none, none]).outlook(three_polls)?.snr == 20
+  expect after_polls([20, none, none, none]).outlook(three_polls) is none
+}

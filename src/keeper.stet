@@ -1,0 +1,88 @@
+// The `run` command. Each link has one task that polls it and one that looks after it, so polls go
+// on while the link waits for its turn.
+import error
+import io
+import tasks
+import ./board { Board, Knowledge }
+import ./config { Config }
+import ./network { Link }
+import ./records { Records }
+import ./status { Condition }
+import ./turns { Line, Turns }
+
+// Runs until it's canceled.
+pub fn run(config: Config, records: Records) {
+  io.make_folders(records.folder)
+  _lock = io.lock("{records.folder}/lock", 0s) catch io.Error { reason: :busy, .. } {
+    fail error.other("another keeper is using {records.folder.display()}")
+  }
+
+  with Board = Knowledge(config.links, config.policy), Turns = Line() {
+    _ = tasks.all(
+      () => for_every_link(config, link => look_after(config, link)),
+      () => for_every_link(config, link => poll(config, link)),
+    )
+  }
+}
+
+// The tasks' starts are spread over one interval, so that their calls don't come in bursts.
+fn for_every_link(config: Config, work: concurrent fn(Link)) {
+  tasks.each_index(config.links.size, id => {
+    delay = config.policy.poll_every / config.links.size * id
+    if tasks.sleep(delay) is :woke { work(config.links[id]) }
+  })
+}
+
+fn poll(config: Config, link: Link) {
+  var logged: Condition? = none
+  loop {
+    reading = config.radios[link.id].read()
+    if tasks.is_canceled() { return }
+    Board.add_poll(link.id, reading)
+    condition = reading.condition(config.policy.poor_below)
+    if logged != condition { Log.line("link {link.name}: {condition.name}") }
+    logged = condition
+    if tasks.sleep(config.policy.poll_every) is not :woke { return }
+  }
+}
+
+fn look_after(config: Config, link: Link) {
+  policy = config.policy
+  var scan_due = Clock.monotonic()
+  while tasks.sleep(policy.poll_every) is :woke {
+    learn_channel(config, link)
+    if Board.health(link.id).is_up() and Clock.monotonic() >= scan_due {
+      pause = if scan(config, link) { policy.scan_every } else { policy.retry_after }
+      scan_due = Clock.monotonic() + pause
+    }
+  }
+}
+
+// The radios are the authority on which channel a link is on, at the start and after someone has
+// changed it by hand.
+fn learn_channel(config: Config, link: Link) {
+  polled = Board.health(link.id).latest.near else return
+  if polled.is_changing() or Board.assignment(link.id) == :on(polled.saved) { return }
+
+  // The poll may be older than the link's last move, so ask again while nobody can move it.
+  _turn = turns.wait_for(link) else return
+  status = config.radios[link.id].near.status() else return
+  if status.is_changing() or Board.assignment(link.id) == :on(status.saved) { return }
+  Board.observe(link.id, status.saved)
+  Log.line("link {link.name}: found on {status.saved}")
+}
+
+// Returns whether both ends gave a result.
+fn scan(config: Config, link: Link) -> Bool {
+  _turn = turns.wait_for(link) else return false
+  :on(current) = Board.assignment(link.id) else return false
+  var channels = copy link.channels
+  channels.push_unique(current)
+  noise = config.radios[link.id].scan(channels, config.policy.scan_timeout()) else {
+    Log.line("link {link.name}: the scan didn't finish")
+    return false
+  }
+
+  Board.add_scan(link.id, noise)
+  true
+}
