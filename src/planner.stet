@@ -26,7 +26,7 @@ pub fn plan(
   is_crowded = not situation.blockers(poor, from).is_empty()
   plans = situation.prospects(poor)
     .filter(prospect => is_crowded or prospect.snr >= outlook.snr + policy.min_gain)
-    .filter_map(prospect => (prospect.snr, try situation.clear_the_way(prospect.step)))
+    .filter_map(prospect => (prospect.snr, try (copy situation).clear_the_way(prospect.step)))
   (_, best) = try plans.min_by(((snr, steps)) => (snr < policy.poor_below, steps.size, -snr))
   best
 }
