@@ -3,10 +3,21 @@ import ./assignments { Assignment, Assignments }
 import ./channel { Channel }
 import ./health { Health }
 import ./network { Link, LinkId }
+import ./planner { Outlook, Step }
 import ./policy { Decibels, Policy }
+import ./records { Move, Outcome }
 import ./status { Reading }
 
-pub shared port Board = Knowledge { assignment, observe, health, add_poll, add_scan }
+pub shared port Board = Knowledge {
+  assignment,
+  observe,
+  health,
+  add_poll,
+  add_scan,
+  plan,
+  begin,
+  finish,
+}
 
 pub type Knowledge { policy: Policy, assignments: Assignments, healths: List<Health> }
 
@@ -28,4 +39,25 @@ pub fn Knowledge.add_poll(edit self, link: LinkId, reading: Reading) {
 
 pub fn Knowledge.add_scan(edit self, link: LinkId, take noise: Map<Channel, Decibels>) {
   @healths[link].noise = noise
+}
+
+pub fn Knowledge.plan(self, poor: LinkId) -> List<Step>? {
+  links = @assignments.links
+  var outlooks = Map<LinkId, Outlook>()
+  for link in links {
+    if link.id == poor or link.is_neighbor_of(links[poor]) {
+      outlooks[link.id] = @healths[link.id].outlook(@policy) else continue
+    }
+  }
+
+  planner.plan(poor, @assignments, outlooks, @policy)
+}
+
+// Returns false if the move's channel is no longer free.
+pub fn Knowledge.begin(edit self, link: LinkId, move: Move) -> Bool {
+  @assignments.reserve(link, move.from, move.to)
+}
+
+pub fn Knowledge.finish(edit self, link: LinkId, outcome: Outcome) {
+  @assignments.finish(link, was_kept: outcome is :kept)
 }

@@ -9,7 +9,7 @@ pub data FakeRadio {
   armed: (Text, MonotonicTime)? = none,
   used_changes: List<Text> = [],
   confirmed: Text = "",
-  answered_on: Int = 0,  // the channel of its latest status since either end was tuned
+  answered_on: Int = 0,  // the channel of its latest status
   is_powered: Bool = true,
   ignores: List<Text> = [],  // the calls that never reach it
 }
@@ -90,9 +90,14 @@ pub Field is Peers {
     response = match call {
       "status" => @status(name, is_far)
       "scan" => @scan(name, request)
+      "arm" => @arm(name, is_far, request)
+      "tune" => @tune(name, is_far, request)
+      "confirm" => @confirm(name, is_far, request)
       else => FakeResponse { status: 404 }
     }
 
+    is_order = call is "arm" | "tune" | "confirm"
+    if is_order and response.status == 200 { @events.push("{name} {end} {call}") }
     if @reaches(mast) { response } else { silence() }
   }
 }
@@ -120,6 +125,12 @@ fn Field.run_timers(edit self) {
     link.near.run_timer()
     link.far.run_timer()
   }
+}
+
+// Interference leaves the link 5 dB on the channel that it's on.
+pub fn Field.jam(edit self, name: Str) {
+  edit link = @links[name]
+  link.noise[link.near.mhz] = signal_dbm - 5
 }
 
 // A technician arms the far radio.
@@ -151,4 +162,65 @@ fn Field.scan(edit self, name: Str, request: PeerRequest) -> FakeResponse {
     i => @links[name].scanned(request.int_at("channels.{i}.mhz")),
   )
   FakeResponse { body: json.object().put("noise_dbm", noise).finish() }
+}
+
+fn refusal() -> FakeResponse { FakeResponse { status: 409 } }
+
+fn FakeRadio.is_armed_for(self, change: Str) -> Bool { @armed is some((id, _)) and id == change }
+
+fn FakeLink.is_changing(self) -> Bool { @near.armed is not none or @far.armed is not none }
+
+fn Field.leads_to(self, name: Str, other: Str) -> Bool {
+  link = @links.get(other) else return false
+  link.near_mast == name or @leads_to(name, link.near_mast)
+}
+
+fn Field.arm(edit self, name: Str, is_far: Bool, request: PeerRequest) -> FakeResponse {
+  change = request.text_at("change")
+  edit radio = @links[name].end(is_far)
+  if radio.is_armed_for(change) { return FakeResponse {} }
+  if radio.armed is not none or radio.used_changes.has(change) { return refusal() }
+  radio.armed = (change, Clock.monotonic() + 1s * request.int_at("seconds"))
+  radio.used_changes.push(change)
+  changing = @links.count((_, link) => link.is_changing())
+  @most_changing_at_once = max(@most_changing_at_once, changing)
+  FakeResponse {}
+}
+
+fn Field.tune(edit self, name: Str, is_far: Bool, request: PeerRequest) -> FakeResponse {
+  if not @links[name].end(is_far).is_armed_for(request.text_at("change")) { return refusal() }
+  mhz = request.int_at("channel.mhz")
+  masts: List<Text> = [name, @links[name].near_mast]
+  for other, link in @links {
+    if other == name { continue }
+    if @leads_to(name, other) or @leads_to(other, name) { expect not link.is_changing() }  // Rule 3
+    if masts.has(other) or masts.has(link.near_mast) {
+      for taken in [link.near.mhz, link.near.saved, link.far.mhz, link.far.saved] {
+        expect (taken - mhz).abs() >= 20  // Rule 2
+      }
+    }
+  }
+
+  @links[name].end(is_far).mhz = mhz
+  FakeResponse {}
+}
+
+fn Field.confirm(edit self, name: Str, is_far: Bool, request: PeerRequest) -> FakeResponse {
+  change = request.text_at("change")
+  answered_on = (@links[name].near.answered_on, @links[name].far.answered_on)
+  edit radio = @links[name].end(is_far)
+  if radio.confirmed == change { return FakeResponse {} }
+  if not radio.is_armed_for(change) { return refusal() }
+  expect answered_on == (radio.mhz, radio.mhz)  // Rule 1
+  radio.saved = radio.mhz
+  radio.armed = none
+  radio.confirmed = change
+  FakeResponse {}
+}
+
+// Returns the channel that both ends are on for good, if there is one.
+pub fn Field.channel_of(edit self, name: Str) -> Int? {
+  @run_timers()
+  link = @links[name]
+  if link.is_changing() or link.near.mhz != link.far.mhz { none } else { link.near.mhz }
 }

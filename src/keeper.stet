@@ -5,6 +5,7 @@ import io
 import tasks
 import ./board { Board, Knowledge }
 import ./config { Config }
+import ./moves { StepResult }
 import ./network { Link }
 import ./records { Records }
 import ./status { Condition }
@@ -19,7 +20,7 @@ pub fn run(config: Config, records: Records) {
 
   with Board = Knowledge(config.links, config.policy), Turns = Line() {
     _ = tasks.all(
-      () => for_every_link(config, link => look_after(config, link)),
+      () => for_every_link(config, link => look_after(config, records, link)),
       () => for_every_link(config, link => poll(config, link)),
     )
   }
@@ -46,14 +47,31 @@ fn poll(config: Config, link: Link) {
   }
 }
 
-fn look_after(config: Config, link: Link) {
+fn look_after(config: Config, records: Records, link: Link) {
   policy = config.policy
-  var scan_due = Clock.monotonic()
+  var scan_due = Clock.monotonic(), was_postponed = false
+
+  // The first plan waits until the neighbors have had time for their first scans.
+  var move_allowed = Clock.monotonic() + policy.poll_every * 3
   while tasks.sleep(policy.poll_every) is :woke {
     learn_channel(config, link)
-    if Board.health(link.id).is_up() and Clock.monotonic() >= scan_due {
-      pause = if scan(config, link) { policy.scan_every } else { policy.retry_after }
-      scan_due = Clock.monotonic() + pause
+    health = Board.health(link.id)
+    if not health.is_up() { continue }
+
+    wants_to_move = health.stays_poor(policy) and Clock.monotonic() >= move_allowed
+    if Clock.monotonic() >= scan_due or (wants_to_move and not was_postponed) {
+      if not scan(config, link) {
+        scan_due = Clock.monotonic() + policy.retry_after
+        move_allowed = scan_due
+        continue
+      }
+
+      scan_due = Clock.monotonic() + policy.scan_every
+    }
+
+    if wants_to_move {
+      was_postponed = relieve(config, records, link) is :postponed
+      if not was_postponed { move_allowed = Clock.monotonic() + policy.retry_after }
     }
   }
 }
@@ -66,6 +84,7 @@ fn learn_channel(config: Config, link: Link) {
 
   // The poll may be older than the link's last move, so ask again while nobody can move it.
   _turn = turns.wait_for(link) else return
+  if Board.assignment(link.id) is :moving(_, _) { return }
   status = config.radios[link.id].near.status() else return
   if status.is_changing() or Board.assignment(link.id) == :on(status.saved) { return }
   Board.observe(link.id, status.saved)
@@ -85,4 +104,20 @@ fn scan(config: Config, link: Link) -> Bool {
 
   Board.add_scan(link.id, noise)
   true
+}
+
+// Plans a move for a poor link, and takes the steps until one isn't kept.
+fn relieve(config: Config, records: Records, link: Link) -> StepResult {
+  steps = Board.plan(link.id) else {
+    Log.line("link {link.name}: stays poor, and no quieter channel can be had")
+    return :not_kept
+  }
+
+  for step in steps {
+    makes_room_for: Text? = if step.link == link.id { none } else { link.name }
+    ending = moves.take_step(config, records, step, makes_room_for)
+    if ending is not :kept { return ending }
+  }
+
+  :kept
 }

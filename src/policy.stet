@@ -36,3 +36,11 @@ pub Policy is Json {
 pub fn Policy.call_timeout(self) -> Duration { @reverse_after / 24 }
 
 pub fn Policy.scan_timeout(self) -> Duration { @reverse_after / 2 }
+
+// A test that takes longer would leave too little time to confirm.
+pub fn Policy.test_within(self) -> Duration { @reverse_after / 4 * 3 }
+
+// The extra quarter is for a request to arm that arrives late, and for a radio's slow clock.
+pub fn Policy.surely_reversed_after(self) -> Duration { @reverse_after / 4 * 5 }
+
+pub fn Policy.pause_between_calls(self) -> Duration { @reverse_after / 60 }

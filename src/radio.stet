@@ -55,3 +55,25 @@ fn Radio.scan(self, channels: [Channel], timeout: Duration) -> List<Decibels>? {
   found = @api.request("/scan", request).parse_json<ScanResult>() catch _ { return none }
   if found.noise_dbm.size == channels.size { found.noise_dbm } else { none }
 }
+
+pub type End = near | far
+
+// These three return whether the radio said yes. It may have obeyed even if it didn't say so.
+pub fn Ends.arm(self, end: End, change: Str, reverse_after: Duration) -> Bool {
+  body = json.object().put("change", change).put("seconds", reverse_after.seconds())
+  @order(end, "/arm", body.finish())
+}
+
+pub fn Ends.tune(self, end: End, change: Str, channel: Channel) -> Bool {
+  @order(end, "/tune", json.object().put("change", change).put("channel", channel).finish())
+}
+
+pub fn Ends.confirm(self, end: End, change: Str) -> Bool {
+  @order(end, "/confirm", json.object().put("change", change).finish())
+}
+
+fn Ends.order(self, end: End, path: Url, body: Str) -> Bool {
+  radio = if end is :near { @near } else { @far }
+  _ = radio.api.post(path, :json(body)) catch _ { return false }
+  true
+}

@@ -3,7 +3,7 @@
 import io
 import json { Json }
 import ./channel { Channel }
-import ./policy { Decibels }
+import ./policy { Decibels, Policy }
 import ./turns { Turn }
 
 pub type Outcome = kept | reversed
@@ -16,6 +16,13 @@ pub data Move {
   makes_room_for: Text? = none,
   snr_before: Decibels,
   outcome: Outcome? = none,
+}
+
+// What the new channel has to reach in its test. Short of good, a poor link has to gain enough, and
+// a neighbor mustn't lose.
+pub fn Move.needed_snr(self, policy: Policy) -> Int {
+  gain = if @makes_room_for is none { policy.min_gain } else { 0 }
+  min(@snr_before + gain, policy.poor_below)
 }
 
 data LinkFile { moves: List<Move> }

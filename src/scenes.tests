@@ -1,5 +1,5 @@
 // Helpers for the tests that run the whole program.
-import server/scenarios { Peers }
+import server/scenarios { run_command }
 import ./field { FakeLink }
 import ./main
 
@@ -10,4 +10,11 @@ pub fn with_keeper(
 ) {
   description = field.describe(links, policy)
   scenarios.run(main.main, autostart: false, files: [("network.json", description)], scene)
+}
+
+// Returns the lines that `history` prints, without their times.
+pub fn history() -> List<Text> {
+  printed = run_command("history")
+  expect printed.exit_code == 0
+  printed.stdout.lines().map(line => copy (line.cut(' ').1 else panic("a line has a time")))
 }

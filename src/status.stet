@@ -21,6 +21,11 @@ pub fn Reading.snr(self) -> Decibels? {
   min(try near.snr_db, try far.snr_db)
 }
 
+// Returns none unless both ends answered on this channel.
+pub fn Reading.snr_on(self, channel: Channel) -> Decibels? {
+  if @near?.channel == channel and @far?.channel == channel { @snr() } else { none }
+}
+
 pub fn Reading.is_changing(self) -> Bool {
   (@near is some(near) and near.is_changing()) or (@far is some(far) and far.is_changing())
 }

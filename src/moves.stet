@@ -1,0 +1,58 @@
+// Carries out one step of a plan, from waiting for its turn to recording how it ended.
+import tasks
+import uuid
+import ./board { Board }
+import ./config { Config }
+import ./planner { Step }
+import ./records { Move, Outcome, Records }
+import ./trial { Trial }
+import ./turns { Turn }
+
+// A step that's postponed has touched no radio, so it can be planned again soon.
+pub type StepResult = kept | not_kept | postponed
+
+// `makes_room_for` names the poor link, if this step only shifts its neighbor.
+pub fn take_step(
+  config: Config,
+  records: Records,
+  step: Step,
+  makes_room_for: Text?,
+) -> StepResult {
+  turn = turns.wait_for(config.links[step.link]) else return :postponed
+  snr_before = config.radios[step.link].read().snr_on(step.from) else return :postponed
+  id = "{uuid.v4(Random.bytes(16))}"
+  move = Move { id, began: Clock.now(), from: step.from, to: step.to, makes_room_for, snr_before }
+  if not Board.begin(step.link, move) { return :postponed }
+
+  // A signal to stop waits for the move, all of whose waits have limits of their own.
+  tasks.uncanceled(forever, () => carry_out(config, records, turn, move))
+}
+
+fn carry_out(config: Config, records: Records, turn: Turn, move: Move) -> StepResult {
+  link = turn.link
+  records.save(turn, move) catch e {
+    // The move stays open, since a save that fails may still have reached the disk.
+    Log.line("link {link.name}: not moving, since the move can't be recorded: {e}")
+    return :postponed
+  }
+
+  Log.line("link {link.name}: moving from {move.from} to {move.to}")
+  attempt = Trial(config.radios[link.id], move.to, config.policy)
+  if attempt.move_link(move.needed_snr(config.policy)) is some(setback) {
+    Log.line("link {link.name}: {setback.message}")
+    return :not_kept
+  }
+
+  close(records, turn, move, :kept)
+  :kept
+}
+
+// Until the outcome is saved, a restart would take the link to hold both channels, so it does.
+fn close(records: Records, turn: Turn, move: Move, outcome: Outcome) {
+  records.save(turn, Move { ..move, outcome }) catch e {
+    return Log.line("link {turn.link.name}: the outcome of its move can't be recorded yet: {e}")
+  }
+
+  Board.finish(turn.link.id, outcome)
+  Log.line("link {turn.link.name}: the move to {move.to} was {outcome.name}")
+}

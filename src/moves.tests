@@ -1,0 +1,69 @@
+// Whole moves, on the simulated radios, which check the rules at every call.
+import server/scenarios { Peers, becomes_true, start_command, wait }
+import ./field
+import ./scenes { history, with_keeper }
+
+with scenarios, Peers = field.valley()
+
+test "a link that stays poor moves, far end first" {
+  with_keeper(() => {
+    Peers.jam("market")
+    _ = start_command("run")
+    wait(3m)
+    expect Peers.events == [
+      "market far arm",
+      "market near arm",
+      "market far tune",
+      "market near tune",
+      "market far confirm",
+      "market near confirm",
+    ]
+    expect Peers.channel_of("market") == 5240
+    expect history() == ["market 5200/20 > 5240/20 at 5 dB: kept"]
+  })
+}
+
+test "a short spell of interference moves nothing" {
+  with_keeper(policy: `{}`, () => {
+    Peers.jam("market")
+    _ = start_command("run")
+    wait(4m)
+    Peers.links["market"].noise[5200] = -90
+    wait(4m)
+    expect Peers.events.is_empty()
+  })
+}
+
+test "a neighbor is shifted first" {
+  with_keeper(() => {
+    for mhz in [5180, 5220, 5240, 5260] { Peers.links["hill"].noise[mhz] = -65 }
+    _ = start_command("run")
+    wait(5m)
+    expect history() == [
+      "market 5200/20 > 5240/20 to make room for hill: kept",
+      "hill 5180/20 > 5200/20 at 5 dB: kept",
+    ]
+  })
+}
+
+test "when every link is poor, branches move together and each chain takes turns" {
+  with_keeper(() => {
+    names = ["hill", "market", "school", "clinic"]
+    for name in names { Peers.jam(name) }
+    _ = start_command("run")
+    simulate(only: [], () => wait(9m))
+    expect scenarios.run_command("status").exit_code == 0
+    expect Peers.most_changing_at_once == 2
+  })
+}
+
+test "a signal to stop lets the move under way finish" {
+  with_keeper(() => {
+    Peers.jam("market")
+    keeper = start_command("run")
+    expect becomes_true(3m, () => Peers.events.has("market far tune"))
+    keeper.signal(:term)
+    expect keeper.wait_for_exit(1m) == 0
+    expect history() == ["market 5200/20 > 5240/20 at 5 dB: kept"]
+  })
+}

@@ -1,0 +1,121 @@
+// Tries a link on a new channel, under its radios' timed reversals. Nothing here undoes a change:
+// whatever isn't confirmed, the radios undo by themselves.
+import tasks
+import uuid
+import ./channel { Channel }
+import ./policy { Policy }
+import ./radio { End, Ends }
+import ./status { Reading }
+
+const attempts = 3
+const samples_needed = 5
+
+pub type Trial { ends: read Ends, id: Text, to: Channel, policy: Policy, start: MonotonicTime }
+
+pub fn Trial.new(ends: Ends, to: Channel, policy: Policy) -> Trial {
+  Trial { ends, id: "{uuid.v4(Random.bytes(16))}", to, policy, start: Clock.monotonic() }
+}
+
+pub table Setback | message: LogLine {
+  not_armed       | "a reversal couldn't be armed"
+  far_end_stayed  | "the far end didn't leave the old channel"
+  no_answer       | "the ends didn't both answer on the new channel"
+  too_weak        | "the new channel wasn't good enough"
+  not_confirmed   | "a confirmation wasn't answered"
+}
+
+spec fn both_ends_answered_on(channel: Channel) -> Bool {
+  any Ends.read(_) returned reading {
+    reading.near is some(near)
+      and near.channel == channel
+      and reading.far is some(far)
+      and far.channel == channel
+  }
+}
+
+// Moves both ends, and returns none if both have kept the change. Otherwise it returns only once
+// their timers have run out, so that the caller's turn covers the reversal too.
+pub fn Trial.move_link(self, needed_snr: Int) -> Setback? {
+  claim before Ends.tune(_, _, change, channel) {
+    channel == @to
+      and Ends.arm(end: :far, change: change) returned true
+      and Ends.arm(end: :near, change: change) returned true
+  }
+
+  claim before Ends.tune(_, end, _, _) { end is :far or Ends.tune(end: :far) returned _ }
+  claim before Ends.confirm(_, _, _) { both_ends_answered_on(@to) }
+
+  // If only one confirmation gets through, it has to be the far end's. The near end can then still
+  // be reached, and told to follow.
+  claim before Ends.confirm(_, end, _) { end is :far or Ends.confirm(end: :far) returned true }
+  claim if result is none { Ends.confirm(end: :near) returned true }
+
+  is_armed = @arm(:far) and @arm(:near)
+  reversed_by = Clock.monotonic() + @policy.surely_reversed_after()
+  {
+    if not is_armed { fail Setback.not_armed }
+    @tune_far()
+    @tune_near()
+    @test(needed_snr)
+    @confirm(:far)
+    @confirm(:near)
+  } catch setback {
+    _ = tasks.sleep(reversed_by - Clock.monotonic())
+    return setback
+  }
+
+  none
+}
+
+fn Trial.arm(self, end: End) -> Bool {
+  for _ in 0..attempts {
+    if @ends.arm(end, @id, @policy.reverse_after) { return true }
+  }
+
+  false
+}
+
+// A far end that obeys takes the link down with its reply still on the way. So silence is what
+// success looks like, and only an answer from the old channel shows that the order was lost.
+fn Trial.tune_far(self) {
+  for _ in 0..attempts {
+    if @ends.tune(:far, @id, @to) { return }
+    status = @ends.far.status() else return
+    if status.channel == @to { return }
+  }
+
+  fail Setback.far_end_stayed
+}
+
+// The test shows whether this worked, even if every reply is lost.
+fn Trial.tune_near(self) {
+  for _ in 0..attempts {
+    if @ends.tune(:near, @id, @to) { return }
+  }
+}
+
+fn Trial.test(self, needed_snr: Int) {
+  claim if succeeds { both_ends_answered_on(@to) }
+
+  var samples = 0
+  while @pause_within(@policy.test_within()) {
+    snr = @ends.read().snr_on(@to) else continue
+    if snr < needed_snr { fail Setback.too_weak }
+    samples += 1
+    if samples == samples_needed { return }
+  }
+
+  fail Setback.no_answer
+}
+
+// It's worth trying for as long as the timer may be running.
+fn Trial.confirm(self, end: End) {
+  while not @ends.confirm(end, @id) {
+    if not @pause_within(@policy.reverse_after) { fail Setback.not_confirmed }
+  }
+}
+
+// Waits a moment, and returns whether the trial is still younger than `limit`.
+fn Trial.pause_within(self, limit: Duration) -> Bool {
+  tasks.sleep(@policy.pause_between_calls()) is :woke and Clock.monotonic() - @start < limit
+}
