@@ -17,8 +17,9 @@ pub fn Assignment.blocks(self, channel: Channel) -> Bool {
 // `links` and `held` are both indexed by LinkId.
 pub type Assignments { pub readonly links: Frozen<List<Link>>, pub readonly held: List<Assignment> }
   claim @held.size == @links.size
-  // Someone else may set overlapping channels, which `observe` reports, but the keeper never does.
-  claim every method except [observe] { adds_no_overlap(old self, self) }
+  // Someone else may set overlapping channels, but the keeper never does. `observe` and `resume`
+  // only report what radios and records say.
+  claim every method except [observe, resume] { adds_no_overlap(old self, self) }
 
 spec fn overlap(a: Assignment, b: Assignment) -> Bool {
   match (a, b) {
@@ -58,6 +59,11 @@ pub fn Assignments.observe(edit self, link: LinkId, channel: Channel) {
   require @held[link] is not :moving(_, _)
 
   @held[link] = :on(channel)
+}
+
+// Takes up a move that an earlier run left open.
+pub fn Assignments.resume(edit self, link: LinkId, from: Channel, to: Channel) {
+  @held[link] = :moving(from, to)
 }
 
 // Gives the link `to` as well as `from`, unless it has left `from` or a neighbor is in the way.

@@ -14,12 +14,20 @@ pub shared port Board = Knowledge {
   health,
   add_poll,
   add_scan,
+  avoid,
   plan,
   begin,
+  resume,
+  open_move,
   finish,
 }
 
-pub type Knowledge { policy: Policy, assignments: Assignments, healths: List<Health> }
+pub type Knowledge {
+  policy: Policy,
+  assignments: Assignments,
+  healths: List<Health>,
+  open_moves: Map<LinkId, Move> = Map(),
+}
 
 pub fn Knowledge.new(links: List<Link>, policy: Policy) -> Knowledge {
   Knowledge { policy, assignments: Assignments(links), healths: links.map(_ => Health()) }
@@ -41,12 +49,16 @@ pub fn Knowledge.add_scan(edit self, link: LinkId, take noise: Map<Channel, Deci
   @healths[link].noise = noise
 }
 
-pub fn Knowledge.plan(self, poor: LinkId) -> List<Step>? {
+pub fn Knowledge.avoid(edit self, link: LinkId, channel: Channel, now: MonotonicTime) {
+  @healths[link].avoid(channel, until: now + @policy.avoid_for)
+}
+
+pub fn Knowledge.plan(self, poor: LinkId, now: MonotonicTime) -> List<Step>? {
   links = @assignments.links
   var outlooks = Map<LinkId, Outlook>()
   for link in links {
     if link.id == poor or link.is_neighbor_of(links[poor]) {
-      outlooks[link.id] = @healths[link.id].outlook(@policy) else continue
+      outlooks[link.id] = @healths[link.id].outlook(@policy, now) else continue
     }
   }
 
@@ -55,9 +67,19 @@ pub fn Knowledge.plan(self, poor: LinkId) -> List<Step>? {
 
 // Returns false if the move's channel is no longer free.
 pub fn Knowledge.begin(edit self, link: LinkId, move: Move) -> Bool {
-  @assignments.reserve(link, move.from, move.to)
+  if not @assignments.reserve(link, move.from, move.to) { return false }
+  @open_moves[link] = move
+  true
 }
+
+pub fn Knowledge.resume(edit self, link: LinkId, move: Move) {
+  @assignments.resume(link, move.from, move.to)
+  @open_moves[link] = move
+}
+
+pub fn Knowledge.open_move(self, link: LinkId) -> Move? { @open_moves.get(link) }
 
 pub fn Knowledge.finish(edit self, link: LinkId, outcome: Outcome) {
   @assignments.finish(link, was_kept: outcome is :kept)
+  @open_moves.swap_remove(link)
 }

@@ -9,7 +9,7 @@ pub data FakeRadio {
   armed: (Text, MonotonicTime)? = none,
   used_changes: List<Text> = [],
   confirmed: Text = "",
-  answered_on: Int = 0,  // the channel of its latest status
+  answered_on: Int = 0,  // the channel of its latest status since either end was armed
   is_powered: Bool = true,
   ignores: List<Text> = [],  // the calls that never reach it
 }
@@ -104,7 +104,7 @@ pub Field is Peers {
 
 fn silence() -> FakeResponse { FakeResponse { status: 0, delay_ms: 10_000 } }
 
-fn FakeLink.end(self, is_far: Bool) -> edit FakeRadio {
+pub fn FakeLink.end(self, is_far: Bool) -> edit FakeRadio {
   if is_far { @far } else { @near }
 }
 
@@ -182,6 +182,8 @@ fn Field.arm(edit self, name: Str, is_far: Bool, request: PeerRequest) -> FakeRe
   if radio.armed is not none or radio.used_changes.has(change) { return refusal() }
   radio.armed = (change, Clock.monotonic() + 1s * request.int_at("seconds"))
   radio.used_changes.push(change)
+  @links[name].near.answered_on = 0
+  @links[name].far.answered_on = 0
   changing = @links.count((_, link) => link.is_changing())
   @most_changing_at_once = max(@most_changing_at_once, changing)
   FakeResponse {}

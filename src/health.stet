@@ -11,6 +11,7 @@ pub type Health {
   snr: Decibels? = none,
   poor_polls: Int = 0,
   missed_polls: Int = 0,
+  avoided_until: Map<Channel, MonotonicTime> = Map(),
 }
 
 pub fn Health.new() -> Health { Health {} }
@@ -34,8 +35,14 @@ pub fn Health.stays_poor(self, policy: Policy) -> Bool {
   @is_up() and @poor_polls >= policy.poor_polls
 }
 
+// A channel that failed its test may look just as quiet in the next scan.
+pub fn Health.avoid(edit self, channel: Channel, until: MonotonicTime) {
+  @avoided_until[channel] = until
+}
+
 // Returns none for a link that has been gone for a while, so that no plan depends on it.
-pub fn Health.outlook(self, policy: Policy) -> Outlook? {
+pub fn Health.outlook(self, policy: Policy, now: MonotonicTime) -> Outlook? {
   if @missed_polls >= policy.poor_polls { return none }
-  Outlook { snr: try @snr, noise: @noise }
+  avoided = @avoided_until.keys().filter(channel => now < @avoided_until[channel])
+  Outlook { snr: try @snr, noise: @noise, avoided }
 }

@@ -27,6 +27,14 @@ test "a missed poll doesn't count either way, and a link that's down isn't moved
 }
 
 test "a link that has been gone for a while is left out of plans" {
-  expect after_polls([20, none, none]).outlook(three_polls)?.snr == 20
-  expect after_polls([20, none, none, none]).outlook(three_polls) is none
+  expect after_polls([20, none, none]).outlook(three_polls, Clock.monotonic())?.snr == 20
+  expect after_polls([20, none, none, none]).outlook(three_polls, Clock.monotonic()) is none
+}
+
+test "a channel that failed is avoided only for a time" {
+  now = Clock.monotonic()
+  var health = after_polls([5])
+  health.avoid(at(5200), until: now + 1h)
+  expect health.outlook(three_polls, now + 59m)?.avoided == [at(5200)]
+  expect health.outlook(three_polls, now + 1h)?.avoided == []
 }

@@ -20,9 +20,29 @@ pub fn run(config: Config, records: Records) {
 
   with Board = Knowledge(config.links, config.policy), Turns = Line() {
     _ = tasks.all(
-      () => for_every_link(config, link => look_after(config, records, link)),
+      () => {
+        recover(config, records)
+        for_every_link(config, link => look_after(config, records, link))
+      },
       () => for_every_link(config, link => poll(config, link)),
     )
+  }
+}
+
+// An earlier run may have died with reversals armed, so nothing starts until they've run out. The
+// date may have jumped since then, so it counts the whole time again.
+fn recover(config: Config, records: Records) {
+  var interrupted = List<Link>()
+  for link in config.links {
+    if records.moves(link.name).last() is some(move) and move.outcome is none {
+      Log.line("link {link.name}: waiting out an interrupted move to {move.to}")
+      Board.resume(link.id, move)
+      interrupted.push(link)
+    }
+  }
+
+  if not interrupted.is_empty() and tasks.sleep(config.policy.surely_reversed_after()) is :woke {
+    tasks.map(interrupted, link => moves.settle_open_move(config, records, link))
   }
 }
 
@@ -54,9 +74,10 @@ fn look_after(config: Config, records: Records, link: Link) {
   // The first plan waits until the neighbors have had time for their first scans.
   var move_allowed = Clock.monotonic() + policy.poll_every * 3
   while tasks.sleep(policy.poll_every) is :woke {
+    moves.settle_open_move(config, records, link)
     learn_channel(config, link)
     health = Board.health(link.id)
-    if not health.is_up() { continue }
+    if not health.is_up() or Board.assignment(link.id) is not :on(_) { continue }
 
     wants_to_move = health.stays_poor(policy) and Clock.monotonic() >= move_allowed
     if Clock.monotonic() >= scan_due or (wants_to_move and not was_postponed) {
@@ -108,7 +129,7 @@ fn scan(config: Config, link: Link) -> Bool {
 
 // Plans a move for a poor link, and takes the steps until one isn't kept.
 fn relieve(config: Config, records: Records, link: Link) -> StepResult {
-  steps = Board.plan(link.id) else {
+  steps = Board.plan(link.id, Clock.monotonic()) else {
     Log.line("link {link.name}: stays poor, and no quieter channel can be had")
     return :not_kept
   }

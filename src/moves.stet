@@ -3,8 +3,10 @@ import tasks
 import uuid
 import ./board { Board }
 import ./config { Config }
+import ./network { Link }
 import ./planner { Step }
 import ./records { Move, Outcome, Records }
+import ./settlement
 import ./trial { Trial }
 import ./turns { Turn }
 
@@ -40,11 +42,36 @@ fn carry_out(config: Config, records: Records, turn: Turn, move: Move) -> StepRe
   attempt = Trial(config.radios[link.id], move.to, config.policy)
   if attempt.move_link(move.needed_snr(config.policy)) is some(setback) {
     Log.line("link {link.name}: {setback.message}")
+    if setback is :no_answer | :too_weak { Board.avoid(link.id, move.to, Clock.monotonic()) }
+    settle(config, records, turn, move)
     return :not_kept
   }
 
   close(records, turn, move, :kept)
   :kept
+}
+
+// Tries to end the link's move, if one was left open.
+pub fn settle_open_move(config: Config, records: Records, link: Link) {
+  if Board.open_move(link.id) is none { return }
+  turn = turns.wait_for(link) else return
+  move = Board.open_move(link.id) else return  // It ended during the wait.
+  tasks.uncanceled(forever, () => settle(config, records, turn, move))
+}
+
+fn settle(config: Config, records: Records, turn: Turn, move: Move) {
+  ends = config.radios[turn.link.id]
+  var verdict = settlement.judge(move, ends.read_patiently())
+  if verdict is :follow_far_end {
+    Log.line("link {turn.link.name}: looking for the far end on {move.to}")
+    if Trial(ends, move.to, config.policy).follow_far_end() is some(setback) {
+      Log.line("link {turn.link.name}: {setback.message}")
+    }
+
+    verdict = settlement.judge(move, ends.read_patiently())
+  }
+
+  if verdict is :ended(outcome) { close(records, turn, move, outcome) }
 }
 
 // Until the outcome is saved, a restart would take the link to hold both channels, so it does.

@@ -11,6 +11,9 @@ import ./status { Reading, Status }
 // This keeps a sweep of the whole network from crowding its first link.
 pub const max_links_asked_at_once = 32
 
+// How often a call that matters is tried, since it may cross a poor link.
+pub const attempts = 3
+
 pub type Radio { api: web.Client }
 
 // A link's two radios. The keeper reaches `far` only through `near`.
@@ -35,6 +38,18 @@ pub fn Radio.trouble(self) -> LogLine? {
 pub fn Ends.read(self) -> Reading {
   (near, far) = tasks.all(() => @near.status(), () => @far.status())
   Reading { near, far }
+}
+
+// Like `read`, but asks again if an end is silent.
+pub fn Ends.read_patiently(self) -> Reading {
+  var reading = Reading { near: none, far: none }
+  for _ in 0..attempts {
+    latest = @read()
+    reading = Reading { near: latest.near else reading.near, far: latest.far else reading.far }
+    if reading.near is not none and reading.far is not none { break }
+  }
+
+  reading
 }
 
 // Returns the noise on each channel, at whichever end is louder. The ends scan one after the other,

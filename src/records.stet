@@ -6,7 +6,8 @@ import ./channel { Channel }
 import ./policy { Decibels, Policy }
 import ./turns { Turn }
 
-pub type Outcome = kept | reversed
+// A move is overridden if someone else puts the link on a third channel.
+pub type Outcome = kept | reversed | overridden
 
 pub data Move {
   id: Text,

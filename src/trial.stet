@@ -4,10 +4,9 @@ import tasks
 import uuid
 import ./channel { Channel }
 import ./policy { Policy }
-import ./radio { End, Ends }
+import ./radio { End, Ends, attempts }
 import ./status { Reading }
 
-const attempts = 3
 const samples_needed = 5
 
 pub type Trial { ends: read Ends, id: Text, to: Channel, policy: Policy, start: MonotonicTime }
@@ -58,6 +57,30 @@ pub fn Trial.move_link(self, needed_snr: Int) -> Setback? {
     @tune_near()
     @test(needed_snr)
     @confirm(:far)
+    @confirm(:near)
+  } catch setback {
+    _ = tasks.sleep(reversed_by - Clock.monotonic())
+    return setback
+  }
+
+  none
+}
+
+// Takes the near end alone to the new channel, and keeps it there if the far end answers. Like
+// `move_link`, it waits for the timer before it returns a setback.
+pub fn Trial.follow_far_end(self) -> Setback? {
+  claim before Ends.tune(_, end, change, channel) {
+    end is :near and channel == @to and Ends.arm(end: :near, change: change) returned true
+  }
+
+  claim before Ends.confirm(_, _, _) { both_ends_answered_on(@to) }
+
+  is_armed = @arm(:near)
+  reversed_by = Clock.monotonic() + @policy.surely_reversed_after()
+  {
+    if not is_armed { fail Setback.not_armed }
+    @tune_near()
+    @test(needed_snr: Int.min_value())  // Any signal is better than a stranded mast.
     @confirm(:near)
   } catch setback {
     _ = tasks.sleep(reversed_by - Clock.monotonic())

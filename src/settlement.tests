@@ -1,0 +1,124 @@
+// Moves that go wrong, on the simulated radios.
+import server/scenarios {
+  Peers, becomes_true, run_command, set_disk_fault, start_command, wait, write_file,
+}
+import ./field
+import ./scenes { history, with_keeper }
+
+with scenarios, Peers = field.valley()
+
+const the_move = "market 5200/20 > 5240/20 at 5 dB"
+
+test "a channel that is dead or weak in its test is left, and isn't the next one tried" {
+  with_keeper(policy: `{"poor_polls":2,"retry_seconds":60}`, () => {
+    Peers.jam("market")
+    noise = each(-50, -70)
+    Peers.links["market"].hidden_noise[5240] = noise
+    _ = start_command("run")
+    wait(8m)
+    expect history() == ["{the_move}: reversed", "market 5200/20 > 5260/20 at 5 dB: kept"]
+    expect Peers.channel_of("market") == 5260
+  })
+}
+
+test "if a neighbor's shift would make it poor, both links stay" {
+  with_keeper(() => {
+    for mhz in [5180, 5220, 5240, 5260] { Peers.links["hill"].noise[mhz] = -65 }
+    Peers.links["market"].hidden_noise[5240] = -74
+    _ = start_command("run")
+    wait(6m)
+    expect history() == ["market 5200/20 > 5240/20 to make room for hill: reversed"]
+  })
+}
+
+test "whichever order never arrives, both ends finish on one channel" {
+  with_keeper(() => {
+    (is_far, call) = (each(true, false), each("arm", "tune", "confirm"))
+    Peers.jam("market")
+    Peers.links["market"].end(is_far).ignores = [call]
+    _ = start_command("run")
+    wait(5m)
+    Peers.links["market"].end(is_far).ignores = []
+    wait(1m)
+
+    // Once the far end has confirmed there's no way back, so the near end has to follow.
+    (mhz, outcome) = if call == "confirm" and not is_far {
+      (5240, "kept")
+    } else {
+      (5200, "reversed")
+    }
+
+    expect Peers.channel_of("market") == mhz
+    expect history() == ["{the_move}: {outcome}"]
+    if call == "arm" or (call == "tune" and is_far) {
+      expect not Peers.events.any(event => event.ends_with("tune"))
+    }
+  })
+}
+
+test "a mast that goes dark in a move holds both channels until it's back" {
+  with_keeper(() => {
+    Peers.jam("market")
+    _ = start_command("run")
+    expect becomes_true(3m, () => Peers.events.has("market far tune"))
+    Peers.links["market"].far.is_powered = false
+    Peers.jam("school")
+    wait(6m)
+    expect history() == ["{the_move}: not settled", "school 5220/20 > 5260/20 at 5 dB: kept"]
+
+    Peers.links["market"].far.is_powered = true
+    wait(4m)
+    expect history()[0] == "{the_move}: reversed"
+  })
+}
+
+test "a keeper that is killed between the two confirmations rescues the mast when it restarts" {
+  with_keeper(() => {
+    Peers.jam("market")
+    Peers.links["market"].near.ignores = ["confirm"]
+    first = start_command("run")
+    expect becomes_true(3m, () => Peers.events.has("market far confirm"))
+    first.signal(:kill)
+    wait(each(1s, 5m))
+
+    Peers.links["market"].near.ignores = []
+    Peers.jam("hill")
+    _ = start_command("run")
+    wait(7m)
+    expect history() == ["{the_move}: kept", "hill 5180/20 > 5200/20 at 5 dB: kept"]
+    expect run_command("status").exit_code == 0
+  })
+}
+
+test "a move that a technician ends on a third channel is recorded as that" {
+  with_keeper(() => {
+    Peers.jam("market")
+    _ = start_command("run")
+    expect becomes_true(3m, () => Peers.events.has("market far tune"))
+    Peers.links["market"] = field.link_on("hill", 5260)
+    wait(4m)
+    expect history() == ["{the_move}: overridden"]
+  })
+}
+
+test "no radio is touched while the disk is full" {
+  with_keeper(() => {
+    Peers.jam("market")
+    keeper = start_command("run")
+    wait(1s)
+    set_disk_fault(:full)
+    wait(4m)
+    expect Peers.events.is_empty() and keeper.stderr().contains("can't be recorded")
+
+    set_disk_fault(:ok)
+    wait(2m)
+    expect Peers.channel_of("market") == 5240
+  })
+}
+
+test "the keeper doesn't start on a damaged record, which may hide a move" {
+  with_keeper(() => {
+    write_file("data/market.json", "\{")
+    expect run_command("run").exit_code == 1
+  })
+}
