@@ -129,6 +129,15 @@ fn scan(config: Config, link: Link) -> Bool {
 
 // Plans a move for a poor link, and takes the steps until one isn't kept.
 fn relieve(config: Config, records: Records, link: Link) -> StepResult {
+  for other in config.links {
+    if other.is_neighbor_of(link) and Board.assignment(other.id) is :unknown {
+      Log.line(
+        "link {link.name}: stays poor, but the channel of its neighbor {other.name} isn't known"
+      )
+      return :not_kept
+    }
+  }
+
   steps = Board.plan(link.id, Clock.monotonic()) else {
     Log.line("link {link.name}: stays poor, and no quieter channel can be had")
     return :not_kept

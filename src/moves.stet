@@ -5,6 +5,7 @@ import ./board { Board }
 import ./config { Config }
 import ./network { Link }
 import ./planner { Step }
+import ./preflight
 import ./records { Move, Outcome, Records }
 import ./settlement
 import ./trial { Trial }
@@ -21,7 +22,17 @@ pub fn take_step(
   makes_room_for: Text?,
 ) -> StepResult {
   turn = turns.wait_for(config.links[step.link]) else return :postponed
-  snr_before = config.radios[step.link].read().snr_on(step.from) else return :postponed
+  if preflight.before_move(config, turn.link, step.to) is some(objection) {
+    Log.line("link {turn.link.name}: not moving yet, since {objection}")
+    return :postponed
+  }
+
+  // The link may have gone down, been changed or recovered since the plan was made.
+  reading = config.radios[step.link].read_patiently()
+  snr_before = reading.snr_on(step.from) else return :postponed
+  has_recovered = makes_room_for is none and snr_before >= config.policy.poor_below
+  if reading.is_changing() or has_recovered { return :postponed }
+
   id = "{uuid.v4(Random.bytes(16))}"
   move = Move { id, began: Clock.now(), from: step.from, to: step.to, makes_room_for, snr_before }
   if not Board.begin(step.link, move) { return :postponed }
@@ -63,6 +74,10 @@ fn settle(config: Config, records: Records, turn: Turn, move: Move) {
   ends = config.radios[turn.link.id]
   var verdict = settlement.judge(move, ends.read_patiently())
   if verdict is :follow_far_end {
+    if preflight.before_rescue(config, turn.link, move.to) is some(objection) {
+      return Log.line("link {turn.link.name}: can't look for the far end yet, since {objection}")
+    }
+
     Log.line("link {turn.link.name}: looking for the far end on {move.to}")
     if Trial(ends, move.to, config.policy).follow_far_end() is some(setback) {
       Log.line("link {turn.link.name}: {setback.message}")

@@ -46,7 +46,7 @@ pub fn Ends.read_patiently(self) -> Reading {
   for _ in 0..attempts {
     latest = @read()
     reading = Reading { near: latest.near else reading.near, far: latest.far else reading.far }
-    if reading.near is not none and reading.far is not none { break }
+    if reading.is_complete() { break }
   }
 
   reading

@@ -12,6 +12,10 @@ pub data Status is Json {
 
 pub fn Status.is_changing(self) -> Bool { @change is not none or @channel != @saved }
 
+fn Status.overlaps(self, channel: Channel) -> Bool {
+  @channel.overlaps(channel) or @saved.overlaps(channel)
+}
+
 // The answers of a link's two ends. A radio that didn't answer has none.
 pub data Reading { near: Status?, far: Status? }
 
@@ -28,6 +32,16 @@ pub fn Reading.snr_on(self, channel: Channel) -> Decibels? {
 
 pub fn Reading.is_changing(self) -> Bool {
   (@near is some(near) and near.is_changing()) or (@far is some(far) and far.is_changing())
+}
+
+pub fn Reading.overlaps(self, channel: Channel) -> Bool {
+  (@near is some(near) and near.overlaps(channel)) or (@far is some(far) and far.overlaps(channel))
+}
+
+pub fn Reading.is_complete(self) -> Bool { @near is not none and @far is not none }
+
+pub fn Reading.has_lost_an_end_since(self, earlier: Reading) -> Bool {
+  (@near is none and earlier.near is not none) or (@far is none and earlier.far is not none)
 }
 
 pub type Condition = good | poor | changing | down | unreachable

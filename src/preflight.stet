@@ -1,0 +1,66 @@
+// Asks the radios around a link whether it's safe to retune it. Turns and reservations only know of
+// the keeper's own changes, and a technician may be making one too.
+import tasks
+import ./channel { Channel }
+import ./config { Config }
+import ./network { Link }
+import ./radio
+import ./status { Reading }
+
+pub type Objection =
+  | changing(link: Text)
+  | overlapping(link: Text)
+  | fell_silent(link: Text)
+  | stopping
+
+pub Objection is Shown {
+  fn text(self) -> LogLine {
+    match self {
+      :changing(link) => "link {link} is in the middle of a change"
+      :overlapping(link) => "link {link} is on an overlapping channel"
+      :fell_silent(link) => "a radio of link {link} has just stopped answering"
+      :stopping => "the keeper is stopping"
+    }
+  }
+}
+
+// A radio may be silent because it's in the middle of a change. So it's taken to be dark only if
+// it's still silent when any reversal would have brought it back.
+pub fn before_move(config: Config, link: Link, to: Channel) -> Objection? {
+  first = ask_around(config, link)
+  if objection(link, to, first) is some(found) { return found }
+  if first.all(answer => answer.reading.is_complete()) { return none }
+
+  if tasks.sleep(config.policy.surely_reversed_after()) is not :woke { return :stopping }
+  second = ask_around(config, link)
+  for i, now in second {
+    if now.reading.has_lost_an_end_since(first[i].reading) { return :fell_silent(now.link.name) }
+  }
+
+  objection(link, to, second)
+}
+
+// Silence holds up no rescue, since everything beyond a stranded mast is silent.
+pub fn before_rescue(config: Config, link: Link, to: Channel) -> Objection? {
+  objection(link, to, ask_around(config, link))
+}
+
+data Answer { link: Link, reading: Reading }
+
+fn ask_around(config: Config, link: Link) -> List<Answer> {
+  around = config.links.filter(
+    other => other.id != link.id and (other.shares_chain_with(link) or other.is_neighbor_of(link))
+  )
+  tasks.map(around, max_tasks: radio.max_links_asked_at_once, other => {
+    Answer { link: other, reading: config.radios[other.id].read_patiently() }
+  })
+}
+
+fn objection(link: Link, to: Channel, answers: [Answer]) -> Objection? {
+  for Answer { link: other, reading } in answers {
+    if other.shares_chain_with(link) and reading.is_changing() { return :changing(other.name) }
+    if other.is_neighbor_of(link) and reading.overlaps(to) { return :overlapping(other.name) }
+  }
+
+  none
+}

@@ -1,0 +1,96 @@
+// The keeper beside technicians and power cuts, on the simulated radios.
+import server/scenarios { Peers, becomes_true, start_command, wait }
+import ./field
+import ./scenes { history, with_keeper }
+
+with scenarios, Peers = field.valley()
+
+test "a link waits for a technician's change on its chain" {
+  with_keeper(() => {
+    busy = each("hill", "market", "clinic")
+    keeper = start_command("run")
+    wait(1m)
+    Peers.jam("market")
+    wait(20s)
+    Peers.arm_by_hand(busy, 3m)
+    wait(170s)
+    expect Peers.events.is_empty()
+    expect keeper.stderr().contains("link {busy}: changing")
+
+    wait(2m)
+    expect Peers.channel_of("market") == 5240
+  })
+}
+
+test "a channel that a technician is trying on a neighbor isn't taken" {
+  with_keeper(() => {
+    Peers.jam("market")
+    keeper = start_command("run")
+    wait(1m)
+    Peers.arm_by_hand("school", 1h)
+    Peers.links["school"].near.mhz = 5240
+    Peers.links["school"].far.mhz = 5240
+    wait(2m)
+    expect keeper.stderr().contains("link school is on an overlapping channel")
+
+    Peers.links["school"] = field.link_on("hill", 5240)
+    wait(2m)
+    expect history() == ["market 5200/20 > 5220/20 at 5 dB: kept"]
+  })
+}
+
+test "a dark mast beyond a link only delays its move" {
+  with_keeper(() => {
+    Peers.jam("hill")
+    Peers.links["clinic"].far.is_powered = false
+    _ = start_command("run")
+    wait(4m)
+    expect Peers.events.is_empty()
+    wait(2m)
+    expect Peers.channel_of("hill") == 5240
+  })
+}
+
+test "a move is called off if the link recovers, or another mast goes dark, while it waits" {
+  with_keeper(() => {
+    Peers.jam("hill")
+    Peers.links["clinic"].far.is_powered = false
+    _ = start_command("run")
+    wait(3m)
+    if each(true, false) {
+      Peers.links["hill"].noise = Map()
+    } else {
+      Peers.links["school"].far.is_powered = false
+    }
+
+    wait(3m)
+    expect Peers.events.is_empty()
+  })
+}
+
+test "a neighbor whose channel has never been seen stops a move, and the log says so" {
+  with_keeper(() => {
+    Peers.jam("market")
+    Peers.links["school"].near.is_powered = false
+    keeper = start_command("run")
+    wait(5m)
+    expect Peers.events.is_empty()
+    expect keeper.stderr().contains("the channel of its neighbor school isn't known")
+  })
+}
+
+test "a rescue waits for a technician's change too" {
+  with_keeper(() => {
+    Peers.jam("market")
+    Peers.links["market"].near.ignores = ["confirm"]
+    _ = start_command("run")
+    expect becomes_true(3m, () => Peers.events.has("market far confirm"))
+    Peers.arm_by_hand("hill", 4m)
+    wait(230s)
+    expect Peers.events.last() == "market far confirm"
+
+    Peers.links["market"].near.ignores = []
+    wait(2m)
+    expect Peers.channel_of("market") == 5240
+  })
+}
