@@ -6,8 +6,16 @@ import settings
 import sockets
 import ./config { Config, ConfigFile }
 import ./keeper
+import ./moves
+import ./radio { Ends }
 import ./records { Records }
 import ./report
+import ./trial { Trial }
+
+// The functions that hold the claims about a change are the only ways to make one.
+claim never uses Ends.tune except [Trial.move_link, Trial.follow_far_end]
+claim never uses Ends.confirm except [Trial.move_link, Trial.follow_far_end]
+claim never uses Trial.move_link except [moves.take_step]
 
 // Moves a network's radio links away from interference.
 data Options {

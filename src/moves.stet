@@ -21,6 +21,15 @@ pub fn take_step(
   step: Step,
   makes_room_for: Text?,
 ) -> StepResult {
+  // A channel is tried only in a turn, and once it has been cleared, reserved and recorded.
+  claim before Trial.move_link(attempt, _) {
+    attempt.to == step.to
+      and (any turns.wait_for(link) returned some(_) { link == config.links[step.link] })
+      and preflight.before_move(to: step.to) returned none
+      and (any Board.begin(link, move) returned true { link == step.link and move.to == step.to })
+      and (any Records.save(_, _, move) returned _ { move.to == step.to and move.outcome is none })
+  }
+
   turn = turns.wait_for(config.links[step.link]) else return :postponed
   if preflight.before_move(config, turn.link, step.to) is some(objection) {
     Log.line("link {turn.link.name}: not moving yet, since {objection}")

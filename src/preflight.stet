@@ -57,6 +57,15 @@ fn ask_around(config: Config, link: Link) -> List<Answer> {
 }
 
 fn objection(link: Link, to: Channel, answers: [Answer]) -> Objection? {
+  // A radio beyond the link that says it's armed is never passed over.
+  claim if result is none {
+    every answer in answers {
+      if answer.link.upstream.has(link.id) {
+        answer.reading.near?.change is none and answer.reading.far?.change is none
+      }
+    }
+  }
+
   for Answer { link: other, reading } in answers {
     if other.shares_chain_with(link) and reading.is_changing() { return :changing(other.name) }
     if other.is_neighbor_of(link) and reading.overlaps(to) { return :overlapping(other.name) }

@@ -9,7 +9,13 @@ import ./status { Reading }
 
 const samples_needed = 5
 
-pub type Trial { ends: read Ends, id: Text, to: Channel, policy: Policy, start: MonotonicTime }
+pub type Trial {
+  ends: read Ends,
+  id: Text,
+  pub readonly to: Channel,
+  policy: Policy,
+  start: MonotonicTime,
+}
 
 pub fn Trial.new(ends: Ends, to: Channel, policy: Policy) -> Trial {
   Trial { ends, id: "{uuid.v4(Random.bytes(16))}", to, policy, start: Clock.monotonic() }
