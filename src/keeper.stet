@@ -33,12 +33,14 @@ pub fn run(config: Config, records: Records) {
 // date may have jumped since then, so it counts the whole time again.
 fn recover(config: Config, records: Records) {
   var interrupted = List<Link>()
-  for link in config.links {
-    if records.moves(link.name).last() is some(move) and move.outcome is none {
-      Log.line("link {link.name}: waiting out an interrupted move to {move.to}")
-      Board.resume(link.id, move)
-      interrupted.push(link)
-    }
+  for (name, move) in records.open_moves() {
+    link = config.links.first_where(candidate => candidate.name == name) else fail error.other(
+      "link {name} has a move to settle: put it back in the network, or remove its record"
+    )
+
+    Log.line("link {name}: waiting out an interrupted move to {move.to}")
+    Board.resume(link.id, move)
+    interrupted.push(link)
   }
 
   if not interrupted.is_empty() and tasks.sleep(config.policy.surely_reversed_after()) is :woke {

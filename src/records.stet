@@ -38,7 +38,24 @@ pub Damaged is Shown {
 
 pub data Records { folder: Path }
 
-fn Records.path(self, link: Str) -> Path { "{@folder}/{link}.json" }
+// A plain .json would mistake network.json for a record, if it's in the same folder.
+const suffix = ".moves.json"
+
+fn Records.path(self, link: Str) -> Path {
+  file: Text = link + suffix
+  "{@folder}/{file}"
+}
+
+// Returns the name and the move of each link whose last move has no outcome.
+pub fn Records.open_moves(self) -> List<(Text, Move)> {
+  var found = List<(Text, Move)>()
+  for file in io.list_names(@folder) {
+    link = file.strip_suffix(suffix) else continue
+    if @moves(link).last() is some(move) and move.outcome is none { found.push((link, move)) }
+  }
+
+  found
+}
 
 // Returns the link's moves, oldest first.
 pub fn Records.moves(self, link: Str) -> List<Move> {

@@ -45,14 +45,14 @@ test "history lists every link's moves in order, and doesn't hide a damaged reco
   with_keeper(() => {
     expect run_command("history") == CommandResult {}
 
-    write_file("data/hill.json", record(11, ""))
-    write_file("data/market.json", record(10, `,"makes_room_for":"hill","outcome":"kept"`))
+    write_file("data/hill.moves.json", record(11, ""))
+    write_file("data/market.moves.json", record(10, `,"makes_room_for":"hill","outcome":"kept"`))
     expect run_command("history").stdout.lines() == [
       "2027-01-01T10:00:00.000Z market 5180/20 > 5200/20 to make room for hill: kept",
       "2027-01-01T11:00:00.000Z hill 5180/20 > 5200/20 at 5 dB: not settled",
     ]
 
-    write_file("data/hill.json", "")
+    write_file("data/hill.moves.json", "")
     refusal = run_command("history")
     expect refusal.exit_code == 1 and refusal.stderr.contains("the record of hill is damaged")
   })

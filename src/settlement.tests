@@ -118,7 +118,22 @@ test "no radio is touched while the disk is full" {
 
 test "the keeper doesn't start on a damaged record, which may hide a move" {
   with_keeper(() => {
-    write_file("data/market.json", "\{")
+    write_file("data/market.moves.json", "\{")
     expect run_command("run").exit_code == 1
+  })
+}
+
+test "renaming a link doesn't lose its interrupted move" {
+  with_keeper(() => {
+    Peers.jam("market")
+    keeper = start_command("run")
+    expect becomes_true(3m, () => Peers.events.has("market far tune"))
+    keeper.signal(:kill)
+    wait(1s)
+
+    description = field.describe(field.valley_links(), `{}`)
+    write_file("network.json", description.replace(`"name":"market"`, `"name":"soko"`))
+    refusal = run_command("run")
+    expect refusal.exit_code == 1 and refusal.stderr.contains("market has a move to settle")
   })
 }
