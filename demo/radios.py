@@ -78,6 +78,10 @@ class Network(ThreadingHTTPServer):
             self.radios.update({radio.url.path: radio for radio in (link.near, link.far)})
         super().__init__(("127.0.0.1", link.near.url.port), Handler)
 
+    def handle_error(self, request, address):
+        if not isinstance(sys.exc_info()[1], ConnectionError):  # The keeper may give up on a call.
+            super().handle_error(request, address)
+
     def reaches(self, mast):
         while link := self.way_in.get(mast):
             if not link.is_up():

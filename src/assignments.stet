@@ -66,6 +66,15 @@ pub fn Assignments.resume(edit self, link: LinkId, from: Channel, to: Channel) {
   @held[link] = :moving(from, to)
 }
 
+pub fn Assignments.can_reserve(self, link: LinkId, from: Channel, to: Channel) -> Bool {
+  if @held[link] != :on(from) { return false }
+  for other, assignment in @held {
+    if @links[other].is_neighbor_of(@links[link]) and assignment.blocks(to) { return false }
+  }
+
+  true
+}
+
 // Gives the link `to` as well as `from`, unless it has left `from` or a neighbor is in the way.
 pub fn Assignments.reserve(edit self, link: LinkId, from: Channel, to: Channel) -> Bool {
   require link < @held.size
@@ -76,11 +85,7 @@ pub fn Assignments.reserve(edit self, link: LinkId, from: Channel, to: Channel) 
 
   claim @held[link] == if result { :moving(from, to) } else { (old @held)[link] }
 
-  if @held[link] != :on(from) { return false }
-  for other, assignment in @held {
-    if @links[other].is_neighbor_of(@links[link]) and assignment.blocks(to) { return false }
-  }
-
+  if not @can_reserve(link, from, to) { return false }
   @held[link] = :moving(from, to)
   true
 }

@@ -29,3 +29,10 @@ test "a link that has never answered blocks its neighbors, and nobody else" {
   expect not all.reserve(market, at(5200), at(5260))
   expect all.reserve(clinic, at(5180), at(5260))
 }
+
+test "a step goes stale if its link has left, or a neighbor has taken the channel" {
+  var all = known_valley()
+  expect all.can_reserve(market, at(5200), at(5240))
+  all.observe(each(market, school), at(5240))
+  expect not all.can_reserve(market, at(5200), at(5240))
+}

@@ -16,6 +16,7 @@ pub shared port Board = Knowledge {
   add_scan,
   avoid,
   plan,
+  can_take,
   begin,
   resume,
   open_move,
@@ -63,6 +64,10 @@ pub fn Knowledge.plan(self, poor: LinkId, now: MonotonicTime) -> List<Step>? {
   }
 
   planner.plan(poor, @assignments, outlooks, @policy)
+}
+
+pub fn Knowledge.can_take(self, step: Step) -> Bool {
+  @assignments.can_reserve(step.link, step.from, step.to)
 }
 
 // Returns false if the move's channel is no longer free.

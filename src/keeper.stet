@@ -2,11 +2,13 @@
 // on while the link waits for its turn.
 import error
 import io
+import semaphore { Semaphore }
 import tasks
 import ./board { Board, Knowledge }
 import ./config { Config }
 import ./moves { StepResult }
 import ./network { Link }
+import ./preflight { Sweeps }
 import ./records { Records }
 import ./status { Condition }
 import ./turns { Line, Turns }
@@ -18,7 +20,9 @@ pub fn run(config: Config, records: Records) {
     fail error.other("another keeper is using {records.folder.display()}")
   }
 
-  with Board = Knowledge(config.links, config.policy), Turns = Line() {
+  with Board = Knowledge(config.links, config.policy),
+      Turns = Line(),
+      Sweeps = Semaphore(preflight.max_sweeps) {
     _ = tasks.all(
       () => {
         recover(config, records)

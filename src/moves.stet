@@ -31,6 +31,7 @@ pub fn take_step(
   }
 
   turn = turns.wait_for(config.links[step.link]) else return :postponed
+  if not Board.can_take(step) { return :postponed }  // A neighbor got there first.
   if preflight.before_move(config, turn.link, step.to) is some(objection) {
     Log.line("link {turn.link.name}: not moving yet, since {objection}")
     return :postponed

@@ -1,5 +1,6 @@
 // Asks the radios around a link whether it's safe to retune it. Turns and reservations only know of
 // the keeper's own changes, and a technician may be making one too.
+import semaphore
 import tasks
 import ./channel { Channel }
 import ./config { Config }
@@ -27,12 +28,12 @@ pub Objection is Shown {
 // A radio may be silent because it's in the middle of a change. So it's taken to be dark only if
 // it's still silent when any reversal would have brought it back.
 pub fn before_move(config: Config, link: Link, to: Channel) -> Objection? {
-  first = ask_around(config, link)
+  first = ask_around_politely(config, link) else return :stopping
   if objection(link, to, first) is some(found) { return found }
   if first.all(answer => answer.reading.is_complete()) { return none }
 
   if tasks.sleep(config.policy.surely_reversed_after()) is not :woke { return :stopping }
-  second = ask_around(config, link)
+  second = ask_around_politely(config, link) else return :stopping
   for i, now in second {
     if now.reading.has_lost_an_end_since(first[i].reading) { return :fell_silent(now.link.name) }
   }
@@ -46,6 +47,16 @@ pub fn before_rescue(config: Config, link: Link, to: Channel) -> Objection? {
 }
 
 data Answer { link: Link, reading: Reading }
+
+// If many branches asked at once, their calls would crowd out those of the moves under way.
+pub shared port Sweeps = semaphore.Semaphore
+
+pub const max_sweeps = 2
+
+// Returns none if the task is canceled while it waits.
+fn ask_around_politely(config: Config, link: Link) -> List<Answer>? {
+  semaphore.with_permit(Sweeps, () => ask_around(config, link)) catch _ { none }
+}
 
 fn ask_around(config: Config, link: Link) -> List<Answer> {
   around = config.links.filter(
