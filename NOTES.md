@@ -1,16 +1,42 @@
 # Notes
 
 ## Open questions
-- **Which radios are these?** SPEC.md names no make and no protocol. The keeper speaks a small HTTP
-  protocol of its own, so real radios need an agent that speaks it, or another src/radio.stet.
+- **Which radios are these?** SPEC.md names no make and no protocol. The keeper speaks one of its
+  own (PROTOCOL.md), so real radios need an agent that speaks it, or another src/radio.stet.
 - **Should a dark mast hold up the links that lead to it?** Nobody can ask a silent radio whether
-  it's in the middle of a change. The keeper waits for as long as a reversal takes, and then goes
-  ahead, so that one village's power cut doesn't leave all the others on a bad link.
+  it's in the middle of a change. The keeper waits for as long as its own reversals take, and then
+  goes ahead, so that one village's power cut doesn't leave all the others on a bad link. That would
+  miss a technician's change with a longer timer, if all of its radios were silent throughout.
 
 ## Rules that must always hold
 1. A change becomes permanent only after both ends answer on the new channel.
 2. Links on one mast are never assigned overlapping channels, even if a change is reversed.
 3. No link is changed while a radio beyond it is in the middle of its own change.
-4. No radio is retuned unless the reversals at both ends are armed, and the far end goes first.
-5. No mast stays stranded by a move, whichever message is lost and whenever the keeper dies.
+4. No radio is retuned unless its reversal is armed, and the far end goes first.
+5. No mast stays stranded by a move, whichever message is lost and whenever the keeper is restarted.
 6. Every move is recorded once, and the record says truly whether it was kept.
+
+## Other rules
+- Channels whose edges only touch don't overlap. For a guard band, space the frequencies out.
+- A link that is wholly down isn't moved, since its far end can't be told.
+- A link isn't scanned or changed while the keeper is working on any other link of its chain.
+- A neighbor is shifted only if no free channel would do as much: cure the link, or else help it.
+- A shifted neighbor goes to a free channel, and never shifts a third link or swaps places.
+- A move is kept if five readings on the new channel are all good. Short of good, a poor link has to
+  gain `min_gain_db`, and a neighbor mustn't lose anything.
+- A neighbor stays where it was shifted to, even if the move that it made room for fails.
+- A failed test waits for the reversal, so the link may be down for `reversal_seconds`.
+- A move whose outcome is unknown is "not settled". Its link holds both channels, and the near end
+  keeps trying each until the far end answers.
+- A move that ends on its old channel is "reversed", even if it never got as far as a retuning. One
+  that someone else ends on a third channel is "overridden".
+- A channel that was set by hand is taken as it is. If it overlaps a neighbor's and the link is
+  poor, any free channel is worth a try.
+- A link doesn't move until each neighbor's near radio has answered since the keeper started.
+- No move starts while it can't be recorded.
+- After a restart with an unsettled move, nothing is scanned or changed for 1.25 reversal times.
+- The keeper doesn't start on a damaged record, on an unsettled move of a link that is no longer
+  described, or while another keeper uses the same folder.
+- Polls, scans and avoided channels are forgotten at a restart.
+- `history` lists only the links that are described now.
+- A name is 1 to 100 small letters, digits and dashes, since a link's is also its file's.
