@@ -12,7 +12,8 @@
 1. A change becomes permanent only after both ends answer on the new channel.
 2. Links on one mast are never assigned overlapping channels, even if a change is reversed.
 3. No link is changed while a radio beyond it is in the middle of its own change.
-4. No radio is retuned unless its reversal is armed, and the far end goes first.
+4. No link is moved unless the reversals at both ends are armed, and the far end goes first. A
+   rescue retunes only the near end, under its own reversal.
 5. No mast stays stranded by a move, whichever message is lost and whenever the keeper is restarted.
 6. Every move is recorded once, and the record says truly whether it was kept.
 

@@ -72,6 +72,10 @@ pub fn Knowledge.can_take(self, step: Step) -> Bool {
 
 // Returns false if the move's channel is no longer free.
 pub fn Knowledge.begin(edit self, link: LinkId, move: Move) -> Bool {
+  claim if result {
+    Assignments.reserve(link: link, from: move.from, to: move.to) returned true
+  }
+
   if not @assignments.reserve(link, move.from, move.to) { return false }
   @open_moves[link] = move
   true
