@@ -7,6 +7,9 @@
   it's in the middle of a change. The keeper waits for as long as its own reversals take, and then
   goes ahead, so that one village's power cut doesn't leave all the others on a bad link. That would
   miss a technician's change with a longer timer, if all of its radios were silent throughout.
+- **How long may a stop wait for a mast?** A stranded mast looks just like one that has lost its
+  power, which may be dark for days. So a stop gives up after five reversal times, names the links
+  and exits with 1. Rule 5 then depends on someone starting the keeper again.
 
 ## Rules that must always hold
 1. A change becomes permanent only after both ends answer on the new channel.
@@ -15,6 +18,7 @@
 4. No link is moved unless the reversals at both ends are armed, and the far end goes first. A
    rescue retunes only the near end, under its own reversal.
 5. No mast stays stranded by a move, whichever message is lost and whenever the keeper is restarted.
+   A stop never reports success while a move is open.
 6. Every move is recorded once, and the record says truly whether it was kept.
 
 ## Other rules

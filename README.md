@@ -27,12 +27,17 @@ The history has a time, and then:
 
 | Command | What it does |
 |-|-|
-| `run` | Keeps the links until it's stopped, and logs to standard error. Ctrl-C or SIGTERM lets the moves under way finish. Have it restarted if it dies, since a move that was cut short may need it. |
+| `run` | Keeps the links until it's stopped, and logs to standard error. Have it restarted if it dies, since a move that was cut short may need it. |
 | `check` | Checks the network's description, and calls no radio. |
 | `status` | Asks every link how it is. Exits with 1 unless all are good. |
 | `history` | Lists the moves that are recorded in `--data`, which is `data` by default. |
 
 A mistake in the command line or the description exits with 2, and any other failure with 1.
+
+Ctrl-C, SIGTERM or SIGHUP lets the moves under way finish. If one is then not settled, the keeper
+goes on starting rescues for five reversal times. If that fails too, it names the links and exits
+with 1: a mast may be stranded until it runs again. So a stop can take about 20 minutes at the
+default `reversal_seconds`, and a service manager should allow for that. A second Ctrl-C kills it.
 
 ## Describing a network
 

@@ -1,7 +1,7 @@
 // The keeper under lost and late calls, kills, power cuts and a failing disk. The simulated radios
 // check the rules at every call, and these tests check how it all ends.
 import random
-import server/scenarios { HostProcess, Peers, set_peer, start_command, wait }
+import server/scenarios { HostProcess, Peers, becomes_true, set_peer, start_command, wait }
 import ./field { FakeLink, Field, link_on }
 import ./scenes { history, with_keeper }
 
@@ -77,5 +77,29 @@ test "many calls may go wrong, across several kills" {
 
     set_peer("air", :ok)
     expect_recovery(start_command("run"))
+  })
+}
+
+test "a stop amid faults reports success just if it leaves every link whole and recorded" {
+  set_time_limit(120s)
+  with_keeper(crowded_chain(), impatient, () => {
+    keeper = start_command("run")
+    (name, order) = (each("market", "hill"), each("far tune", "near tune", "far confirm"))
+    Peers.links[name].near.ignores = ["confirm"]  // The move mustn't end before the signal.
+    expect becomes_true(5m, () => Peers.events.has("{name} {order}"))
+    Peers.links[name].near.ignores = []
+    set_peer("air", :flaky(each(30, 60, 80, 100)))
+    keeper.signal(:term)
+
+    exit_code = keeper.wait_for_exit(20m)
+    is_settled = history().all(line => not line.ends_with("not settled"))
+    expect exit_code == if is_settled { 0 } else { 1 }
+    if is_settled {
+      expect Peers.channel_of("hill") == if kept_moves("hill") == 1 { 5200 } else { 5180 }
+      expect Peers.channel_of("market") == if kept_moves("market") == 1 { 5220 } else { 5200 }
+    }
+
+    set_peer("air", :ok)
+    expect_recovery(keeper)
   })
 }

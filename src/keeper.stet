@@ -13,8 +13,9 @@ import ./records { Records }
 import ./status { Condition }
 import ./turns { Line, Turns }
 
-// Runs until it's canceled.
-pub fn run(config: Config, records: Records) {
+// Runs until it's canceled. It then settles the open moves, and returns the links that still have
+// one.
+pub fn run(config: Config, records: Records) -> List<Link> {
   io.make_folders(records.folder)
   _lock = io.lock("{records.folder}/lock", 0s) catch io.Error { reason: :busy, .. } {
     fail error.other("another keeper is using {records.folder.display()}")
@@ -23,20 +24,32 @@ pub fn run(config: Config, records: Records) {
   with Board = Knowledge(config.links, config.policy),
       Turns = Line(),
       Sweeps = Semaphore(preflight.max_sweeps) {
+    resume_open_moves(config, records)
     _ = tasks.all(
       () => {
         recover(config, records)
         for_every_link(config, link => look_after(config, records, link))
       },
-      () => for_every_link(config, link => poll(config, link)),
+      () => {
+        for_every_link(config, link => poll(config, link))
+
+        // The polls end at once, so this is said even if whoever stops us loses patience.
+        for link in unsettled(config) {
+          Log.line("link {link.name}: settling its move before the keeper stops")
+        }
+      },
     )
+
+    wind_down(config, records)
+    unsettled(config)
   }
 }
 
-// An earlier run may have died with reversals armed, so nothing starts until they've run out. The
-// date may have jumped since then, so it counts the whole time again.
-fn recover(config: Config, records: Records) {
-  var interrupted = List<Link>()
+fn unsettled(config: Config) -> List<Link> {
+  config.links.filter(link => Board.open_move(link.id) is not none)
+}
+
+fn resume_open_moves(config: Config, records: Records) {
   for (name, move) in records.open_moves() {
     link = config.links.first_where(candidate => candidate.name == name) else fail error.other(
       "link {name} has a move to settle: put it back in the network, or remove its record"
@@ -44,11 +57,31 @@ fn recover(config: Config, records: Records) {
 
     Log.line("link {name}: waiting out an interrupted move to {move.to}")
     Board.resume(link.id, move)
-    interrupted.push(link)
   }
+}
 
-  if not interrupted.is_empty() and tasks.sleep(config.policy.surely_reversed_after()) is :woke {
-    tasks.map(interrupted, link => moves.settle_open_move(config, records, link))
+// An earlier run may have died with reversals armed, so nothing starts until they've run out, not
+// even a stop's rescues. The date may have jumped since then, so it counts the whole time again.
+fn recover(config: Config, records: Records) {
+  interrupted = unsettled(config)
+  if interrupted.is_empty() { return }
+  _ = tasks.uncanceled(forever, () => tasks.sleep(config.policy.surely_reversed_after()))
+  tasks.map(interrupted, link => moves.settle_open_move(config, records, link))
+}
+
+// Only a running keeper can rescue a mast. But one that has lost its power looks stranded too, and
+// mustn't keep the keeper from ever stopping.
+fn wind_down(config: Config, records: Records) {
+  tasks.uncanceled(config.policy.settle_at_stop_within(), () => {
+    tasks.map(unsettled(config), link => keep_settling(config, records, link))
+  })
+}
+
+fn keep_settling(config: Config, records: Records, link: Link) {
+  loop {
+    moves.settle_open_move(config, records, link)
+    if Board.open_move(link.id) is none { return }
+    if tasks.sleep(config.policy.pause_between_rescues()) is not :woke { return }
   }
 }
 

@@ -39,8 +39,13 @@ fn load_config() -> Config {
 }
 
 fn run_until_stopped(config: Config, records: Records) -> u8 {
-  _ = sockets.until_signal([:int, :term, :hup], forever, () => keeper.run(config, records))
-  0
+  (unsettled, _) =
+    sockets.until_signal([:int, :term, :hup], forever, () => keeper.run(config, records))
+  for link in unsettled {
+    Log.line("link {link.name}: its move isn't settled, so it may be stranded until the next run")
+  }
+
+  if unsettled.is_empty() { 0 } else { 1 }
 }
 
 fn perform(command: Command, config: Config, records: Records) -> u8 {
