@@ -38,7 +38,7 @@
 - A channel that was set by hand is taken as it is. If it overlaps a neighbor's and the link is
   poor, any free channel is worth a try.
 - A link doesn't move until each neighbor's near radio has answered since the keeper started.
-- No move starts while it can't be recorded.
+- No move starts while it can't be recorded. A rescue doesn't wait for the disk.
 - After a restart with an unsettled move, nothing is scanned or changed for 1.25 reversal times.
 - The keeper doesn't start on a damaged record, on an unsettled move of a link that is no longer
   described, or while another keeper uses the same folder.

@@ -20,6 +20,8 @@ pub shared port Board = Knowledge {
   begin,
   resume,
   open_move,
+  call_off,
+  is_called_off,
   finish,
 }
 
@@ -28,6 +30,7 @@ pub type Knowledge {
   assignments: Assignments,
   healths: List<Health>,
   open_moves: Map<LinkId, Move> = Map(),
+  called_off: Set<LinkId> = Set(),
 }
 
 pub fn Knowledge.new(links: List<Link>, policy: Policy) -> Knowledge {
@@ -88,7 +91,13 @@ pub fn Knowledge.resume(edit self, link: LinkId, move: Move) {
 
 pub fn Knowledge.open_move(self, link: LinkId) -> Move? { @open_moves.get(link) }
 
+// Notes that the link's open move has touched no radio, and never will.
+pub fn Knowledge.call_off(edit self, link: LinkId) { @called_off.add(link) }
+
+pub fn Knowledge.is_called_off(self, link: LinkId) -> Bool { @called_off.has(link) }
+
 pub fn Knowledge.finish(edit self, link: LinkId, outcome: Outcome) {
   @assignments.finish(link, was_kept: outcome is :kept)
   @open_moves.swap_remove(link)
+  @called_off.swap_remove(link)
 }

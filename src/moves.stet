@@ -55,6 +55,7 @@ fn carry_out(config: Config, records: Records, turn: Turn, move: Move) -> StepRe
   link = turn.link
   records.save(turn, move) catch e {
     // The move stays open, since a save that fails may still have reached the disk.
+    Board.call_off(link.id)
     Log.line("link {link.name}: not moving, since the move can't be recorded: {e}")
     return :postponed
   }
@@ -83,7 +84,7 @@ pub fn settle_open_move(config: Config, records: Records, link: Link) {
 fn settle(config: Config, records: Records, turn: Turn, move: Move) {
   ends = config.radios[turn.link.id]
   var verdict = settlement.judge(move, ends.read_patiently())
-  if verdict is :follow_far_end {
+  if verdict is :follow_far_end and not Board.is_called_off(turn.link.id) {
     if preflight.before_rescue(config, turn.link, move.to) is some(objection) {
       return Log.line("link {turn.link.name}: can't look for the far end yet, since {objection}")
     }

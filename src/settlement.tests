@@ -116,6 +116,43 @@ test "no radio is touched while the disk is full" {
   })
 }
 
+test "a move that couldn't be recorded gets no rescue, but the link's next move does" {
+  with_keeper(() => {
+    Peers.jam("market")
+    keeper = start_command("run")
+    wait(1s)
+    set_disk_fault(:full)
+    expect becomes_true(4m, () => keeper.stderr().contains("can't be recorded"))
+    Peers.links["market"].far.is_powered = false
+    wait(3m)
+    expect Peers.events.is_empty()
+
+    set_disk_fault(:ok)
+    Peers.links["market"].far.is_powered = true
+    Peers.links["market"].near.ignores = ["confirm"]
+    expect becomes_true(8m, () => Peers.events.count(event => event == "market near tune") == 2)
+  })
+}
+
+test "a full disk holds up no rescue, and the outcome is recorded once there's room" {
+  with_keeper(() => {
+    Peers.jam("market")
+    Peers.links["market"].near.ignores = ["confirm"]
+    _ = start_command("run")
+    expect becomes_true(3m, () => Peers.events.has("market far confirm"))
+    set_disk_fault(:full)
+    wait(2m)
+    Peers.links["market"].near.ignores = []
+    wait(3m)
+    expect Peers.channel_of("market") == 5240
+    expect history() == ["{the_move}: not settled"]
+
+    set_disk_fault(:ok)
+    wait(1m)
+    expect history() == ["{the_move}: kept"]
+  })
+}
+
 test "the keeper doesn't start on a damaged record, which may hide a move" {
   with_keeper(() => {
     write_file("data/market.moves.json", "\{")
