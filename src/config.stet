@@ -34,7 +34,13 @@ fn is_name(text: Str) -> Bool {
 }
 
 // `links` and `radios` are both indexed by LinkId.
-pub data Config { links: List<Link>, radios: List<Ends>, policy: Policy }
+pub type Config {
+  pub readonly links: List<Link>,
+  pub readonly radios: List<Ends>,
+  pub readonly policy: Policy,
+}
+  claim @radios.size == @links.size
+  claim network.are_placed(@links)
 
 pub fn Config.from_file(file: ConfigFile) -> Config {
   if file.links.is_empty() { fail error.other("there are no links") }

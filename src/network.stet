@@ -43,10 +43,38 @@ pub NotATree is Shown {
   }
 }
 
+// Each link's id is its position, and its `upstream` goes on from that of the link before it.
+pub spec fn are_placed(links: [Link]) -> Bool {
+  every id, link in links {
+    link.id == id and every nearer in links {
+      if nearer.far_mast == link.near_mast { link.upstream == nearer.upstream + [nearer.id] }
+    }
+  }
+}
+
+// Whatever can be reached by going outward from a link is known to be beyond it, however far.
+pub proof fn nothing_beyond_is_missed(links: [Link], chain: [LinkId]) {
+  require are_placed(links), chain.size >= 2, every id in chain { id < links.size }
+  require every i in 1..chain.size { links[chain[i - 1]].far_mast == links[chain[i]].near_mast }
+  claim links[chain[chain.size - 1]].upstream.has(links[chain[0]].id)
+
+  if chain.size > 2 { nothing_beyond_is_missed(links, chain[..chain.size - 1]) }
+}
+
 // Places each span in the tree whose root is the mast `home`. The spans may come in any order.
 pub fn build(home: Str, spans: [Span]) -> List<Link> {
+  claim if succeeds { result.size == spans.size and are_placed(result) }
+  claim if succeeds {
+    every id, link in result { is_link_for(link, id, home, spans) }
+  }
+
   var names = Set<Text>(), way_in = Map<Text, LinkId>()
   for id, span in spans {
+    invariant lists_ways_in(way_in, spans)
+    invariant every i in 0..id {
+      spans[i].far_mast != home and way_in.get(spans[i].far_mast) == i
+    }
+
     if not names.add(span.name) { fail NotATree.repeated_name(span.name) }
     if span.far_mast == home or way_in.has(span.far_mast) { fail NotATree.second_way_in(span.name) }
     way_in[span.far_mast] = id
@@ -54,17 +82,26 @@ pub fn build(home: Str, spans: [Span]) -> List<Link> {
 
   var links = List<Link>()
   for id, span in spans {
+    invariant links.size == id and every i, link in links { is_link_for(link, i, home, spans) }
+
     Span { name, near_mast, far_mast, channels } = span
     upstream = route(home, near_mast, spans, way_in) else fail NotATree.cut_off(name)
     links.push(Link { id, name, near_mast, far_mast, channels, upstream })
   }
 
+  prove has_one_way_in(home, spans)
+  proof ways_agree(links, home, spans)
   links
 }
 
 fn route(home: Str, mast: Str, spans: [Span], way_in: Map<Text, LinkId>) -> List<LinkId>? {
+  proved require lists_ways_in(way_in, spans)
+  claim if result is some(way) { leads(way, home, mast, spans) }
+
   var hops = List<LinkId>(), at: Str = mast
   while at != home {
+    invariant leads(hops.reversed(), at, mast, spans)
+
     if hops.size == spans.size { return none }  // The links go round in a ring.
     hop = try way_in.get(at)
     hops.push(hop)
@@ -72,4 +109,54 @@ fn route(home: Str, mast: Str, spans: [Span], way_in: Map<Text, LinkId>) -> List
   }
 
   hops.reversed()
+}
+
+spec fn is_link_for(link: Link, id: Int, home: Str, spans: [Span]) -> Bool {
+  spans.get(id) is some(span)
+    and link.id == id
+    and link.near_mast == span.near_mast
+    and link.far_mast == span.far_mast
+    and leads(link.upstream, home, link.near_mast, spans)
+}
+
+// Whether `way` goes outward from one mast to the other, with no gap.
+spec fn leads(way: [LinkId], from: Str, to: Str, spans: [Span]) -> Bool {
+  if way.is_empty() { return from == to }
+  (every hop in way { hop < spans.size })
+    and spans[way[0]].near_mast == from
+    and spans[way[way.size - 1]].far_mast == to
+    and every i in 1..way.size { spans[way[i - 1]].far_mast == spans[way[i]].near_mast }
+}
+
+spec fn lists_ways_in(way_in: Map<Text, LinkId>, spans: [Span]) -> Bool {
+  every mast, id in way_in { id < spans.size and spans[id].far_mast == mast }
+}
+
+spec fn has_one_way_in(home: Str, spans: [Span]) -> Bool {
+  every i, a in spans {
+    a.far_mast != home and every j, b in spans { i == j or a.far_mast != b.far_mast }
+  }
+}
+
+proof fn way_is_unique(a: [LinkId], b: [LinkId], home: Str, mast: Str, spans: [Span]) {
+  require has_one_way_in(home, spans), leads(a, home, mast, spans), leads(b, home, mast, spans)
+  claim a == b
+
+  if a.last() is some(hop) and not b.is_empty() {
+    way_is_unique(a[..a.size - 1], b[..b.size - 1], home, spans[hop].near_mast, spans)
+  }
+}
+
+proof fn ways_agree(links: [Link], home: Str, spans: [Span]) {
+  require has_one_way_in(home, spans),
+    every id, link in links { is_link_for(link, id, home, spans) }
+  claim are_placed(links)
+
+  prove every link in links {
+    every nearer in links {
+      if nearer.far_mast == link.near_mast { link.upstream == nearer.upstream + [nearer.id] }
+    }
+  } by {
+    way_is_unique(link.upstream, nearer.upstream + [nearer.id], home, link.near_mast, spans)
+  }
 }
