@@ -32,6 +32,15 @@ pub type Knowledge {
   open_moves: Map<LinkId, Move> = Map(),
   called_off: Set<LinkId> = Set(),
 }
+  // A link holds two channels just while it has an open move, and they're that move's.
+  claim every link, move in @open_moves {
+    @assignments.held.get(link) == :moving(move.from, move.to)
+  }
+  claim every link, held in @assignments.held { held is not :moving(_, _) or @open_moves.has(link) }
+  // Only `finish` ends a move.
+  claim every method except [finish] {
+    every link, _ in (old self).open_moves { @open_moves.has(link) }
+  }
 
 pub fn Knowledge.new(links: List<Link>, policy: Policy) -> Knowledge {
   Knowledge { policy, assignments: Assignments(links), healths: links.map(_ => Health()) }
@@ -79,17 +88,26 @@ pub fn Knowledge.begin(edit self, link: LinkId, move: Move) -> Bool {
     Assignments.reserve(link: link, from: move.from, to: move.to) returned true
   }
 
+  claim result == (old self).assignments.can_reserve(link, move.from, move.to)
+  claim if result { @open_move(link) == move }
+
   if not @assignments.reserve(link, move.from, move.to) { return false }
   @open_moves[link] = move
   true
 }
 
 pub fn Knowledge.resume(edit self, link: LinkId, move: Move) {
+  claim @open_move(link) == move
+
   @assignments.resume(link, move.from, move.to)
   @open_moves[link] = move
 }
 
-pub fn Knowledge.open_move(self, link: LinkId) -> Move? { @open_moves.get(link) }
+pub fn Knowledge.open_move(self, link: LinkId) -> Move? {
+  claim if result is some(move) { @assignment(link) == :moving(move.from, move.to) }
+
+  @open_moves.get(link)
+}
 
 // Notes that the link's open move has touched no radio, and never will.
 pub fn Knowledge.call_off(edit self, link: LinkId) { @called_off.add(link) }
@@ -97,6 +115,13 @@ pub fn Knowledge.call_off(edit self, link: LinkId) { @called_off.add(link) }
 pub fn Knowledge.is_called_off(self, link: LinkId) -> Bool { @called_off.has(link) }
 
 pub fn Knowledge.finish(edit self, link: LinkId, outcome: Outcome) {
+  // A move that was kept frees its old channel, and any other frees the new one.
+  claim (old self).open_move(link) is some(move)
+    and @assignment(link) == :on(if outcome is :kept { move.to } else { move.from })
+  claim every other: LinkId {
+    @open_move(other) == if other == link { none } else { (old self).open_move(other) }
+  }
+
   @assignments.finish(link, was_kept: outcome is :kept)
   @open_moves.swap_remove(link)
   @called_off.swap_remove(link)

@@ -9,7 +9,9 @@ pub unique type Turn { ticket: Int, pub readonly link: Link } cleanup Turns.leav
 // Returns none if the task is canceled first.
 pub fn wait_for(link: Link) -> Turn? {
   claim if result is some(turn) {
-    turn.link == link and Turns.try_start(turn.ticket) returned true
+    turn.link == link
+      and Turns.join(link) returned turn.ticket
+      and Turns.try_start(turn.ticket) returned true
   }
 
   turn = Turn { ticket: Turns.join(link), link }
@@ -34,10 +36,16 @@ pub type Line { waiting: List<Place> = [], working: List<Place> = [], last_ticke
       i == j or (a.link.id != b.link.id and not a.link.upstream.has(b.link.id))
     }
   }
+  claim every place in @waiting + @working { place.ticket <= @last_ticket }
+  // A turn ends only when its holder leaves.
+  claim every method except [leave] { (old self).working.is_prefix_of(@working) }
 
 pub fn Line.new() -> Line { Line {} }
 
 fn Line.join(edit self, link: Link) -> Int {
+  claim @waiting == old @waiting + [Place { ticket: result, link }]
+  claim every place in old @waiting + old @working { place.ticket != result }
+
   @last_ticket += 1
   @waiting.push(Place { ticket: @last_ticket, link })
   @last_ticket
@@ -53,7 +61,9 @@ fn Line.may_start(self, ticket: Int) -> Bool {
 }
 
 fn Line.try_start(edit self, ticket: Int) -> Bool {
-  claim if result { @working.any(place => place.ticket == ticket) }
+  claim if result {
+    @working.any(place => place.ticket == ticket and (old @waiting).has(place))
+  }
 
   if not @may_start(ticket) { return false }
   at = @waiting.find_where(place => place.ticket == ticket) else panic("may_start found it")
@@ -62,6 +72,8 @@ fn Line.try_start(edit self, ticket: Int) -> Bool {
 }
 
 fn Line.leave(edit self, ticket: Int) {
+  claim every place in old @working { @working.has(place) == (place.ticket != ticket) }
+
   @waiting.retain(place => place.ticket != ticket)
   @working.retain(place => place.ticket != ticket)
   someone_left.wake_all()
