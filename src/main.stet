@@ -7,12 +7,15 @@ import sockets
 import ./config { Config, ConfigFile }
 import ./keeper
 import ./moves
-import ./radio { Ends }
+import ./radio { Ends, Radio }
 import ./records { Records }
 import ./report
 import ./trial { Trial }
 
 // The functions that hold the claims about a change are the only ways to make one.
+claim never uses Http.send except [Radio.status, Radio.trouble, Radio.scan, Ends.order]
+claim never uses Ends.order except [Ends.arm, Ends.tune, Ends.confirm]
+claim never uses Ends.arm except [Trial.move_link, Trial.follow_far_end]
 claim never uses Ends.tune except [Trial.move_link, Trial.follow_far_end]
 claim never uses Ends.confirm except [Trial.move_link, Trial.follow_far_end]
 claim never uses Trial.move_link except [moves.take_step]

@@ -35,13 +35,21 @@ pub fn Radio.trouble(self) -> LogLine? {
   none
 }
 
+spec fn Radio.has_said(self, status: Status?) -> Bool {
+  any Radio.status(asked) returned answer { identical(asked, self) and answer == status }
+}
+
 pub fn Ends.read(self) -> Reading {
+  claim @near.has_said(result.near) and @far.has_said(result.far)
+
   (near, far) = tasks.all(() => @near.status(), () => @far.status())
   Reading { near, far }
 }
 
 // Like `read`, but asks again if an end is silent.
 pub fn Ends.read_patiently(self) -> Reading {
+  claim @near.has_said(result.near) and @far.has_said(result.far)
+
   var reading = Reading { near: none, far: none }
   for _ in 0..attempts {
     latest = @read()
@@ -88,6 +96,15 @@ pub fn Ends.confirm(self, end: End, change: Str) -> Bool {
 }
 
 fn Ends.order(self, end: End, path: Url, body: Str) -> Bool {
+  claim before web.Client.post(api, _, _, _) {
+    identical(api, match end {
+      :near => @near.api
+      :far => @far.api
+    })
+  }
+
+  claim result == (web.Client.post returned _)
+
   radio = if end is :near { @near } else { @far }
   _ = radio.api.post(path, :json(body)) catch _ { return false }
   true

@@ -10,7 +10,7 @@ import ./status { Reading }
 const samples_needed = 5
 
 pub type Trial {
-  ends: read Ends,
+  pub readonly ends: read Ends,
   id: Text,
   pub readonly to: Channel,
   policy: Policy,
@@ -29,31 +29,44 @@ pub table Setback | message: LogLine {
   not_confirmed   | "a confirmation wasn't answered"
 }
 
-spec fn both_ends_answered_on(channel: Channel) -> Bool {
-  any Ends.read(_) returned reading {
-    reading.near is some(near)
-      and near.channel == channel
-      and reading.far is some(far)
-      and far.channel == channel
+// Whether an order goes to this trial's radios, and is part of its change.
+spec fn Trial.owns(self, ends: Ends, change: Str) -> Bool {
+  identical(ends, @ends) and change == @id
+}
+
+spec fn Trial.has_armed(self, end: End) -> Bool {
+  any Ends.arm(ends, armed, change, time) returned true {
+    @owns(ends, change) and armed == end and time == @policy.reverse_after
+  }
+}
+
+spec fn Trial.both_ends_answered(self) -> Bool {
+  any Ends.read(ends) returned reading {
+    identical(ends, @ends) and reading.near?.channel == @to and reading.far?.channel == @to
+  }
+}
+
+spec fn Trial.has_confirmed(self, end: End) -> Bool {
+  any Ends.confirm(ends, confirmed, change) returned true {
+    @owns(ends, change) and confirmed == end
   }
 }
 
 // Moves both ends, and returns none if both have kept the change. Otherwise it returns only once
 // their timers have run out, so that the caller's turn covers the reversal too.
 pub fn Trial.move_link(self, needed_snr: Int) -> Setback? {
-  claim before Ends.tune(_, _, change, channel) {
-    channel == @to
-      and Ends.arm(end: :far, change: change) returned true
-      and Ends.arm(end: :near, change: change) returned true
+  claim before Ends.arm(ends, _, change, _) { @owns(ends, change) }
+  claim before Ends.tune(ends, _, change, channel) {
+    @owns(ends, change) and channel == @to and @has_armed(:far) and @has_armed(:near)
   }
 
   claim before Ends.tune(_, end, _, _) { end is :far or Ends.tune(end: :far) returned _ }
-  claim before Ends.confirm(_, _, _) { both_ends_answered_on(@to) }
+  claim before Ends.confirm(ends, _, change) { @owns(ends, change) and @both_ends_answered() }
 
   // If only one confirmation gets through, it has to be the far end's. The near end can then still
   // be reached, and told to follow.
-  claim before Ends.confirm(_, end, _) { end is :far or Ends.confirm(end: :far) returned true }
-  claim if result is none { Ends.confirm(end: :near) returned true }
+  claim before Ends.confirm(_, end, _) { end is :far or @has_confirmed(:far) }
+  claim if result is none { @has_confirmed(:far) and @has_confirmed(:near) }
 
   is_armed = @arm(:far) and @arm(:near)
   reversed_by = Clock.monotonic() + @policy.surely_reversed_after()
@@ -75,11 +88,12 @@ pub fn Trial.move_link(self, needed_snr: Int) -> Setback? {
 // Takes the near end alone to the new channel, and keeps it there if the far end answers. Like
 // `move_link`, it waits for the timer before it returns a setback.
 pub fn Trial.follow_far_end(self) -> Setback? {
-  claim before Ends.tune(_, end, change, channel) {
-    end is :near and channel == @to and Ends.arm(end: :near, change: change) returned true
+  claim before Ends.arm(ends, end, change, _) { @owns(ends, change) and end is :near }
+  claim before Ends.tune(ends, end, change, channel) {
+    @owns(ends, change) and end is :near and channel == @to and @has_armed(:near)
   }
 
-  claim before Ends.confirm(_, _, _) { both_ends_answered_on(@to) }
+  claim before Ends.confirm(ends, _, change) { @owns(ends, change) and @both_ends_answered() }
 
   is_armed = @arm(:near)
   reversed_by = Clock.monotonic() + @policy.surely_reversed_after()
@@ -124,7 +138,7 @@ fn Trial.tune_near(self) {
 }
 
 fn Trial.test(self, needed_snr: Int) {
-  claim if succeeds { both_ends_answered_on(@to) }
+  claim if succeeds { @both_ends_answered() }
 
   var samples = 0
   while @pause_within(@policy.test_within()) {
