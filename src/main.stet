@@ -19,6 +19,7 @@ claim never uses Ends.arm except [Trial.move_link, Trial.follow_far_end]
 claim never uses Ends.tune except [Trial.move_link, Trial.follow_far_end]
 claim never uses Ends.confirm except [Trial.move_link, Trial.follow_far_end]
 claim never uses Trial.move_link except [moves.take_step]
+claim never uses Trial.follow_far_end except [moves.take_step, moves.settle_open_move]
 
 // Moves a network's radio links away from interference.
 data Options {

@@ -14,6 +14,29 @@ import ./turns { Turn }
 // A step that's postponed has touched no radio, so it can be planned again soon.
 pub type StepResult = kept | not_kept | postponed
 
+// This task has got the link's turn, has since begun this move or found it open, and hasn't ended
+// it. So the link holds both of the move's channels.
+spec fn is_working_on(link: Link, move: Move) -> Bool {
+  turns.wait_for(link) returned some(_)
+    and Board.finish never called
+    and after turns.wait_for(_) returned _ {
+      Board.begin(link.id, move) returned true or Board.open_move(link.id) returned some(move)
+    }
+}
+
+// The trial has the link's own turn and radios, and its move's channel.
+spec fn may_try(config: Config, link: Link, attempt: Trial) -> Bool {
+  attempt.turn.link == link
+    and identical(attempt.ends, config.radios[link.id])
+    and any move: Move { is_working_on(link, move) and attempt.to == move.to }
+}
+
+spec fn may_rescue(config: Config, link: Link, attempt: Trial) -> Bool {
+  may_try(config, link, attempt)
+    and Board.is_called_off(link.id) returned false
+    and preflight.before_rescue(link: link, to: attempt.to) returned none
+}
+
 // `makes_room_for` names the poor link, if this step only shifts its neighbor.
 pub fn take_step(
   config: Config,
@@ -23,11 +46,17 @@ pub fn take_step(
 ) -> StepResult {
   // A channel is tried only in a turn, and once it has been cleared, reserved and recorded.
   claim before Trial.move_link(attempt, _) {
+    link = config.links[step.link]
     attempt.to == step.to
-      and (any turns.wait_for(link) returned some(_) { link == config.links[step.link] })
-      and preflight.before_move(to: step.to) returned none
-      and (any Board.begin(link, move) returned true { link == step.link and move.to == step.to })
-      and (any Records.save(_, _, move) returned _ { move.to == step.to and move.outcome is none })
+      and may_try(config, link, attempt)
+      and preflight.before_move(link: link, to: step.to) returned none
+      and any Records.save(_, turn, move) returned _ {
+        turn.link == link and is_working_on(link, move) and move.outcome is none
+      }
+  }
+
+  claim before Trial.follow_far_end(attempt) {
+    may_rescue(config, config.links[step.link], attempt)
   }
 
   turn = turns.wait_for(config.links[step.link]) else return :postponed
@@ -61,7 +90,7 @@ fn carry_out(config: Config, records: Records, turn: Turn, move: Move) -> StepRe
   }
 
   Log.line("link {link.name}: moving from {move.from} to {move.to}")
-  attempt = Trial(config.radios[link.id], move.to, config.policy)
+  attempt = Trial(config, turn, move.to)
   if attempt.move_link(move.needed_snr(config.policy)) is some(setback) {
     Log.line("link {link.name}: {setback.message}")
     if setback is :no_answer | :too_weak { Board.avoid(link.id, move.to, Clock.monotonic()) }
@@ -75,6 +104,8 @@ fn carry_out(config: Config, records: Records, turn: Turn, move: Move) -> StepRe
 
 // Tries to end the link's move, if one was left open.
 pub fn settle_open_move(config: Config, records: Records, link: Link) {
+  claim before Trial.follow_far_end(attempt) { may_rescue(config, link, attempt) }
+
   if Board.open_move(link.id) is none { return }
   turn = turns.wait_for(link) else return
   move = Board.open_move(link.id) else return  // It ended during the wait.
@@ -90,7 +121,7 @@ fn settle(config: Config, records: Records, turn: Turn, move: Move) {
     }
 
     Log.line("link {turn.link.name}: looking for the far end on {move.to}")
-    if Trial(ends, move.to, config.policy).follow_far_end() is some(setback) {
+    if Trial(config, turn, move.to).follow_far_end() is some(setback) {
       Log.line("link {turn.link.name}: {setback.message}")
     }
 

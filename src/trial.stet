@@ -3,13 +3,17 @@
 import tasks
 import uuid
 import ./channel { Channel }
+import ./config { Config }
 import ./policy { Policy }
 import ./radio { End, Ends, attempts }
 import ./status { Reading }
+import ./turns { Turn }
 
 const samples_needed = 5
 
+// A trial borrows its link's turn, so the turn can't end before the trial does.
 pub type Trial {
+  pub readonly turn: read Turn,
   pub readonly ends: read Ends,
   id: Text,
   pub readonly to: Channel,
@@ -17,8 +21,15 @@ pub type Trial {
   start: MonotonicTime,
 }
 
-pub fn Trial.new(ends: Ends, to: Channel, policy: Policy) -> Trial {
-  Trial { ends, id: "{uuid.v4(Random.bytes(16))}", to, policy, start: Clock.monotonic() }
+pub fn Trial.new(config: Config, turn: Turn, to: Channel) -> Trial {
+  Trial {
+    turn,
+    ends: config.radios[turn.link.id],
+    id: "{uuid.v4(Random.bytes(16))}",
+    to,
+    policy: config.policy,
+    start: Clock.monotonic(),
+  }
 }
 
 pub table Setback | message: LogLine {
