@@ -4,6 +4,7 @@ import client
 import io
 import settings
 import sockets
+import ./board { Knowledge }
 import ./config { Config, ConfigFile }
 import ./keeper
 import ./moves
@@ -12,7 +13,7 @@ import ./records { Records }
 import ./report
 import ./trial { Trial }
 
-// The functions that hold the claims about a change are the only ways to make one.
+// The functions that hold the claims about a change are the only ways to make or record one.
 claim never uses Http.send except [Radio.status, Radio.trouble, Radio.scan, Ends.order]
 claim never uses Ends.order except [Ends.arm, Ends.tune, Ends.confirm]
 claim never uses Ends.arm except [Trial.move_link, Trial.follow_far_end]
@@ -20,6 +21,9 @@ claim never uses Ends.tune except [Trial.move_link, Trial.follow_far_end]
 claim never uses Ends.confirm except [Trial.move_link, Trial.follow_far_end]
 claim never uses Trial.move_link except [moves.take_step]
 claim never uses Trial.follow_far_end except [moves.take_step, moves.settle_open_move]
+claim never uses Records.save except [moves.take_step, moves.settle_open_move]
+claim never uses Knowledge.finish except [moves.take_step, moves.settle_open_move]
+claim never uses files except [files.read, io.make_folders, io.lock, Records.save]
 
 // Moves a network's radio links away from interference.
 data Options {

@@ -3,9 +3,10 @@ import tasks
 import uuid
 import ./board { Board }
 import ./config { Config }
-import ./network { Link }
+import ./network { Link, LinkId }
 import ./planner { Step }
 import ./preflight
+import ./radio { Ends }
 import ./records { Move, Outcome, Records }
 import ./settlement
 import ./trial { Trial }
@@ -37,6 +38,29 @@ spec fn may_rescue(config: Config, link: Link, attempt: Trial) -> Bool {
     and preflight.before_rescue(link: link, to: attempt.to) returned none
 }
 
+spec fn radios_show(config: Config, link: Link, move: Move, outcome: Outcome) -> Bool {
+  any Ends.read_patiently(ends) returned reading {
+    identical(ends, config.radios[link.id]) and settlement.judge(move, reading) == :ended(outcome)
+  }
+}
+
+// The record is of the move in hand. If it has an outcome, then either both ends confirmed the
+// move, or they showed that outcome after the last order to them.
+spec fn is_true_record(config: Config, link: Link, move: Move) -> Bool {
+  (any open: Move {
+    is_working_on(link, open) and move == Move { ..open, outcome: move.outcome }
+  })
+    and if move.outcome is some(outcome) {
+      (outcome is :kept and Trial.move_link returned none)
+        or (radios_show(config, link, move, outcome)
+          and after Ends.order returned _ { radios_show(config, link, move, outcome) })
+    }
+}
+
+spec fn is_recorded(link: LinkId, outcome: Outcome) -> Bool {
+  any Records.save(_, turn, move) returned _ { turn.link.id == link and move.outcome == outcome }
+}
+
 // `makes_room_for` names the poor link, if this step only shifts its neighbor.
 pub fn take_step(
   config: Config,
@@ -51,13 +75,23 @@ pub fn take_step(
       and may_try(config, link, attempt)
       and preflight.before_move(link: link, to: step.to) returned none
       and any Records.save(_, turn, move) returned _ {
-        turn.link == link and is_working_on(link, move) and move.outcome is none
+        turn.link == link
+          and move.to == step.to
+          and move.outcome is none
+          and Board.begin(step.link, move) returned true
       }
   }
 
   claim before Trial.follow_far_end(attempt) {
     may_rescue(config, config.links[step.link], attempt)
   }
+
+  claim before Records.save(_, turn, move) { is_true_record(config, turn.link, move) }
+  claim before Board.finish(id, outcome) { is_recorded(id, outcome) }
+
+  // A move that has touched a radio is never denied its rescue.
+  claim Board.call_off never called or Ends.order never called
+  claim before Board.call_off(id) { id == step.link }
 
   turn = turns.wait_for(config.links[step.link]) else return :postponed
   if not Board.can_take(step) { return :postponed }  // A neighbor got there first.
@@ -105,6 +139,8 @@ fn carry_out(config: Config, records: Records, turn: Turn, move: Move) -> StepRe
 // Tries to end the link's move, if one was left open.
 pub fn settle_open_move(config: Config, records: Records, link: Link) {
   claim before Trial.follow_far_end(attempt) { may_rescue(config, link, attempt) }
+  claim before Records.save(_, turn, move) { is_true_record(config, turn.link, move) }
+  claim before Board.finish(id, outcome) { is_recorded(id, outcome) }
 
   if Board.open_move(link.id) is none { return }
   turn = turns.wait_for(link) else return

@@ -68,9 +68,24 @@ pub fn Records.moves(self, link: Str) -> List<Move> {
 // turn keeps other tasks from saving the same file meanwhile.
 pub fn Records.save(self, turn: Turn, move: Move) {
   claim if succeeds { io.save returned _ }
+  claim before io.save(path, contents) {
+    path.display() == @path(turn.link.name).display()
+      and any Records.moves(_, link) returned earlier {
+        link == turn.link.name
+          and contents == json.encode(LinkFile { moves: with_move(earlier, move) }).bytes
+      }
+  }
 
-  var moves = @moves(turn.link.name)
-  moves.retain(earlier => earlier.id != move.id)
-  moves.push(move)
+  moves = with_move(@moves(turn.link.name), move)
   io.save(@path(turn.link.name), json.encode(LinkFile { moves }))
+}
+
+fn with_move(moves: [Move], move: Move) -> List<Move> {
+  // The move is there once, where a restart looks for it, and no other is lost.
+  claim result.last() == move and result.count(other => other.id == move.id) == 1
+  claim every other in moves {
+    other.id == move.id or result.count_of(other) == moves.count_of(other)
+  }
+
+  moves.filter(other => other.id != move.id) + [move]
 }

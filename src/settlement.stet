@@ -16,7 +16,13 @@ pub fn judge(move: Move, reading: Reading) -> Settlement {
       and near.saved == far.saved)
   claim if result is :ended(outcome) and reading.far is some(far) {
     (outcome is :kept) == (far.saved == move.to)
-      and (outcome is not :reversed or far.saved == move.from)
+      and (outcome is :overridden) == (far.saved != move.to and far.saved != move.from)
+  }
+
+  // A mast that may be stranded is always looked for.
+  claim if reading.near is some(near) and reading.far is none {
+    (result is :follow_far_end)
+      == (near.change is none and near.channel == move.from and near.saved == move.from)
   }
 
   near = reading.near else return :undecided
