@@ -31,7 +31,7 @@ spec fn overlap(a: Assignment, b: Assignment) -> Bool {
   }
 }
 
-spec fn share_a_mast(a: Link, b: Link) -> Bool {
+pub spec fn share_a_mast(a: Link, b: Link) -> Bool {
   a.id != b.id
     and (a.near_mast == b.near_mast
       or a.near_mast == b.far_mast

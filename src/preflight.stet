@@ -2,11 +2,12 @@
 // the keeper's own changes, and a technician may be making one too.
 import semaphore
 import tasks
+import ./assignments { share_a_mast }
 import ./channel { Channel }
 import ./config { Config }
 import ./network { Link }
-import ./radio
-import ./status { Reading }
+import ./radio { Ends }
+import ./status { Reading, Status }
 
 pub type Objection =
   | changing(link: Text)
@@ -25,14 +26,57 @@ pub Objection is Shown {
   }
 }
 
+spec fn share_a_chain(a: Link, b: Link) -> Bool {
+  a.id != b.id and (a.upstream.has(b.id) or b.upstream.has(a.id))
+}
+
+spec fn says_it_is_changing(answer: Status?) -> Bool {
+  answer is some(status) and (status.change is not none or status.channel != status.saved)
+}
+
+spec fn says_it_overlaps(answer: Status?, to: Channel) -> Bool {
+  answer is some(status) and (status.channel.overlaps(to) or status.saved.overlaps(to))
+}
+
+// Whether what the radios of `other` said rules out tuning `link` to this channel.
+spec fn is_in_the_way(other: Link, reading: Reading, link: Link, to: Channel) -> Bool {
+  is_changing = says_it_is_changing(reading.near) or says_it_is_changing(reading.far)
+  overlaps = says_it_overlaps(reading.near, to) or says_it_overlaps(reading.far, to)
+  (share_a_chain(other, link) and is_changing) or (share_a_mast(other, link) and overlaps)
+}
+
+spec fn was_read(ends: Ends, reading: Reading) -> Bool {
+  any Ends.read_patiently(asked) returned answer { identical(asked, ends) and answer == reading }
+}
+
+// Each link of the chain and each neighbor has been asked, and wasn't in the way.
+spec fn is_cleared(config: Config, link: Link, to: Channel, allows_silence: Bool) -> Bool {
+  every other in config.links {
+    if share_a_chain(other, link) or share_a_mast(other, link) {
+      any Ends.read_patiently(ends) returned reading {
+        identical(ends, config.radios[other.id])
+          and not is_in_the_way(other, reading, link, to)
+          and (allows_silence or (reading.near is not none and reading.far is not none))
+      }
+    }
+  }
+}
+
 // A radio may be silent because it's in the middle of a change. So it's taken to be dark only if
 // it's still silent when any reversal would have brought it back.
 pub fn before_move(config: Config, link: Link, to: Channel) -> Objection? {
+  claim if result is none {
+    is_cleared(config, link, to, allows_silence: false)
+      or (wait_out_reversals returned true and after wait_out_reversals returned _ {
+        is_cleared(config, link, to, allows_silence: true)
+      })
+  }
+
   first = ask_around_politely(config, link) else return :stopping
   if objection(link, to, first) is some(found) { return found }
   if first.all(answer => answer.reading.is_complete()) { return none }
 
-  if tasks.sleep(config.policy.surely_reversed_after()) is not :woke { return :stopping }
+  if not wait_out_reversals(config) { return :stopping }
   second = ask_around_politely(config, link) else return :stopping
   for i, now in second {
     if now.reading.has_lost_an_end_since(first[i].reading) { return :fell_silent(now.link.name) }
@@ -41,8 +85,15 @@ pub fn before_move(config: Config, link: Link, to: Channel) -> Objection? {
   objection(link, to, second)
 }
 
+// Returns false if the task is canceled first.
+fn wait_out_reversals(config: Config) -> Bool {
+  tasks.sleep(config.policy.surely_reversed_after()) is :woke
+}
+
 // Silence holds up no rescue, since everything beyond a stranded mast is silent.
 pub fn before_rescue(config: Config, link: Link, to: Channel) -> Objection? {
+  claim if result is none { is_cleared(config, link, to, allows_silence: true) }
+
   objection(link, to, ask_around(config, link))
 }
 
@@ -59,22 +110,39 @@ fn ask_around_politely(config: Config, link: Link) -> List<Answer>? {
 }
 
 fn ask_around(config: Config, link: Link) -> List<Answer> {
+  claim every other in config.links {
+    if share_a_chain(other, link) or share_a_mast(other, link) {
+      any answer in result {
+        answer.link == other and was_read(config.radios[other.id], answer.reading)
+      }
+    }
+  }
+
   around = config.links.filter(
     other => other.id != link.id and (other.shares_chain_with(link) or other.is_neighbor_of(link))
   )
-  tasks.map(around, max_tasks: radio.max_links_asked_at_once, other => {
+  answers = tasks.map(around, max_tasks: radio.max_links_asked_at_once, other => {
     Answer { link: other, reading: config.radios[other.id].read_patiently() }
   })
+
+  prove every other in config.links {
+    if share_a_chain(other, link) or share_a_mast(other, link) { around.has(other) }
+  }
+
+  prove every i, other in around { answers[i].link == other }
+  prove every i, other in around { was_read(config.radios[other.id], answers[i].reading) }
+  answers
 }
 
 fn objection(link: Link, to: Channel, answers: [Answer]) -> Objection? {
-  // A radio beyond the link that says it's armed is never passed over.
   claim if result is none {
-    every answer in answers {
-      if answer.link.upstream.has(link.id) {
-        answer.reading.near?.change is none and answer.reading.far?.change is none
-      }
-    }
+    not answers.any(answer => is_in_the_way(answer.link, answer.reading, link, to))
+  }
+
+  claim if result is not none {
+    answers.any(
+      answer => answer.link.id == link.id or is_in_the_way(answer.link, answer.reading, link, to)
+    )
   }
 
   for Answer { link: other, reading } in answers {
