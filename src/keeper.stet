@@ -9,6 +9,7 @@ import ./config { Config }
 import ./moves { StepResult }
 import ./network { Link }
 import ./preflight { Sweeps }
+import ./radio { Ends, Radio }
 import ./records { Records }
 import ./status { Condition }
 import ./turns { Line, Turns }
@@ -139,6 +140,17 @@ fn look_after(config: Config, records: Records, link: Link) {
 // The radios are the authority on which channel a link is on, at the start and after someone has
 // changed it by hand.
 fn learn_channel(config: Config, link: Link) {
+  claim before Board.observe(id, channel) {
+    id == link.id and turns.wait_for(link) returned some(_) and after turns.wait_for(_) returned _ {
+      any Radio.status(asked) returned some(status) {
+        identical(asked, config.radios[id].near)
+          and status.change is none
+          and status.channel == channel
+          and status.saved == channel
+      }
+    }
+  }
+
   polled = Board.health(link.id).latest.near else return
   if polled.is_changing() or Board.assignment(link.id) == :on(polled.saved) { return }
 
@@ -153,6 +165,10 @@ fn learn_channel(config: Config, link: Link) {
 
 // Returns whether both ends gave a result.
 fn scan(config: Config, link: Link) -> Bool {
+  claim before Ends.scan(ends, _, _) {
+    identical(ends, config.radios[link.id]) and turns.wait_for(link) returned some(_)
+  }
+
   _turn = turns.wait_for(link) else return false
   :on(current) = Board.assignment(link.id) else return false
   var channels = copy link.channels

@@ -4,6 +4,7 @@ import client
 import io
 import settings
 import sockets
+import ./assignments { Assignments }
 import ./board { Knowledge }
 import ./config { Config, ConfigFile }
 import ./keeper
@@ -24,6 +25,11 @@ claim never uses Trial.follow_far_end except [moves.take_step, moves.settle_open
 claim never uses Records.save except [moves.take_step, moves.settle_open_move]
 claim never uses Knowledge.finish except [moves.take_step, moves.settle_open_move]
 claim never uses files except [files.read, io.make_folders, io.lock, Records.save]
+claim never uses Ends.scan except [keeper.scan]
+
+// These two give a link a channel without looking at its neighbors.
+claim never uses Assignments.observe except [keeper.learn_channel]
+claim never uses Assignments.resume except [keeper.resume_open_moves]
 
 // Moves a network's radio links away from interference.
 data Options {
