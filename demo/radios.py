@@ -3,8 +3,12 @@
 usage: python3 radios.py NETWORK.json SECONDS [LINK ...]
 
 Each link starts on its first free frequency, and the named links have interference there.
+If RADIO_CERTIFICATE names a PEM file with a certificate and its key, they speak https. If
+RADIO_TOKEN is set, they refuse any call without it.
 """
 import json
+import os
+import ssl
 import sys
 import threading
 import time
@@ -77,9 +81,14 @@ class Network(ThreadingHTTPServer):
             self.way_in[link.far.mast] = link
             self.radios.update({radio.url.path: radio for radio in (link.near, link.far)})
         super().__init__(("127.0.0.1", link.near.url.port), Handler)
+        if certificate := os.environ.get("RADIO_CERTIFICATE"):
+            tls = ssl.SSLContext(ssl.PROTOCOL_TLS_SERVER)
+            tls.load_cert_chain(certificate)
+            self.socket = tls.wrap_socket(self.socket, server_side=True, do_handshake_on_connect=False)
 
     def handle_error(self, request, address):
-        if not isinstance(sys.exc_info()[1], ConnectionError):  # The keeper may give up on a call.
+        # The keeper may give up on a call, or refuse a certificate.
+        if not isinstance(sys.exc_info()[1], (ConnectionError, ssl.SSLError)):
             super().handle_error(request, address)
 
     def reaches(self, mast):
@@ -95,6 +104,10 @@ class Handler(BaseHTTPRequestHandler):
         path, _, call = self.path.rpartition("/")
         radio = self.server.radios[path]
         body = json.loads(self.rfile.read(int(self.headers.get("content-length", 0))) or "{}")
+        token = os.environ.get("RADIO_TOKEN")
+        if token and self.headers.get("authorization") != f"Bearer {token}":
+            return self.send_error(401)
+
         with self.server.lock:
             if not self.server.reaches(radio.mast):
                 return
