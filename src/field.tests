@@ -12,6 +12,9 @@ pub data FakeRadio {
   answered_on: Int = 0,  // the channel of its latest status since either end was armed
   is_powered: Bool = true,
   ignores: List<Text> = [],  // the calls that never reach it
+  misses_once: Text = "",
+  scan_takes: Duration = 0s,
+  scanning_until: MonotonicTime? = none,
 }
 
 // A link is named after its far mast. Every channel is 20 MHz wide.
@@ -47,6 +50,7 @@ pub shared type Field {
   pub links: Map<Text, FakeLink>,
   pub events: List<Text> = [],
   pub scans: List<Text> = [],
+  pub scans_amid_changes: Int = 0,  // how often a scan and a change on one chain have overlapped
   pub most_changing_at_once: Int = 0,
 }
 
@@ -87,15 +91,21 @@ pub Field is Peers {
     mast = if is_far { name } else { @links[name].near_mast }
     if not @reaches(mast) or not radio.is_powered or radio.ignores.has(call) { return silence() }
 
+    if call == radio.misses_once {
+      @links[name].end(is_far).misses_once = ""
+      return silence()
+    }
+
     response = match call {
       "status" => @status(name, is_far)
-      "scan" => @scan(name, request)
+      "scan" => @scan(name, is_far, request)
       "arm" => @arm(name, is_far, request)
       "tune" => @tune(name, is_far, request)
       "confirm" => @confirm(name, is_far, request)
       else => FakeResponse { status: 404 }
     }
 
+    if call is "scan" | "arm" and @has_scan_amid_change() { @scans_amid_changes += 1 }
     is_order = call is "arm" | "tune" | "confirm"
     if is_order and response.status == 200 { @events.push("{name} {end} {call}") }
     if @reaches(mast) { response } else { silence() }
@@ -155,13 +165,31 @@ fn Field.status(edit self, name: Str, is_far: Bool) -> FakeResponse {
   FakeResponse { body: json.encode(body) }
 }
 
-fn Field.scan(edit self, name: Str, request: PeerRequest) -> FakeResponse {
+fn Field.scan(edit self, name: Str, is_far: Bool, request: PeerRequest) -> FakeResponse {
+  radio = copy @links[name].end(is_far)
+  if radio.armed is not none { return refusal() }
+  @links[name].end(is_far).scanning_until = Clock.monotonic() + radio.scan_takes
   @scans.push(name)
   noise = List.filled_by(
     request.int_at("channels.size"),
     i => @links[name].scanned(request.int_at("channels.{i}.mhz")),
   )
-  FakeResponse { body: json.object().put("noise_dbm", noise).finish() }
+  FakeResponse {
+    body: json.object().put("noise_dbm", noise).finish(),
+    delay_ms: radio.scan_takes.ms(),
+  }
+}
+
+fn FakeRadio.is_scanning(self) -> Bool { @scanning_until is some(end) and Clock.monotonic() < end }
+
+fn Field.has_scan_amid_change(self) -> Bool {
+  @links.any(
+    (name, link) => (link.near.is_scanning() or link.far.is_scanning())
+      and @links.any(
+        (other, busy) => busy.is_changing()
+          and (other == name or @leads_to(name, other) or @leads_to(other, name))
+      )
+  )
 }
 
 fn refusal() -> FakeResponse { FakeResponse { status: 409 } }

@@ -24,6 +24,7 @@ claim never uses Trial.move_link except [moves.take_step]
 claim never uses Trial.follow_far_end except [moves.take_step, moves.settle_open_move]
 claim never uses Records.save except [moves.take_step, moves.settle_open_move]
 claim never uses Knowledge.finish except [moves.take_step, moves.settle_open_move]
+claim never uses Knowledge.call_off except [moves.take_step]
 claim never uses files except [files.read, io.make_folders, io.lock, Records.save]
 claim never uses Ends.scan except [keeper.scan]
 

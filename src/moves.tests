@@ -23,6 +23,18 @@ test "a link that stays poor moves, far end first" {
   })
 }
 
+test "any one order may be lost, and the move is still kept" {
+  with_keeper(() => {
+    (is_far, call) = (each(true, false), each("arm", "tune", "confirm"))
+    Peers.jam("market")
+    Peers.links["market"].end(is_far).misses_once = call
+    _ = start_command("run")
+    wait(3m)
+    expect Peers.links["market"].end(is_far).misses_once == ""
+    expect history() == ["market 5200/20 > 5240/20 at 5 dB: kept"]
+  })
+}
+
 test "a short spell of interference moves nothing" {
   with_keeper(policy: `{}`, () => {
     Peers.jam("market")

@@ -68,6 +68,43 @@ test "a move is called off if the link recovers, or another mast goes dark, whil
   })
 }
 
+test "a change beyond the link that has cut off its own radio is waited out" {
+  with_keeper(() => {
+    Peers.jam("hill")
+    Peers.arm_by_hand("clinic", 1h)
+    Peers.links["clinic"].far.mhz = 5260
+    _ = start_command("run")
+
+    // The second scan comes just before the radios are asked, which takes 15 s if one is silent.
+    expect becomes_true(3m, () => Peers.scans.count(name => name == "hill") == 4)
+    Peers.arm_by_hand("clinic", 15s + 150s)
+    wait(4m)
+    expect Peers.channel_of("hill") == 5240
+  })
+}
+
+type Surprise = near_end_beyond_goes_dark | link_is_armed | link_is_retuned
+
+test "a move is called off if a technician may have got to work while it waited" {
+  with_keeper(() => {
+    Peers.jam("hill")
+    Peers.links["clinic"].far.is_powered = false
+    _ = start_command("run")
+    wait(3m)
+    match each(Surprise.all) {
+      :near_end_beyond_goes_dark => Peers.links["clinic"].near.is_powered = false
+      :link_is_armed => Peers.arm_by_hand("hill", 1h)
+      :link_is_retuned => {
+        Peers.links["hill"] = field.link_on("town", 5260)
+        Peers.jam("hill")
+      }
+    }
+
+    wait(3m)
+    expect Peers.events.is_empty() and history().is_empty()
+  })
+}
+
 test "a neighbor whose channel has never been seen stops a move, and the log says so" {
   with_keeper(() => {
     Peers.jam("market")

@@ -90,6 +90,55 @@ test "a keeper that is killed between the two confirmations rescues the mast whe
   })
 }
 
+test "a restart finds the interrupted move behind the link's earlier ones" {
+  with_keeper(policy: `{"poor_polls":2,"retry_seconds":0}`, () => {
+    Peers.jam("market")
+    first = start_command("run")
+    expect becomes_true(3m, () => Peers.channel_of("market") == 5240)
+
+    Peers.jam("market")
+    Peers.links["market"].near.ignores = ["confirm"]
+    expect becomes_true(3m, () => Peers.links["market"].far.saved == 5260)
+    first.signal(:kill)
+    wait(1s)
+
+    Peers.links["market"].near.ignores = []
+    _ = start_command("run")
+    wait(5m)
+    expect Peers.channel_of("market") == 5260
+    expect history() == ["{the_move}: kept", "market 5240/20 > 5260/20 at 5 dB: kept"]
+  })
+}
+
+test "a rescue takes any signal, however weak" {
+  with_keeper(() => {
+    Peers.jam("market")
+    Peers.links["market"].near.ignores = ["confirm"]
+    _ = start_command("run")
+    expect becomes_true(3m, () => Peers.events.has("market far confirm"))
+    Peers.links["market"].noise[5240] = -61
+    wait(2m)
+    Peers.links["market"].near.ignores = []
+    wait(2m)
+    expect Peers.channel_of("market") == 5240
+  })
+}
+
+test "a chain isn't scanned until a failed move or rescue has been reversed, nor changed in a scan" {
+  with_keeper(policy: `{"poor_polls":2,"scan_seconds":1,"poll_seconds":10}`, () => {
+    Peers.jam("market")
+    Peers.links["hill"].near.scan_takes = 40s
+    Peers.links["market"].hidden_noise[5240] = -70
+    _ = start_command("run")
+    expect becomes_true(10m, () => Peers.events.has("market near tune"))
+    is_dark = each(false, true)
+    Peers.links["market"].far.is_powered = not is_dark
+    wait(8m)
+    expect (Peers.events.count(event => event == "market near tune") > 1) == is_dark
+    expect Peers.scans_amid_changes == 0
+  })
+}
+
 test "a move that a technician ends on a third channel is recorded as that" {
   with_keeper(() => {
     Peers.jam("market")
