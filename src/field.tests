@@ -13,6 +13,7 @@ pub data FakeRadio {
   is_powered: Bool = true,
   ignores: List<Text> = [],  // the calls that never reach it
   misses_once: Text = "",
+  scan_result: List<Int>? = none,  // what it reports in place of the link's noise
   scan_takes: Duration = 0s,
   scanning_until: MonotonicTime? = none,
 }
@@ -170,7 +171,7 @@ fn Field.scan(edit self, name: Str, is_far: Bool, request: PeerRequest) -> FakeR
   if radio.armed is not none { return refusal() }
   @links[name].end(is_far).scanning_until = Clock.monotonic() + radio.scan_takes
   @scans.push(name)
-  noise = List.filled_by(
+  noise = radio.scan_result else List.filled_by(
     request.int_at("channels.size"),
     i => @links[name].scanned(request.int_at("channels.{i}.mhz")),
   )

@@ -20,6 +20,13 @@ test "a link stays poor after enough poor polls with no good one between" {
   expect not after_polls([14, 14, 15, 14, 14]).stays_poor(three_polls)
 }
 
+test "a link is as good as its worse end, whichever that is" {
+  strong = Status { channel: at(5180), saved: at(5180), snr_db: 30 }
+  weak = Status { ..strong, snr_db: 5 }
+  expect Reading { near: weak, far: strong }.snr() == 5
+  expect Reading { near: strong, far: weak }.snr() == 5
+}
+
 test "a missed poll doesn't count either way, and a link that's down isn't moved" {
   expect after_polls([5, none, 5, none, 5]).stays_poor(three_polls)
   expect not after_polls([5, none, none, 5]).stays_poor(three_polls)

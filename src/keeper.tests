@@ -21,6 +21,22 @@ test "good links are polled and now and then scanned, and that's all" {
   })
 }
 
+test "a scan with too few or too many answers counts as failed, and is retried after a pause" {
+  with_keeper(policy: `{"poor_polls":2,"retry_seconds":300}`, () => {
+    answers = List.filled(each(0, 4, 6), -90)
+    Peers.jam("market")
+    Peers.links["market"].far.scan_result = answers
+    keeper = start_command("run")
+    wait(5m)
+    expect keeper.stderr().count("link market: the scan didn't finish") == 1
+    expect Peers.events.is_empty()
+
+    Peers.links["market"].far.scan_result = none
+    wait(2m)
+    expect Peers.channel_of("market") == 5240
+  })
+}
+
 test "a second keeper is turned away" {
   with_keeper(() => {
     first = start_command("run")

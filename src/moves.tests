@@ -35,6 +35,53 @@ test "any one order may be lost, and the move is still kept" {
   })
 }
 
+test "a move is kept only if it gains enough, up to its fifth reading" {
+  with_keeper(() => {
+    (snr, outcome) = each((11, "kept"), (10, "reversed"))
+    Peers.jam("market")
+    _ = start_command("run")
+    expect becomes_true(3m, () => Peers.events.has("market near tune"))
+    wait(8500ms)  // The readings are 2 s apart.
+    Peers.links["market"].noise[5240] = -60 - snr
+    wait(3m)
+    expect history() == ["market 5200/20 > 5240/20 at 5 dB: {outcome}"]
+  })
+}
+
+test "a channel that is noisy at either end isn't chosen" {
+  with_keeper(() => {
+    is_far = each(true, false)
+    Peers.jam("market")
+    Peers.links["market"].end(is_far).scan_result = [-90, -65, -90, -65, -90]
+    _ = start_command("run")
+    wait(3m)
+    expect history() == ["market 5200/20 > 5260/20 at 5 dB: kept"]
+  })
+}
+
+test "a link can leave a channel that isn't one of its own" {
+  with_keeper(() => {
+    Peers.links["market"] = field.link_on("hill", 5500)
+    Peers.jam("market")
+    _ = start_command("run")
+    wait(3m)
+    expect history() == ["market 5500/20 > 5200/20 at 5 dB: kept"]
+  })
+}
+
+test "a channel that failed is tried again once its time is up" {
+  with_keeper(policy: `{"poor_polls":2,"retry_seconds":60,"avoid_seconds":50}`, () => {
+    Peers.jam("market")
+    Peers.links["market"].hidden_noise[5240] = -70
+    _ = start_command("run")
+    wait(3m)
+    Peers.links["market"].hidden_noise = Map()
+    wait(5m)
+    the_move = "market 5200/20 > 5240/20 at 5 dB"
+    expect history() == ["{the_move}: reversed", "{the_move}: kept"]
+  })
+}
+
 test "a short spell of interference moves nothing" {
   with_keeper(policy: `{}`, () => {
     Peers.jam("market")
