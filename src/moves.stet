@@ -35,7 +35,9 @@ spec fn may_try(config: Config, link: Link, attempt: Trial) -> Bool {
 spec fn may_rescue(config: Config, link: Link, attempt: Trial) -> Bool {
   may_try(config, link, attempt)
     and Board.is_called_off(link.id) returned false
-    and preflight.before_rescue(link: link, to: attempt.to) returned none
+    and after turns.wait_for(_) returned _ {
+      preflight.before_rescue(link: link, to: attempt.to) returned none
+    }
 }
 
 spec fn radios_show(config: Config, link: Link, move: Move, outcome: Outcome) -> Bool {
@@ -73,7 +75,9 @@ pub fn take_step(
     link = config.links[step.link]
     attempt.to == step.to
       and may_try(config, link, attempt)
-      and preflight.before_move(link: link, to: step.to) returned none
+      and (after turns.wait_for(_) returned _ {
+        preflight.before_move(link: link, to: step.to) returned none
+      })
       and any Records.save(_, turn, move) returned _ {
         turn.link == link
           and move.to == step.to

@@ -83,15 +83,21 @@ pub type End = near | far
 
 // These three return whether the radio said yes. It may have obeyed even if it didn't say so.
 pub fn Ends.arm(self, end: End, change: Str, reverse_after: Duration) -> Bool {
+  claim result == (Ends.order(end: end) returned true)
+
   body = json.object().put("change", change).put("seconds", reverse_after.seconds())
   @order(end, "/arm", body.finish())
 }
 
 pub fn Ends.tune(self, end: End, change: Str, channel: Channel) -> Bool {
+  claim result == (Ends.order(end: end) returned true)
+
   @order(end, "/tune", json.object().put("change", change).put("channel", channel).finish())
 }
 
 pub fn Ends.confirm(self, end: End, change: Str) -> Bool {
+  claim result == (Ends.order(end: end) returned true)
+
   @order(end, "/confirm", json.object().put("change", change).finish())
 }
 
