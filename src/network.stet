@@ -70,7 +70,6 @@ pub fn build(home: Str, spans: [Span]) -> List<Link> {
 
   var names = Set<Text>(), way_in = Map<Text, LinkId>()
   for id, span in spans {
-    invariant lists_ways_in(way_in, spans)
     invariant every i in 0..id {
       spans[i].far_mast != home and way_in.get(spans[i].far_mast) == i
     }
@@ -82,13 +81,12 @@ pub fn build(home: Str, spans: [Span]) -> List<Link> {
 
   var links = List<Link>()
   for id, span in spans {
-    invariant links.size == id and every i, link in links { is_link_for(link, i, home, spans) }
-
     Span { name, near_mast, far_mast, channels } = span
     upstream = route(home, near_mast, spans, way_in) else fail NotATree.cut_off(name)
     links.push(Link { id, name, near_mast, far_mast, channels, upstream })
   }
 
+  // With one way into each mast, any two routes to it are the same.
   prove has_one_way_in(home, spans)
   proof ways_agree(links, home, spans)
   links

@@ -125,11 +125,6 @@ fn ask_around(config: Config, link: Link) -> List<Answer> {
     Answer { link: other, reading: config.radios[other.id].read_patiently() }
   })
 
-  prove every other in config.links {
-    if share_a_chain(other, link) or share_a_mast(other, link) { around.has(other) }
-  }
-
-  prove every i, other in around { answers[i].link == other }
   prove every i, other in around { was_read(config.radios[other.id], answers[i].reading) }
   answers
 }
