@@ -61,21 +61,25 @@ names a PEM file, for radios whose certificates are your own. `policy` may set a
 
 ## How sure it is
 
-Proved:
-- No confirmation is sent until both ends have answered on the new channel.
-- In a move, no radio is retuned until both have said that they're armed, and the far end gets its
-  order first. A rescue retunes only the near end, once that is armed. Nothing else retunes a radio.
-- A move starts only after its channel has been reserved and the move recorded. No channel is
-  reserved that overlaps one which the keeper has down for another link on either mast, counting
-  both channels of a link that is moving.
-- A move starts only after its link was given a turn, and no link has a turn together with one
-  that's listed as beyond it.
+The rules are numbered as in [NOTES.md](NOTES.md).
 
-Only tested:
-- Working out which links lie beyond which, and that a turn lasts until the reversals have run out.
-- Noticing a technician's changes, and learning the links' channels from radios and records.
-- That no mast stays stranded and the record is true, under lost and late calls, kills, power cuts
-  and a failing disk. The simulated radios check SPEC.md's three rules at every call.
-- When a link counts as poor, which channel it gets, the calls' JSON and the command line.
+| Rule | Proved | Only tested |
+|-|-|-|
+| 1. Both ends answer | No confirmation is sent, in a move or a rescue, until both of that link's radios have answered on the new channel. | That there are five readings, and that they're good enough. |
+| 2. No overlap | A link is retuned only to the new channel of its open move, which holds both channels. No channel is reserved that overlaps one which the keeper has down for another link on either mast. The neighbors' radios are asked first, and none has said that it's on an overlapping channel, or would go back to one. | That the keeper catches up with a technician's changes, and with its own records after a restart. |
+| 3. Nothing beyond is changing | A move or a rescue has its link's turn, and no link has a turn together with one beyond it, however far. The radios of the chain's other links are asked within that turn, and none has said that it's changing. If one is silent, a move waits and asks again. | That this wait, and a turn, last until the reversals have run out, also after a restart. That a scan keeps its turn to its end. |
+| 4. Armed, far end first | In a move, no radio is retuned until both have said that they're armed, and the far end gets its order first. A rescue retunes only the near end, once that is armed. Nothing else gives a radio an order. | That a move fits in the time before its reversal. |
+| 5. No stranded mast | A move confirms the near end only after the far end. A near end that is back on the old channel, with a silent far end, is judged to need a rescue. | That the rescue comes and works, under lost and late calls, kills, power cuts and a failing disk. That a stop settles every move or exits with 1. |
+| 6. A true record | A move is saved before it's tried. An outcome is saved only if both ends confirmed the move, or were at rest on the channel that it implies, after the last order to them. Only then is a channel freed: the old one if the move was kept, and otherwise the new one. A save lists the move once, and keeps the others that it read. | That every move gets an outcome in the end, and that the files read back, also after a power cut. |
 
-All of it assumes that the radios keep to PROTOCOL.md, and that the description is true.
+A keeper that never moved a link would pass the proofs. That it does move them is tested, along with
+when a link counts as poor, which channel it gets, which URL is which radio's, the calls' paths and
+JSON, and the command line. The simulated radios check rules 1 to 3 at every retuning or
+confirmation. The scripts in test/ run the built program, also over https with `ca_file` and
+`RADIO_TOKEN`, and need python3 and openssl.
+
+Checked at run time: the description, including that its links form a tree. The keeper also stops
+with a panic if it would finish a move that isn't open, or take a moving link's channel from a radio.
+
+All of it assumes that the radios keep to PROTOCOL.md, and that the description is true. Nothing
+stops a technician from starting a change just after the radios were asked.
