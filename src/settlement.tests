@@ -124,6 +124,24 @@ test "a rescue takes any signal, however weak" {
   })
 }
 
+test "a rescue doesn't keep a channel that the far end is only trying" {
+  with_keeper(() => {
+    Peers.jam("market")
+    _ = start_command("run")
+    expect becomes_true(3m, () => Peers.events.has("market far tune"))
+    Peers.links["market"].far.is_powered = false
+    wait(140s)
+
+    // A technician restores the power, and looks for the near end on the new channel.
+    Peers.links["market"].far.is_powered = true
+    Peers.arm_by_hand("market", 2m)
+    Peers.links["market"].far.mhz = 5240
+    wait(8m)
+    expect Peers.channel_of("market") == 5200
+    expect history() == ["{the_move}: reversed"]
+  })
+}
+
 test "a chain isn't scanned until a failed move or rescue has been reversed, nor changed in a scan" {
   with_keeper(policy: `{"poor_polls":2,"scan_seconds":1,"poll_seconds":10}`, () => {
     Peers.jam("market")
