@@ -239,10 +239,12 @@ fn Field.tune(edit self, name: Str, is_far: Bool, request: PeerRequest) -> FakeR
 fn Field.confirm(edit self, name: Str, is_far: Bool, request: PeerRequest) -> FakeResponse {
   change = request.text_at("change")
   answered_on = (@links[name].near.answered_on, @links[name].far.answered_on)
+  far_saved = @links[name].far.saved
   edit radio = @links[name].end(is_far)
   if radio.confirmed == change { return FakeResponse {} }
   if not radio.is_armed_for(change) { return refusal() }
   expect answered_on == (radio.mhz, radio.mhz)  // Rule 1
+  expect is_far or far_saved == radio.mhz       // Rule 5
   radio.saved = radio.mhz
   radio.armed = none
   radio.confirmed = change

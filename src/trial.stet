@@ -57,6 +57,10 @@ spec fn Trial.both_ends_answered(self) -> Bool {
   }
 }
 
+spec fn Trial.far_end_has_saved(self) -> Bool {
+  any Ends.read(ends) returned reading { identical(ends, @ends) and reading.far?.saved == @to }
+}
+
 spec fn Trial.has_confirmed(self, end: End) -> Bool {
   any Ends.confirm(ends, confirmed, change) returned true {
     @owns(ends, change) and confirmed == end
@@ -105,6 +109,9 @@ pub fn Trial.follow_far_end(self) -> Setback? {
   }
 
   claim before Ends.confirm(ends, _, change) { @owns(ends, change) and @both_ends_answered() }
+
+  // The near end is never left on a channel that the far end's timer would take it away from.
+  claim before Ends.confirm(_, _, _) { @far_end_has_saved() }
 
   is_armed = @arm(:near)
   reversed_by = Clock.monotonic() + @policy.surely_reversed_after()
