@@ -32,12 +32,13 @@ pub fn Trial.new(config: Config, turn: Turn, to: Channel) -> Trial {
   }
 }
 
-pub table Setback | message: LogLine {
-  not_armed       | "a reversal couldn't be armed"
-  far_end_stayed  | "the far end didn't leave the old channel"
-  no_answer       | "the ends didn't both answer on the new channel"
-  too_weak        | "the new channel wasn't good enough"
-  not_confirmed   | "a confirmation wasn't answered"
+pub table Setback  | message: LogLine {
+  not_armed        | "a reversal couldn't be armed"
+  far_end_stayed   | "the far end didn't leave the old channel"
+  no_answer        | "the ends didn't both answer on the new channel"
+  too_weak         | "the new channel wasn't good enough"
+  far_end_not_kept | "the far end didn't say that it has kept the new channel"
+  not_confirmed    | "a confirmation wasn't answered"
 }
 
 // Whether an order goes to this trial's radios, and is part of its change.
@@ -100,7 +101,7 @@ pub fn Trial.move_link(self, needed_snr: Int) -> Setback? {
   none
 }
 
-// Takes the near end alone to the new channel, and keeps it there if the far end answers. Like
+// Takes the near end alone to the new channel, and keeps it there if the far end has saved it. Like
 // `move_link`, it waits for the timer before it returns a setback.
 pub fn Trial.follow_far_end(self) -> Setback? {
   claim before Ends.arm(ends, end, change, _) { @owns(ends, change) and end is :near }
@@ -119,6 +120,7 @@ pub fn Trial.follow_far_end(self) -> Setback? {
     if not is_armed { fail Setback.not_armed }
     @tune_near()
     @test(needed_snr: Int.min_value())  // Any signal is better than a stranded mast.
+    @find_far_end()
     @confirm(:near)
   } catch setback {
     _ = tasks.sleep(reversed_by - Clock.monotonic())
@@ -167,6 +169,18 @@ fn Trial.test(self, needed_snr: Int) {
   }
 
   fail Setback.no_answer
+}
+
+// A far end that hasn't saved the channel is only trying it, and its timer may take it away again.
+fn Trial.find_far_end(self) {
+  claim if succeeds { @both_ends_answered() and @far_end_has_saved() }
+
+  while @pause_within(@policy.test_within()) {
+    reading = @ends.read()
+    if reading.snr_on(@to) is not none and reading.far?.saved == @to { return }
+  }
+
+  fail Setback.far_end_not_kept
 }
 
 // It's worth trying for as long as the timer may be running.
