@@ -1,6 +1,7 @@
 // Simulated radios for the scenes. A radio is reached only over the links that lead to it, and the
 // rules in NOTES.md are checked at every call. This shares no logic with the keeper.
 import json { Json }
+import random
 import server/scenarios { FakeResponse, PeerRequest, Peers, peer_address }
 
 pub data FakeRadio {
@@ -26,6 +27,7 @@ pub data FakeLink {
   frequencies: List<Int> = [5180, 5200, 5220, 5240, 5260],
   noise: Map<Int, Int> = Map(),
   hidden_noise: Map<Int, Int> = Map(),  // interference that a scan misses
+  loss_percent: Int = 0,                // of the calls that cross it
 }
 
 pub fn link_on(near_mast: Str, mhz: Int) -> FakeLink {
@@ -53,6 +55,7 @@ pub shared type Field {
   pub scans: List<Text> = [],
   pub scans_amid_changes: Int = 0,  // how often a scan and a change on one chain have overlapped
   pub most_changing_at_once: Int = 0,
+  pub luck: random.Rng = random.new(1),
 }
 
 //     town ── hill ─┬─ market ── clinic
@@ -91,6 +94,7 @@ pub Field is Peers {
     radio = copy @links[name].end(is_far)
     mast = if is_far { name } else { @links[name].near_mast }
     if not @reaches(mast) or not radio.is_powered or radio.ignores.has(call) { return silence() }
+    if @loses_call_to(mast) { return silence() }
 
     if call == radio.misses_once {
       @links[name].end(is_far).misses_once = ""
@@ -122,6 +126,11 @@ pub fn FakeLink.end(self, is_far: Bool) -> edit FakeRadio {
 fn Field.reaches(self, mast: Str) -> Bool {
   link = @links.get(mast) else return true
   link.snr() is not none and @reaches(link.near_mast)
+}
+
+fn Field.loses_call_to(edit self, mast: Str) -> Bool {
+  link = @links.get(mast) else return false
+  @luck.below(100) < link.loss_percent or @loses_call_to(link.near_mast)
 }
 
 fn FakeRadio.run_timer(edit self) {

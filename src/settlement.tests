@@ -124,6 +124,19 @@ test "a rescue takes any signal, however weak" {
   })
 }
 
+test "a rescue works over a link that loses most calls" {
+  with_keeper(() => {
+    Peers.jam("market")
+    Peers.links["market"].near.ignores = ["confirm"]
+    _ = start_command("run")
+    expect becomes_true(3m, () => Peers.events.has("market far confirm"))
+    Peers.links["market"].loss_percent = 85
+    wait(2m)
+    Peers.links["market"].near.ignores = []
+    expect becomes_true(10m, () => Peers.channel_of("market") == 5240)
+  })
+}
+
 test "a rescue doesn't keep a channel that the far end is only trying" {
   with_keeper(() => {
     Peers.jam("market")
