@@ -137,6 +137,25 @@ test "a rescue works over a link that loses most calls" {
   })
 }
 
+test "a rescue holds on to a far end that it hears, however briefly and however late" {
+  with_keeper(() => {
+    Peers.jam("market")
+    Peers.links["market"].near.ignores = ["confirm"]
+    _ = start_command("run")
+    expect becomes_true(3m, () => Peers.events.has("market far confirm"))
+    Peers.links["market"].loss_percent = 100
+    expect becomes_true(5m, () => Peers.events.count(event => event == "market near tune") == 2)
+
+    Peers.links["market"].near.ignores = []
+    wait(20s * each(0..5))
+    Peers.links["market"].loss_percent = 0
+    wait(8s)  // That's a lost call's time limit, and the pause before the next.
+    Peers.links["market"].loss_percent = 100
+    wait(1s)
+    expect Peers.channel_of("market") == 5240
+  })
+}
+
 test "a rescue doesn't keep a channel that the far end is only trying" {
   with_keeper(() => {
     Peers.jam("market")
