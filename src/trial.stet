@@ -119,7 +119,6 @@ pub fn Trial.follow_far_end(self) -> Setback? {
   {
     if not is_armed { fail Setback.not_armed }
     @tune_near()
-    @test(needed_snr: Int.min_value())  // Any signal is better than a stranded mast.
     @find_far_end()
     @confirm(:near)
   } catch setback {
@@ -171,7 +170,8 @@ fn Trial.test(self, needed_snr: Int) {
   fail Setback.no_answer
 }
 
-// A far end that hasn't saved the channel is only trying it, and its timer may take it away again.
+// One reading will do, since any signal is better than a stranded mast. But a far end that hasn't
+// saved the channel is only trying it, and its timer may take it away again.
 fn Trial.find_far_end(self) {
   claim if succeeds { @both_ends_answered() and @far_end_has_saved() }
 
