@@ -28,6 +28,7 @@ pub data FakeLink {
   noise: Map<Int, Int> = Map(),
   hidden_noise: Map<Int, Int> = Map(),  // interference that a scan misses
   loss_percent: Int = 0,                // of the calls that cross it
+  drops_in_scans: Bool = false,
 }
 
 pub fn link_on(near_mast: Str, mhz: Int) -> FakeLink {
@@ -40,6 +41,7 @@ const quiet_dbm = -90
 fn FakeLink.scanned(self, mhz: Int) -> Int { @noise.get(mhz) else quiet_dbm }
 
 fn FakeLink.snr(self) -> Int? {
+  if @drops_in_scans and (@near.is_scanning() or @far.is_scanning()) { return none }
   snr = signal_dbm - (@hidden_noise.get(@near.mhz) else @scanned(@near.mhz))
   if @near.is_powered and @far.is_powered and @near.mhz == @far.mhz and snr > 0 {
     snr
@@ -113,7 +115,9 @@ pub Field is Peers {
     if call is "scan" | "arm" and @has_scan_amid_change() { @scans_amid_changes += 1 }
     is_order = call is "arm" | "tune" | "confirm"
     if is_order and response.status == 200 { @events.push("{name} {end} {call}") }
-    if @reaches(mast) { response } else { silence() }
+
+    // A scan is answered once the link is back.
+    if call == "scan" or @reaches(mast) { response } else { silence() }
   }
 }
 
@@ -151,6 +155,14 @@ fn Field.run_timers(edit self) {
 pub fn Field.jam(edit self, name: Str) {
   edit link = @links[name]
   link.noise[link.near.mhz] = signal_dbm - 5
+}
+
+// Each end takes this long to scan, and the link is down meanwhile.
+pub fn Field.drop_in_scans(edit self, name: Str, time: Duration) {
+  edit link = @links[name]
+  link.drops_in_scans = true
+  link.near.scan_takes = time
+  link.far.scan_takes = time
 }
 
 // A technician arms the far radio.

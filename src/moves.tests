@@ -59,6 +59,15 @@ test "a channel that is noisy at either end isn't chosen" {
   })
 }
 
+test "a link that drops while it's scanned still moves" {
+  with_keeper(() => {
+    Peers.jam("market")
+    Peers.drop_in_scans("market", 40s)
+    _ = start_command("run")
+    expect becomes_true(10m, () => Peers.channel_of("market") == 5240)
+  })
+}
+
 test "a link can leave a channel that isn't one of its own" {
   with_keeper(() => {
     Peers.links["market"] = field.link_on("hill", 5500)
