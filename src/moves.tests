@@ -114,6 +114,21 @@ test "a neighbor is shifted first" {
   })
 }
 
+test "a plan is the same however long a scan cuts off the link, or the neighbor that it shifts" {
+  (poor_polls, poll_seconds) = each((1, 30), (10, 5))
+  with_keeper(policy: "\{\"poor_polls\":{poor_polls},\"poll_seconds\":{poll_seconds}}", () => {
+    _ = start_command("run")
+    wait(90s)
+    Peers.drop_in_scans("hill", each(0s, 20s, 55s))
+    for mhz in [5180, 5220, 5240, 5260] { Peers.links["hill"].noise[mhz] = -65 }
+    wait(5m)
+    expect history() == [
+      "market 5200/20 > 5240/20 to make room for hill: kept",
+      "hill 5180/20 > 5200/20 at 5 dB: kept",
+    ]
+  })
+}
+
 test "when every link is poor, branches move together and each chain takes turns" {
   with_keeper(() => {
     names = ["hill", "market", "school", "clinic"]
