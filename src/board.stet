@@ -54,8 +54,8 @@ pub fn Knowledge.observe(edit self, link: LinkId, channel: Channel) {
 
 pub fn Knowledge.health(self, link: LinkId) -> Health { @healths[link] }
 
-pub fn Knowledge.add_poll(edit self, link: LinkId, reading: Reading) {
-  @healths[link].add_poll(reading, @policy)
+pub fn Knowledge.add_poll(edit self, link: LinkId, reading: Reading, is_amid_work: Bool) {
+  @healths[link].add_poll(reading, @policy, is_amid_work)
 }
 
 pub fn Knowledge.add_scan(edit self, link: LinkId, take noise: Map<Channel, Decibels>) {

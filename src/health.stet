@@ -16,15 +16,16 @@ pub type Health {
 
 pub fn Health.new() -> Health { Health {} }
 
-// A poll that measures nothing neither adds to a run of poor ones nor ends it. It may only have met
-// a scan on the way, and a link that drops out now and then is just the kind that needs to move.
-pub fn Health.add_poll(edit self, reading: Reading, policy: Policy) {
+// A poll that measures nothing neither adds to a run of poor ones nor ends it. A link that drops
+// out now and then is just the kind that needs to move.
+pub fn Health.add_poll(edit self, reading: Reading, policy: Policy, is_amid_work: Bool) {
   @latest = reading
   if reading.snr() is some(snr) and not reading.is_changing() {
     @snr = snr
     @poor_polls = if snr < policy.poor_below { @poor_polls + 1 } else { 0 }
     @missed_polls = 0
-  } else {
+  } else if not is_amid_work {
+    // If the polls that a scan cuts off were counted, its plan would take the links to be gone.
     @missed_polls += 1
   }
 }

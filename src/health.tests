@@ -8,7 +8,11 @@ fn after_polls(far_snrs: [Decibels?]) -> Health {
   near = Status { channel: at(5180), saved: at(5180), snr_db: 30 }
   var health = Health()
   for snr_db in far_snrs {
-    health.add_poll(Reading { near, far: Status { ..near, snr_db } }, three_polls)
+    health.add_poll(
+      Reading { near, far: Status { ..near, snr_db } },
+      three_polls,
+      is_amid_work: false,
+    )
   }
 
   health

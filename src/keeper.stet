@@ -99,7 +99,7 @@ fn poll(config: Config, link: Link) {
   loop {
     reading = config.radios[link.id].read()
     if tasks.is_canceled() { return }
-    Board.add_poll(link.id, reading)
+    Board.add_poll(link.id, reading, is_amid_work: Turns.may_interrupt(link))
     condition = reading.condition(config.policy.poor_below)
     if logged != condition { Log.line("link {link.name}: {condition.name}") }
     logged = condition

@@ -23,7 +23,7 @@ pub fn wait_for(link: Link) -> Turn? {
   none
 }
 
-pub shared port Turns = Line { join, may_start, try_start, leave }
+pub shared port Turns = Line { join, may_start, try_start, may_interrupt, leave }
 
 const someone_left = tasks.Notify.new()
 
@@ -69,6 +69,11 @@ fn Line.try_start(edit self, ticket: Int) -> Bool {
   at = @waiting.find_where(place => place.ticket == ticket) else panic("may_start found it")
   @working.push(@waiting.remove(at))
   true
+}
+
+// Whether the link has its turn, or one that leads to it has.
+fn Line.may_interrupt(self, link: Link) -> Bool {
+  @working.any(place => place.link.id == link.id or link.is_beyond(place.link))
 }
 
 fn Line.leave(edit self, ticket: Int) {

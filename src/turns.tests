@@ -36,6 +36,12 @@ test "a link that gives up waiting holds nobody up" {
   expect wait_for(links[school]) is not none
 }
 
+test "a turn may interrupt just its own link and those beyond it" {
+  links = valley_links()
+  _turn = wait_for(links[market])
+  expect links.filter(link => Turns.may_interrupt(link)).map(link => link.id) == [market, clinic]
+}
+
 test "in any tree every link gets a turn, and never with a link beyond it" (parents: [u8; 8]) {
   links = network.build("m0", tree(parents))
   held = simulate(only: [], () => tasks.map(links, link => {
