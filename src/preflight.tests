@@ -83,6 +83,35 @@ test "a change beyond the link that has cut off its own radio is waited out" {
   })
 }
 
+test "a radio that fell silent in the middle of a technician's change isn't taken to be dark" {
+  with_keeper(() => {
+    Peers.jam("hill")
+    Peers.arm_by_hand("clinic", 10m)
+    keeper = start_command("run")
+    expect becomes_true(3m, () => keeper.stderr().contains("clinic is in the middle of a change"))
+    Peers.links["clinic"].far.mhz = 5260
+    wait(7m)
+    expect Peers.events.is_empty()
+    wait(6m)
+    expect Peers.channel_of("hill") == 5240
+  })
+}
+
+test "a neighbor that fell silent still has the channel that it was last heard on" {
+  with_keeper(() => {
+    Peers.jam("market")
+    keeper = start_command("run")
+    expect becomes_true(3m, () => Peers.events.has("market far tune"))
+    Peers.links["market"] = field.link_on("hill", 5260)
+    expect becomes_true(4m, () => keeper.stderr().contains("overridden"))
+    Peers.links["market"].near.is_powered = false
+    Peers.jam("school")
+    Peers.links["school"].noise[5260] = -95
+    wait(6m)
+    expect Peers.channel_of("school") != 5260
+  })
+}
+
 type Surprise = near_end_beyond_goes_dark | link_is_armed | link_is_retuned
 
 test "a move is called off if a technician may have got to work while it waited" {
