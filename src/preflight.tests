@@ -112,6 +112,38 @@ test "a neighbor that fell silent still has the channel that it was last heard o
   })
 }
 
+type Handiwork = arms_beyond | tries_again_beyond | tries_a_channel_beside | saves_a_channel_beside
+
+test "whatever a technician is seen to do, and whenever, silence afterward doesn't undo it" {
+  with_keeper(policy: `{"poor_polls":2,"poll_seconds":10}`, () => {
+    // The dark mast makes the move wait, for about three minutes.
+    Peers.jam("market")
+    Peers.links["clinic"].far.is_powered = false
+    keeper = start_command("run")
+    wait(each(25s, 100s, 180s))
+
+    handiwork = each(Handiwork.all)
+    match handiwork {
+      :arms_beyond | :tries_again_beyond => Peers.links["clinic"].far.is_powered = true
+      :tries_a_channel_beside => Peers.links["school"].near.mhz = 5240
+      :saves_a_channel_beside => Peers.links["school"] = field.link_on("hill", 5240)
+    }
+
+    if handiwork is :arms_beyond { Peers.arm_by_hand("clinic", 8m) }
+    wait(16s)  // A poll sees it.
+    if handiwork is :tries_again_beyond { Peers.arm_by_hand("clinic", 2m) }
+    if handiwork is :arms_beyond | :tries_again_beyond {
+      Peers.links["clinic"].far.mhz = 5220
+    } else {
+      for is_far in [true, false] { Peers.links["school"].end(is_far).ignores = ["status"] }
+    }
+
+    // The move does come up, and if it goes ahead, the simulated radios check the rules.
+    wait(6m)
+    expect keeper.stderr().contains("moving")
+  })
+}
+
 type Surprise = near_end_beyond_goes_dark | link_is_armed | link_is_retuned
 
 test "a move is called off if a technician may have got to work while it waited" {
