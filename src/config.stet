@@ -62,8 +62,8 @@ fn ConfigFile.radios(self) -> List<Ends> {
   if @ca_file is some(path) { connections.add_roots(path) }
   timeout = @policy.call_timeout()
   @links.map(link => Ends {
-    near: Radio(link.near.address(), connections, timeout),
-    far: Radio(link.far.address(), connections, timeout),
+    near: Radio("{link.name} near", link.near.address(), connections, timeout),
+    far: Radio("{link.name} far", link.far.address(), connections, timeout),
   })
 }
 

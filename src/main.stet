@@ -8,6 +8,7 @@ import ./assignments { Assignments }
 import ./board { Knowledge }
 import ./config { Config, ConfigFile }
 import ./keeper
+import ./last_words { LastWords, Memory }
 import ./moves
 import ./radio { Ends, Radio }
 import ./records { Records }
@@ -78,7 +79,7 @@ fn main() -> u8 {
   records = Records { folder: options.data?.path() else "data" }
 
   // Unless it's quiet, a dark mast puts two lines in the log at every poll.
-  with Http = client.new_pool(quiet: true) {
+  with Http = client.new_pool(quiet: true), LastWords = Memory() {
     perform(options.command, config, records) catch e { io.report(1, "keeper: {e}") }
   }
 }

@@ -6,7 +6,7 @@ import ./assignments { share_a_mast }
 import ./channel { Channel }
 import ./config { Config }
 import ./network { Link }
-import ./radio { Ends }
+import ./radio { Ends, Radio }
 import ./status { Reading, Status }
 
 pub type Objection =
@@ -62,8 +62,17 @@ spec fn is_cleared(config: Config, link: Link, to: Channel, allows_silence: Bool
   }
 }
 
+spec fn last_words_allow(config: Config, link: Link, to: Channel) -> Bool {
+  every other in config.links {
+    other.id == link.id
+      or any Ends.last_words(ends) returned reading {
+        identical(ends, config.radios[other.id]) and not is_in_the_way(other, reading, link, to)
+      }
+  }
+}
+
 // A radio may be silent because it's in the middle of a change. So it's taken to be dark only if
-// it's still silent when any reversal would have brought it back.
+// it hadn't said so, and stays silent for as long as one of the keeper's own reversals takes.
 pub fn before_move(config: Config, link: Link, to: Channel) -> Objection? {
   claim if result is none {
     is_cleared(config, link, to, allows_silence: false)
@@ -72,17 +81,39 @@ pub fn before_move(config: Config, link: Link, to: Channel) -> Objection? {
       })
   }
 
+  // Neither silence nor a slow round of questions hides what a radio has said.
+  claim if result is none {
+    last_words_allow(config, link, to)
+      and after Radio.status returned _ { last_words_allow(config, link, to) }
+  }
+
+  asked_at = Clock.monotonic()
   first = ask_around_politely(config, link) else return :stopping
   if objection(link, to, first) is some(found) { return found }
+  if recalled_objection(config, link, to) is some(found) { return found }
   if first.all(answer => answer.reading.is_complete()) { return none }
 
   if not wait_out_reversals(config) { return :stopping }
   second = ask_around_politely(config, link) else return :stopping
-  for i, now in second {
-    if now.reading.has_lost_an_end_since(first[i].reading) { return :fell_silent(now.link.name) }
+  for Answer { link: other, reading } in second {
+    if config.radios[other.id].fell_silent(reading, since: asked_at) {
+      return :fell_silent(other.name)
+    }
   }
 
-  objection(link, to, second)
+  objection(link, to, second) else recalled_objection(config, link, to)
+}
+
+fn recalled_objection(config: Config, link: Link, to: Channel) -> Objection? {
+  claim if result is none { last_words_allow(config, link, to) }
+
+  for other in config.links {
+    if other.id == link.id { continue }
+    answer = Answer { link: other, reading: config.radios[other.id].last_words() }
+    if objection(link, to, [answer]) is some(found) { return found }
+  }
+
+  none
 }
 
 // Returns false if the task is canceled first.
@@ -90,7 +121,8 @@ fn wait_out_reversals(config: Config) -> Bool {
   tasks.sleep(config.policy.surely_reversed_after()) is :woke
 }
 
-// Silence holds up no rescue, since everything beyond a stranded mast is silent.
+// Silence holds up no rescue, since everything beyond a stranded mast is silent. Nor does what a
+// radio said earlier, which it may be unable to take back until the rescue is done.
 pub fn before_rescue(config: Config, link: Link, to: Channel) -> Objection? {
   claim if result is none { is_cleared(config, link, to, allows_silence: true) }
 

@@ -120,9 +120,10 @@ test "whatever a technician is seen to do, and whenever, silence afterward doesn
     Peers.jam("market")
     Peers.links["clinic"].far.is_powered = false
     keeper = start_command("run")
-    wait(each(25s, 100s, 180s))
 
+    // If the mast is back and at rest by 25 s, the move rightly starts before the technician does.
     handiwork = each(Handiwork.all)
+    wait(each(if handiwork is :tries_again_beyond { 50s } else { 25s }, 100s, 180s))
     match handiwork {
       :arms_beyond | :tries_again_beyond => Peers.links["clinic"].far.is_powered = true
       :tries_a_channel_beside => Peers.links["school"].near.mhz = 5240

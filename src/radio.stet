@@ -5,6 +5,7 @@ import settings
 import tasks
 import web
 import ./channel { Channel }
+import ./last_words { LastWords, Word }
 import ./policy { Decibels }
 import ./status { Reading, Status }
 
@@ -14,19 +15,35 @@ pub const max_links_asked_at_once = 32
 // How often a call that matters is tried, since it may cross a poor link.
 pub const attempts = 3
 
-pub type Radio { api: web.Client }
+// The ids of the keeper's changes begin with this, so that it knows them even after a restart.
+pub const own_change_prefix = "keeper-"
+
+pub type Radio { name: Text, api: web.Client }
 
 // A link's two radios. The keeper reaches `far` only through `near`.
 pub data Ends { near: Radio, far: Radio }
 
-pub fn Radio.new(url: Url, network: web.Network, timeout: Duration) -> Radio {
+pub fn Radio.new(name: Str, url: Url, network: web.Network, timeout: Duration) -> Radio {
   var api = web.Client { site: web.site(url), network, timeout }
   if settings.has("RADIO_TOKEN") { api.auth = web.bearer_from_env("RADIO_TOKEN", url) }
-  Radio { api }
+  Radio { name, api }
 }
 
 pub fn Radio.status(self) -> Status? {
-  @api.get_json<Status>("/status") catch _ { none }
+  status = @api.get_json<Status>("/status") catch _ { return none }
+  LastWords.note(@name, Word { status, heard_at: Clock.monotonic() })
+  status
+}
+
+// The keeper's own changes are left out, since their turns and reservations cover them to the end.
+fn Radio.last_word(self) -> Status? {
+  word = try LastWords.recall(@name)
+  is_own = word.status.change is some(id) and id.starts_with(own_change_prefix)
+  if is_own { none } else { word.status }
+}
+
+fn Radio.was_heard_since(self, since: MonotonicTime) -> Bool {
+  LastWords.recall(@name) is some(word) and word.heard_at >= since
 }
 
 // Asks for the status again, to tell the operator what goes wrong.
@@ -58,6 +75,17 @@ pub fn Ends.read_patiently(self) -> Reading {
   }
 
   reading
+}
+
+// What each end said last, whoever asked it and however long ago.
+pub fn Ends.last_words(self) -> Reading {
+  Reading { near: @near.last_word(), far: @far.last_word() }
+}
+
+// Whether an end that's silent in this reading has answered anyone since that time.
+pub fn Ends.fell_silent(self, reading: Reading, since: MonotonicTime) -> Bool {
+  (reading.near is none and @near.was_heard_since(since))
+    or (reading.far is none and @far.was_heard_since(since))
 }
 
 // Returns the noise on each channel, at whichever end is louder. The ends scan one after the other,

@@ -40,10 +40,6 @@ pub fn Reading.overlaps(self, channel: Channel) -> Bool {
 
 pub fn Reading.is_complete(self) -> Bool { @near is not none and @far is not none }
 
-pub fn Reading.has_lost_an_end_since(self, earlier: Reading) -> Bool {
-  (@near is none and earlier.near is not none) or (@far is none and earlier.far is not none)
-}
-
 pub type Condition = good | poor | changing | down | unreachable
 
 pub fn Reading.condition(self, poor_below: Decibels) -> Condition {

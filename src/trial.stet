@@ -5,7 +5,7 @@ import uuid
 import ./channel { Channel }
 import ./config { Config }
 import ./policy { Policy }
-import ./radio { End, Ends, attempts }
+import ./radio { End, Ends, attempts, own_change_prefix }
 import ./status { Reading }
 import ./turns { Turn }
 
@@ -25,7 +25,7 @@ pub fn Trial.new(config: Config, turn: Turn, to: Channel) -> Trial {
   Trial {
     turn,
     ends: config.radios[turn.link.id],
-    id: "{uuid.v4(Random.bytes(16))}",
+    id: "{own_change_prefix}{uuid.v4(Random.bytes(16))}",
     to,
     policy: config.policy,
     start: Clock.monotonic(),
