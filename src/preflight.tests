@@ -112,6 +112,20 @@ test "a neighbor that fell silent still has the channel that it was last heard o
   })
 }
 
+test "a plan avoids a channel that a neighbor was put on while its move was open" {
+  with_keeper(() => {
+    Peers.jam("market")
+    _ = start_command("run")
+    expect becomes_true(3m, () => Peers.events.has("market far tune"))
+    Peers.links["market"] = field.link_on("hill", 5260)
+    Peers.links["market"].far.is_powered = false
+    Peers.links["hill"] = field.link_on("town", 5500)
+    Peers.jam("school")
+    Peers.links["school"].noise[5260] = -95
+    expect becomes_true(10m, () => Peers.channel_of("school") == 5180)
+  })
+}
+
 type Handiwork = arms_beyond | tries_again_beyond | tries_a_channel_beside | saves_a_channel_beside
 
 test "whatever a technician is seen to do, and whenever, silence afterward doesn't undo it" {
