@@ -133,7 +133,7 @@ test "whatever a technician is seen to do, and whenever, silence afterward doesn
     // The dark mast makes the move wait, for about three minutes.
     Peers.jam("market")
     Peers.links["clinic"].far.is_powered = false
-    keeper = start_command("run")
+    _ = start_command("run")
 
     // If the mast is back and at rest by 25 s, the move rightly starts before the technician does.
     handiwork = each(Handiwork.all)
@@ -153,9 +153,9 @@ test "whatever a technician is seen to do, and whenever, silence afterward doesn
       for is_far in [true, false] { Peers.links["school"].end(is_far).ignores = ["status"] }
     }
 
-    // The move does come up, and if it goes ahead, the simulated radios check the rules.
-    wait(6m)
-    expect keeper.stderr().contains("moving")
+    // The link still gets a free channel, and the simulated radios check the rules on its way.
+    free = if handiwork is :arms_beyond | :tries_again_beyond { 5240 } else { 5260 }
+    expect becomes_true(15m, () => Peers.channel_of("market") == free)
   })
 }
 
