@@ -66,16 +66,35 @@ pub fn Knowledge.avoid(edit self, link: LinkId, channel: Channel, now: Monotonic
   @healths[link].avoid(channel, until: now + @policy.avoid_for)
 }
 
-pub fn Knowledge.plan(self, poor: LinkId, now: MonotonicTime) -> List<Step>? {
+// `last_words` is indexed by LinkId.
+pub fn Knowledge.plan(
+  self,
+  poor: LinkId,
+  last_words: [Reading],
+  now: MonotonicTime,
+) -> List<Step>? {
   links = @assignments.links
   var outlooks = Map<LinkId, Outlook>()
   for link in links {
     if link.id == poor or link.is_neighbor_of(links[poor]) {
-      outlooks[link.id] = @healths[link.id].outlook(@policy, now) else continue
+      var outlook = @healths[link.id].outlook(@policy, now) else continue
+      outlook.avoided += link.channels.filter(
+        channel => @is_taken_by_hand(link, channel, last_words)
+      )
+      outlooks[link.id] = outlook
     }
   }
 
   planner.plan(poor, @assignments, outlooks, @policy)
+}
+
+// Whether a neighbor's radio is in the way, on a channel that the keeper doesn't have down for it.
+fn Knowledge.is_taken_by_hand(self, link: Link, channel: Channel, last_words: [Reading]) -> Bool {
+  @assignments.links.any(
+    other => other.is_neighbor_of(link)
+      and last_words[other.id].overlaps(channel)
+      and not @assignment(other.id).blocks(channel)
+  )
 }
 
 pub fn Knowledge.can_take(self, step: Step) -> Bool {

@@ -193,7 +193,8 @@ fn relieve(config: Config, records: Records, link: Link) -> StepResult {
     }
   }
 
-  steps = Board.plan(link.id, Clock.monotonic()) else {
+  last_words = config.radios.map(ends => ends.last_words())
+  steps = Board.plan(link.id, last_words, Clock.monotonic()) else {
     Log.line("link {link.name}: stays poor, and no quieter channel can be had")
     return :not_kept
   }

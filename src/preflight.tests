@@ -26,11 +26,11 @@ test "a channel that a technician is trying on a neighbor isn't taken" {
   with_keeper(() => {
     Peers.jam("market")
     keeper = start_command("run")
-    wait(1m)
+    wait(80s)  // No poll of the school comes between this and the plan.
     Peers.arm_by_hand("school", 1h)
     Peers.links["school"].near.mhz = 5240
     Peers.links["school"].far.mhz = 5240
-    wait(2m)
+    wait(20s)
     expect keeper.stderr().contains("link school is on an overlapping channel")
 
     Peers.links["school"] = field.link_on("hill", 5240)
@@ -108,7 +108,7 @@ test "a neighbor that fell silent still has the channel that it was last heard o
     Peers.jam("school")
     Peers.links["school"].noise[5260] = -95
     wait(6m)
-    expect Peers.channel_of("school") != 5260
+    expect Peers.channel_of("school") == 5240
   })
 }
 
@@ -132,6 +132,7 @@ test "whatever a technician is seen to do, and whenever, silence afterward doesn
   with_keeper(policy: `{"poor_polls":2,"poll_seconds":10}`, () => {
     // The dark mast makes the move wait, for about three minutes.
     Peers.jam("market")
+    Peers.links["market"].noise[5220] = -65
     Peers.links["clinic"].far.is_powered = false
     _ = start_command("run")
 
