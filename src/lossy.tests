@@ -29,3 +29,9 @@ fn expect_move_to_start(loss_percent: Int) {
 }
 
 test "a trunk that loses half of its calls gets its move" { expect_move_to_start(50) }
+
+test "whichever calls are lost, a working radio isn't taken to have stopped answering" {
+  set_time_limit(120s)
+  Peers.luck = random.new(each(2..5))
+  expect_move_to_start(each(10, 25, 40))
+}
