@@ -15,6 +15,9 @@ pub const max_links_asked_at_once = 32
 // How often a call that matters is tried, since it may cross a poor link.
 pub const attempts = 3
 
+// Of the many radios behind a lossy trunk, one or another nearly always misses a few calls.
+const attempts_before_giving_up = 9
+
 // The ids of the keeper's changes begin with this, so that it knows them even after a restart.
 pub const own_change_prefix = "keeper-"
 
@@ -42,8 +45,14 @@ fn Radio.last_word(self) -> Status? {
   if is_own { none } else { word.status }
 }
 
-fn Radio.was_heard_since(self, since: MonotonicTime) -> Bool {
-  LastWords.recall(@name) is some(word) and word.heard_at >= since
+fn Radio.fell_silent(self, since: MonotonicTime) -> Bool {
+  word = LastWords.recall(@name) else return false
+  if word.heard_at < since { return false }
+  for _ in 0..attempts_before_giving_up {
+    if @status() is not none { return false }
+  }
+
+  true
 }
 
 // Asks for the status again, to tell the operator what goes wrong.
@@ -82,10 +91,11 @@ pub fn Ends.last_words(self) -> Reading {
   Reading { near: @near.last_word(), far: @far.last_word() }
 }
 
-// Whether an end that's silent in this reading has answered anyone since that time.
+// Whether an end that's silent in this reading has answered anyone since that time, and can't be
+// made to answer now. If it does answer, that's its last word.
 pub fn Ends.fell_silent(self, reading: Reading, since: MonotonicTime) -> Bool {
-  (reading.near is none and @near.was_heard_since(since))
-    or (reading.far is none and @far.was_heard_since(since))
+  (reading.near is none and @near.fell_silent(since))
+    or (reading.far is none and @far.fell_silent(since))
 }
 
 // Returns the noise on each channel, at whichever end is louder. The ends scan one after the other,
