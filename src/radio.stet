@@ -76,6 +76,12 @@ pub fn Ends.read(self) -> Reading {
 pub fn Ends.read_patiently(self) -> Reading {
   claim @near.has_said(result.near) and @far.has_said(result.far)
 
+  // An end that has answered isn't passed off as silent.
+  claim every Ends.read(_) returned answers {
+    (answers.near is none or result.near is not none)
+      and (answers.far is none or result.far is not none)
+  }
+
   var reading = Reading { near: none, far: none }
   for _ in 0..attempts {
     latest = @read()
