@@ -193,6 +193,40 @@ test "a neighbor whose channel has never been seen stops a move, and the log say
   })
 }
 
+test "a mast that goes dark in the keeper's own change only delays its trunk, even after a restart" {
+  with_keeper(() => {
+    Peers.jam("market")
+    keeper = start_command("run")
+    expect becomes_true(3m, () => Peers.events.has("market near tune"))
+    if each(false, true) {
+      keeper.signal(:kill)
+      wait(1s)
+      _ = start_command("run")
+      wait(10s)
+    }
+
+    wait(3s)
+    Peers.links["market"].far.is_powered = false
+    Peers.jam("hill")
+    expect becomes_true(20m, () => Peers.channel_of("hill") == 5260)
+  })
+}
+
+test "a rescue doesn't wait for a radio that only the rescue can bring back" {
+  with_keeper(() => {
+    Peers.jam("market")
+    Peers.links["market"].near.ignores = ["confirm"]
+    keeper = start_command("run")
+    expect becomes_true(3m, () => Peers.events.has("market far confirm"))
+    Peers.arm_by_hand("clinic", 2m)
+    wait(2m)
+    expect keeper.stderr().contains("link clinic: changing")
+
+    Peers.links["market"].near.ignores = []
+    expect becomes_true(2m, () => Peers.channel_of("market") == 5240)
+  })
+}
+
 test "a rescue waits for a technician's change too" {
   with_keeper(() => {
     Peers.jam("market")
