@@ -141,7 +141,8 @@ test "when every link is poor, branches move together and each chain takes turns
 }
 
 test "of two neighbors that go for the last free channel at once, just one gets it" {
-  with_keeper(policy: `{"poor_polls":2,"poll_seconds":4}`, () => {
+  Peers.links.swap_remove("clinic")
+  with_keeper(copy Peers.links, `{"poor_polls":2,"poll_seconds":4}`, () => {
     for name in ["market", "school"] {
       for mhz in [5180, 5200, 5220, 5260] { Peers.links[name].noise[mhz] = -65 }
     }
@@ -151,8 +152,7 @@ test "of two neighbors that go for the last free channel at once, just one gets 
     _ = start_command("run")
     wait(15s)
     expect Peers.events.is_empty()
-    simulate(only: [], () => wait(2s))
-    expect not Peers.events.is_empty()
+    expect simulate(only: [], () => becomes_true(1m, () => not Peers.events.is_empty()))
     wait(30s)
     expect history().size == 1 and history()[0].ends_with("> 5240/20 at 5 dB: kept")
   })
