@@ -126,6 +126,16 @@ test "a plan avoids a channel that a neighbor was put on while its move was open
   })
 }
 
+test "a channel that a technician is trying on other masts is still free" {
+  with_keeper(() => {
+    Peers.arm_by_hand("clinic", 1h)
+    for is_far in [true, false] { Peers.links["clinic"].end(is_far).mhz = 5240 }
+    Peers.jam("school")
+    _ = start_command("run")
+    expect becomes_true(3m, () => Peers.channel_of("school") == 5240)
+  })
+}
+
 type Handiwork = arms_beyond | tries_again_beyond | tries_a_channel_beside | saves_a_channel_beside
 
 test "whatever a technician is seen to do, and whenever, silence afterward doesn't undo it" {
