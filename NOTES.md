@@ -6,7 +6,16 @@
 - **Should a dark mast hold up the links that lead to it?** Nobody can ask a silent radio whether
   it's in the middle of a change. The keeper waits for as long as its own reversals take, and then
   goes ahead, so that one village's power cut doesn't leave all the others on a bad link. That would
-  miss a technician's change with a longer timer, if all of its radios were silent throughout.
+  miss a technician's change with a longer timer, if its radios were never heard in it. A move of
+  the keeper's that isn't settled counts as dark too. The alternative is to wait for every mast.
+- **And one that went dark in a technician's change?** Its timer isn't known, so no link of its chain
+  moves until that radio answers or the keeper is restarted, and the log says why. If radios reported
+  the time left, the keeper could wait just that long.
+- **How are technicians kept out during a move?** They aren't. A change that one starts beyond a
+  link, just after the radios were asked, breaks rule 3. Stopping that takes a lock in the protocol.
+- **Should a scan wait for a technician's change?** It doesn't, since it changes no link. But it may
+  cut off the masts beyond for as long as `reversal_seconds`, and so lose the technician's
+  confirmation. The alternative is to ask the radios beyond before every scan.
 - **How long may a stop wait for a mast?** A stranded mast looks just like one that has lost its
   power, which may be dark for days. So a stop gives up after five reversal times, names the links
   and exits with 1. Rule 5 then depends on someone starting the keeper again.
@@ -29,6 +38,8 @@
 - A shifted neighbor goes to a free channel, and never shifts a third link or swaps places.
 - A move is kept if five readings on the new channel are all good. Short of good, a poor link has to
   gain `min_gain_db`, and a neighbor mustn't lose anything.
+- A rescue is kept at the first reading, of any strength, in which the far end has saved the channel.
+- A rescue waits while a neighbor answers from an overlapping channel, so rule 2 comes before rule 5.
 - A neighbor stays where it was shifted to, even if the move that it made room for fails.
 - A failed test waits for the reversal, so the link may be down for `reversal_seconds`.
 - A move whose outcome is unknown is "not settled". Its link holds both channels, and the near end
@@ -37,11 +48,14 @@
   that someone else ends on a third channel is "overridden".
 - A channel that was set by hand is taken as it is. If it overlaps a neighbor's and the link is
   poor, any free channel is worth a try.
+- A plan avoids any channel that a neighbor's radio was last heard on, even if it's silent now.
+- A poll that's missed while the keeper works on the link, or on one that leads to it, doesn't count.
 - A link doesn't move until each neighbor's near radio has answered since the keeper started.
 - No move starts while it can't be recorded. A rescue doesn't wait for the disk.
 - After a restart with an unsettled move, nothing is scanned or changed for 1.25 reversal times.
+  That goes by the present `reversal_seconds`, so don't shorten it while a move isn't settled.
 - The keeper doesn't start on a damaged record, on an unsettled move of a link that is no longer
   described, or while another keeper uses the same folder.
-- Polls, scans and avoided channels are forgotten at a restart.
+- Polls, scans, radios' last words and avoided channels are forgotten at a restart.
 - `history` lists only the links that are described now.
 - A name is 1 to 100 small letters, digits and dashes, since a link's is also its file's.

@@ -1,7 +1,8 @@
 # What the keeper asks of a radio
 
 Each radio answers five calls below its URL, with JSON bodies. A channel is written as
-`{"mhz":5180,"width":20}`. Any status but a 2xx counts as no answer.
+`{"mhz":5180,"width":20}`. Every number is whole, and decibels are from -200 to 200. Any status but
+a 2xx counts as no answer, and so does a status or a scan that can't be read.
 
 | Call | Body | What the radio does |
 |-|-|-|
@@ -11,7 +12,8 @@ Each radio answers five calls below its URL, with JSON bodies. A channel is writ
 | `POST /tune` | `{"change":"ID","channel":…}` | Switches `channel`, and leaves `saved`. It refuses unless that change is armed. |
 | `POST /confirm` | `{"change":"ID"}` | Saves `channel` and stops the timer. It refuses unless that change is armed, or was the last one confirmed. |
 
-The change's id is what makes a late or repeated request harmless.
+The change's id is what makes a late or repeated request harmless. The keeper's ids begin with
+`keeper-`, and nobody else's may.
 
 Time limits follow from `reversal_seconds`. At its default of 120, a radio has 5 s to answer and
 60 s to scan, and a request that hasn't arrived 30 s after it was sent is taken to be lost.

@@ -65,12 +65,15 @@ The rules are numbered as in [NOTES.md](NOTES.md).
 
 | Rule | Proved | Only tested |
 |-|-|-|
-| 1. Both ends answer | No confirmation is sent, in a move or a rescue, until both of that link's radios have answered on the new channel. | That there are five readings, and that they're good enough. |
-| 2. No overlap | A link is retuned only to the new channel of its open move, which holds both channels. No channel is reserved that overlaps one which the keeper has down for another link on either mast. The neighbors' radios are asked first, and none has said that it's on an overlapping channel, or would go back to one. | That the keeper catches up with a technician's changes, and with its own records after a restart. |
-| 3. Nothing beyond is changing | A move or a rescue has its link's turn, and no link has a turn together with one beyond it, however far. The radios of the chain's other links are asked within that turn, and none has said that it's changing. If one is silent, a move waits and asks again. | That this wait, and a turn, last until the reversals have run out, also after a restart. That a scan keeps its turn to its end. |
+| 1. Both ends answer | No confirmation is sent, in a move or a rescue, until both of that link's radios have answered on the new channel. | That a move has five readings, and that they're good enough. |
+| 2. No overlap | A link is retuned only to the new channel of its open move, which holds both channels. No channel is reserved that overlaps one which the keeper has down for another link on either mast. The neighbors' radios are asked first, and none answers that it's on an overlapping channel, or would go back to one. Before a move, nor does any last word that's recalled. | That the keeper catches up with a technician's changes, and with its own records after a restart. |
+| 3. Nothing beyond is changing | A move or a rescue has its link's turn, and no link has a turn together with one beyond it, however far. The radios of the chain's other links are asked within that turn, and none answers that it's changing. Before a move, nor does any last word that's recalled, and if a radio is silent, the move waits and asks again. A rescue goes ahead despite silence. | That this wait, and a turn, last until the reversals have run out, also after a restart. That a scan keeps its turn to its end. |
 | 4. Armed, far end first | In a move, no radio is retuned until both have said that they're armed, and the far end gets its order first. A rescue retunes only the near end, once that is armed. Nothing else gives a radio an order. | That a move fits in the time before its reversal. |
-| 5. No stranded mast | A move confirms the near end only after the far end. A near end that is back on the old channel, with a silent far end, is judged to need a rescue. | That the rescue comes and works, under lost and late calls, kills, power cuts and a failing disk. That a stop settles every move or exits with 1. |
+| 5. No stranded mast | The near end is confirmed only after the far end has confirmed, or in a rescue has said that it has saved the new channel. A near end that is back on the old channel, with a silent far end, is judged to need a rescue. | That the rescue comes and works, under lost and late calls, kills, power cuts and a failing disk. That a stop settles every move or exits with 1. |
 | 6. A true record | A move is saved before it's tried. An outcome is saved only if both ends confirmed the move, or were at rest on the channel that it implies, after the last order to them. Only then is a channel freed: the old one if the move was kept, and otherwise the new one. A save lists the move once, and keeps the others that it read. | That every move gets an outcome in the end, and that the files read back, also after a power cut. |
+
+A radio's *last word* is the latest status that it gave, unless that was in one of the keeper's own
+changes. Noting and recalling it is only tested.
 
 A keeper that never moved a link would pass the proofs. That it does move them is tested, along with
 when a link counts as poor, which channel it gets, which URL is which radio's, the calls' paths and
@@ -81,5 +84,5 @@ confirmation. The scripts in test/ run the built program, also over https with `
 Checked at run time: the description, including that its links form a tree. The keeper also stops
 with a panic if it would finish a move that isn't open, or take a moving link's channel from a radio.
 
-All of it assumes that the radios keep to PROTOCOL.md, and that the description is true. Nothing
-stops a technician from starting a change just after the radios were asked.
+All of it assumes that the radios keep to PROTOCOL.md, and that the description is true. Rules 2
+and 3 can miss a technician's work that the keeper never hears of (see NOTES.md's open questions).
