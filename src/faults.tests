@@ -26,6 +26,10 @@ fn kept_moves(name: Str) -> Int {
 
 // Once the faults are over, both links get where they should, and the record agrees.
 fn expect_recovery(earlier: HostProcess) {
+  if earlier.exit_code() is none and earlier.stderr().contains("before the keeper stops") {
+    expect earlier.wait_for_exit(20m) == 0
+  }
+
   keeper = if earlier.exit_code() is none { earlier } else { start_command("run") }
   for _ in 0..20 {
     if Peers.channel_of("hill") == 5200
@@ -48,6 +52,19 @@ test "whatever fails, no mast stays stranded and the record is true" {
     keeper = start_command("run")
     wait(85s)
     simulate(() => wait(80s))
+    expect_recovery(keeper)
+  })
+}
+
+test "a stop may outlast the outage that holds it up" {
+  with_keeper(crowded_chain(), impatient, () => {
+    keeper = start_command("run")
+    expect becomes_true(3m, () => Peers.events.has("hill far tune"))
+    keeper.signal(:term)
+    Peers.links["hill"].loss_percent = 100
+    wait(100s)
+    expect keeper.exit_code() is none
+    Peers.links["hill"].loss_percent = 0
     expect_recovery(keeper)
   })
 }
