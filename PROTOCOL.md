@@ -2,7 +2,7 @@
 
 Each radio answers five calls below its URL, with JSON bodies. A channel is written as
 `{"mhz":5180,"width":20}`. Every number is whole, and decibels are from -200 to 200. Any status but
-a 2xx counts as no answer, and so does a status or a scan that can't be read.
+a 2xx counts as no answer, and so does an answer to `/status` or `/scan` that can't be read.
 
 | Call | Body | What the radio does |
 |-|-|-|
