@@ -165,9 +165,18 @@ pub fn Field.drop_in_scans(edit self, name: Str, time: Duration) {
   link.far.scan_takes = time
 }
 
-// A technician arms the far radio.
-pub fn Field.arm_by_hand(edit self, name: Str, time: Duration) {
-  @links[name].far.armed = ("by hand", Clock.monotonic() + time)
+// A technician arms one radio.
+pub fn Field.arm_by_hand(edit self, name: Str, time: Duration, is_far: Bool = true) {
+  @links[name].end(is_far).armed = ("by hand", Clock.monotonic() + time)
+}
+
+// The technician works from home, so the confirmation is lost if a link on the way is down.
+pub fn Field.confirm_by_hand(edit self, name: Str, is_far: Bool = true) {
+  @run_timers()
+  if not @reaches(if is_far { name } else { @links[name].near_mast }) { return }
+  edit radio = @links[name].end(is_far)
+  radio.saved = radio.mhz
+  radio.armed = none
 }
 
 data Band { mhz: Int, width: Int }
