@@ -29,6 +29,9 @@
 5. No mast stays stranded by a move, whichever message is lost and whenever the keeper is restarted.
    A stop never reports success while a move is open.
 6. Every move is recorded once, and the record says truly whether it was kept.
+7. No link is scanned while one of its radios, or one beyond it, is known to be in the middle of a
+   technician's change.
+8. A scan that waited is made once that change is over and the link is up.
 
 ## Other rules
 - Channels whose edges only touch don't overlap. For a guard band, space the frequencies out.

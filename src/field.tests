@@ -10,7 +10,8 @@ pub data FakeRadio {
   armed: (Text, MonotonicTime)? = none,
   used_changes: List<Text> = [],
   confirmed: Text = "",
-  answered_on: Int = 0,  // the channel of its latest status since either end was armed
+  answered_on: Int = 0,              // the channel of its latest status since either end was armed
+  told_of_technician: Bool = false,  // in its latest status
   is_powered: Bool = true,
   ignores: List<Text> = [],  // the calls that never reach it
   misses_once: Text = "",
@@ -186,6 +187,7 @@ fn Field.status(edit self, name: Str, is_far: Bool) -> FakeResponse {
   snr_db = @links[name].snr()
   edit radio = @links[name].end(is_far)
   radio.answered_on = radio.mhz
+  radio.told_of_technician = radio.is_armed_for("by hand")
   body = StatusBody {
     channel: Band { mhz: radio.mhz, width: 20 },
     saved: Band { mhz: radio.saved, width: 20 },
@@ -197,6 +199,12 @@ fn Field.status(edit self, name: Str, is_far: Bool) -> FakeResponse {
 }
 
 fn Field.scan(edit self, name: Str, is_far: Bool, request: PeerRequest) -> FakeResponse {
+  for other, link in @links {
+    if other == name or @leads_to(name, other) {
+      expect not link.near.told_of_technician and not link.far.told_of_technician  // Rule 7
+    }
+  }
+
   radio = copy @links[name].end(is_far)
   if radio.armed is not none { return refusal() }
   @links[name].end(is_far).scanning_until = Clock.monotonic() + radio.scan_takes
@@ -229,7 +237,7 @@ fn FakeRadio.is_armed_for(self, change: Str) -> Bool { @armed is some((id, _)) a
 
 fn FakeLink.is_changing(self) -> Bool { @near.armed is not none or @far.armed is not none }
 
-fn Field.leads_to(self, name: Str, other: Str) -> Bool {
+pub fn Field.leads_to(self, name: Str, other: Str) -> Bool {
   link = @links.get(other) else return false
   link.near_mast == name or @leads_to(name, link.near_mast)
 }

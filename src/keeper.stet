@@ -169,6 +169,15 @@ fn scan(config: Config, link: Link) -> Bool {
     identical(ends, config.radios[link.id]) and turns.wait_for(link) returned some(_)
   }
 
+  // The radios that a scan may cut off have been asked within its turn. Their last words have been
+  // heeded since, and again since the other end's scan, during which a poll may hear of a change.
+  claim before Radio.scan(_, _, _) {
+    (after turns.wait_for(_) returned _ { preflight.answers_allow_scan(config, link) })
+      and preflight.last_words_allow_scan(config, link)
+      and (after Radio.status returned _ { preflight.last_words_allow_scan(config, link) })
+      and (after Radio.scan returned _ { preflight.last_words_allow_scan(config, link) })
+  }
+
   _turn = turns.wait_for(link) else return false
   :on(current) = Board.assignment(link.id) else return false
   var channels = copy link.channels

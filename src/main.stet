@@ -27,7 +27,7 @@ claim never uses Records.save except [moves.take_step, moves.settle_open_move]
 claim never uses Knowledge.finish except [moves.take_step, moves.settle_open_move]
 claim never uses Knowledge.call_off except [moves.take_step]
 claim never uses files except [files.read, io.make_folders, io.lock, Records.save]
-claim never uses Ends.scan except [keeper.scan]
+claim never uses Radio.scan except [keeper.scan]
 
 // These two give a link a channel without looking at its neighbors.
 claim never uses Assignments.observe except [keeper.learn_channel]

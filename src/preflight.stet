@@ -71,6 +71,34 @@ spec fn last_words_allow(config: Config, link: Link, to: Channel) -> Bool {
   }
 }
 
+spec fn is_cut_off_by_scan(other: Link, scanned: Link) -> Bool {
+  other.id == scanned.id or other.upstream.has(scanned.id)
+}
+
+spec fn shows_a_change(reading: Reading) -> Bool {
+  says_it_is_changing(reading.near) or says_it_is_changing(reading.far)
+}
+
+pub spec fn answers_allow_scan(config: Config, link: Link) -> Bool {
+  every other in config.links {
+    if is_cut_off_by_scan(other, link) {
+      any Ends.read_patiently(ends) returned reading {
+        identical(ends, config.radios[other.id]) and not shows_a_change(reading)
+      }
+    }
+  }
+}
+
+pub spec fn last_words_allow_scan(config: Config, link: Link) -> Bool {
+  every other in config.links {
+    if is_cut_off_by_scan(other, link) {
+      any Ends.last_words(ends) returned reading {
+        identical(ends, config.radios[other.id]) and not shows_a_change(reading)
+      }
+    }
+  }
+}
+
 // A radio may be silent because it's in the middle of a change. So it's taken to be dark only if
 // it hadn't said so, and stays silent for as long as one of the keeper's own reversals takes.
 pub fn before_move(config: Config, link: Link, to: Channel) -> Objection? {

@@ -1,6 +1,7 @@
 // Scans beside a technician's change, on the simulated radios.
-import server/scenarios { Peers, start_command, wait }
+import server/scenarios { HostProcess, Peers, becomes_true, start_command, wait }
 import ./field { FakeLink, Field, link_on }
+import ./samples
 import ./scenes { with_keeper }
 
 //     town ─┬─ trunk ── market ── clinic
@@ -15,6 +16,16 @@ fn two_branches() -> Map<Text, FakeLink> {
 }
 
 with scenarios, Peers = Field { links: two_branches() }
+
+// The links that have had an end scanned.
+fn scanned() -> List<Text> { Set.of(Peers.scans).keys().sorted() }
+
+fn waits_logged(keeper: HostProcess) -> List<Text> {
+  keeper.stderr().lines().filter(line => line.contains("not scanning yet")).map(line => copy line)
+}
+
+const trunk_waits = "link trunk: not scanning yet, since link clinic is in the middle of a change"
+const market_waits = "link market: not scanning yet, since link clinic is in the middle of a change"
 
 test "a routine scan doesn't cut off a technician's confirmation" {
   with_keeper(two_branches(), `{"scan_seconds":290}`, () => {
@@ -33,5 +44,97 @@ test "a routine scan doesn't cut off a technician's confirmation" {
     Peers.confirm_by_hand("clinic", is_far: false)
     wait(3m)
     expect Peers.channel_of("clinic") == 5240
+  })
+}
+
+test "scans wait for a change beyond them, say so once, and are made soon after it" {
+  with_keeper(two_branches(), `{"retry_seconds":900}`, () => {
+    Peers.arm_by_hand("clinic", 1h, is_far: false)
+    keeper = start_command("run")
+    wait(10m)
+    expect scanned() == ["school"]
+
+    Peers.confirm_by_hand("clinic", is_far: false)
+    wait(90s)
+    expect scanned() == ["clinic", "market", "school", "trunk"] and Peers.scans.size == 8
+    expect waits_logged(keeper) == [trunk_waits, market_waits]
+    expect not keeper.stderr().contains("didn't finish")
+  })
+}
+
+test "a change that no poll has seen yet holds up a scan" {
+  with_keeper(two_branches(), () => {
+    keeper = start_command("run")
+    wait(25s)  // The clinic was polled at 15 s, and the trunk's scan is due at 30 s.
+    Peers.arm_by_hand("clinic", 1h, is_far: each(true, false))
+    wait(10s)
+    expect not keeper.stderr().contains("link clinic: changing")
+    expect Peers.scans.is_empty() and waits_logged(keeper) == [trunk_waits]
+  })
+}
+
+test "a dark mast holds up a scan only for as long as asking takes" {
+  with_keeper(two_branches(), () => {
+    Peers.links["clinic"].far.is_powered = false
+    keeper = start_command("run")
+    wait(30s + 15s * 2 + 1s)  // The first poll interval, and then each link's questions
+    expect scanned() == ["market", "school", "trunk"] and Peers.scans.size == 6
+    expect waits_logged(keeper).is_empty()
+  })
+}
+
+test "a change nearer home holds up no scan, and neither of its own ends is scanned" {
+  with_keeper(two_branches(), () => {
+    Peers.arm_by_hand("trunk", 1h, is_far: each(true, false))
+    _ = start_command("run")
+    wait(5m)
+    expect Peers.scans == ["market", "market", "clinic", "clinic", "school", "school"]
+  })
+}
+
+test "a change that is heard of during the far end's scan holds up the near end's" {
+  with_keeper(two_branches(), () => {
+    Peers.links["trunk"].far.scan_takes = 40s
+    keeper = start_command("run")
+    expect becomes_true(1m, () => Peers.scans == ["trunk"])
+    Peers.arm_by_hand("clinic", 1h)
+    wait(3m)
+    expect Peers.scans == ["trunk", "school", "school"] and waits_logged(keeper).has(trunk_waits)
+
+    Peers.confirm_by_hand("clinic")
+    wait(2m)
+    expect Peers.scans.count(name => name == "trunk") == 3
+  })
+}
+
+type LinkNumber = Int where 0 <= it < 5
+
+// A technician's change on a network of any shape. The radio may fall silent once it has been
+// heard.
+data Visit { parents: [u8; 5], link: LinkNumber, is_far: Bool, delay: u8, falls_silent: Bool }
+
+test "a change holds up just the scans that could cut it off, until it's over" (visit: Visit) {
+  Peers.links = Map()
+  for i, span in samples.tree(visit.parents) {
+    near_mast = if span.near_mast == "m0" { "town" } else { span.near_mast }
+    Peers.links[span.far_mast] = link_on(near_mast, 5180 + 20 * i)
+  }
+
+  names = Peers.links.keys()
+  busy = names[visit.link]
+  with_keeper(copy Peers.links, `{"scan_seconds":100}`, () => {
+    _ = start_command("run")
+    wait(500ms * Int(visit.delay) + 250ms)
+    Peers.arm_by_hand(busy, 1h, visit.is_far)
+    Peers.scans = []
+    wait(31s)
+    if visit.falls_silent { Peers.links[busy].end(visit.is_far).ignores = ["status"] }
+    wait(2m)
+    expect scanned() == names.filter(name => name != busy and not Peers.leads_to(name, busy))
+
+    Peers.links[busy].end(visit.is_far).ignores = []
+    Peers.confirm_by_hand(busy, visit.is_far)
+    wait(70s)
+    expect scanned() == names
   })
 }
