@@ -5,11 +5,13 @@ import io
 import semaphore { Semaphore }
 import tasks
 import ./board { Board, Knowledge }
+import ./channel { Channel }
 import ./config { Config }
 import ./moves { StepResult }
 import ./network { Link }
-import ./preflight { Sweeps }
-import ./radio { Ends, Radio }
+import ./policy { Decibels }
+import ./preflight { Objection, Sweeps }
+import ./radio { End, Radio }
 import ./records { Records }
 import ./status { Condition }
 import ./turns { Line, Turns }
@@ -109,7 +111,7 @@ fn poll(config: Config, link: Link) {
 
 fn look_after(config: Config, records: Records, link: Link) {
   policy = config.policy
-  var scan_due = Clock.monotonic(), was_postponed = false
+  var scan_due = Clock.monotonic(), is_scan_waiting = false, was_postponed = false
 
   // The first plan waits until the neighbors have had time for their first scans.
   var move_allowed = Clock.monotonic() + policy.poll_every * 3
@@ -120,8 +122,19 @@ fn look_after(config: Config, records: Records, link: Link) {
     if not health.is_up() or Board.assignment(link.id) is not :on(_) { continue }
 
     wants_to_move = health.stays_poor(policy) and Clock.monotonic() >= move_allowed
-    if Clock.monotonic() >= scan_due or (wants_to_move and not was_postponed) {
-      if not scan(config, link) {
+    if is_scan_waiting or Clock.monotonic() >= scan_due or (wants_to_move and not was_postponed) {
+      ending = scan(config, link)
+      if ending is :waiting(objection) {
+        if not is_scan_waiting {
+          Log.line("link {link.name}: not scanning yet, since {objection}")
+        }
+
+        is_scan_waiting = true
+        continue
+      }
+
+      is_scan_waiting = false
+      if ending is :failed {
         scan_due = Clock.monotonic() + policy.retry_after
         move_allowed = scan_due
         continue
@@ -163,10 +176,14 @@ fn learn_channel(config: Config, link: Link) {
   Log.line("link {link.name}: found on {status.saved}")
 }
 
-// Returns whether both ends gave a result.
-fn scan(config: Config, link: Link) -> Bool {
-  claim before Ends.scan(ends, _, _) {
-    identical(ends, config.radios[link.id]) and turns.wait_for(link) returned some(_)
+type ScanEnding = made | failed | waiting(Objection)
+
+// Finds the noise on each channel, at whichever end is louder.
+fn scan(config: Config, link: Link) -> ScanEnding {
+  claim before Radio.scan(scanned, _, _) {
+    ends = config.radios[link.id]
+    (identical(scanned, ends.far) or identical(scanned, ends.near))
+      and turns.wait_for(link) returned some(_)
   }
 
   // The radios that a scan may cut off have been asked within its turn. Their last words have been
@@ -178,17 +195,33 @@ fn scan(config: Config, link: Link) -> Bool {
       and (after Radio.scan returned _ { preflight.last_words_allow_scan(config, link) })
   }
 
-  _turn = turns.wait_for(link) else return false
-  :on(current) = Board.assignment(link.id) else return false
-  var channels = copy link.channels
+  // A scan that knows it has to wait takes no turn, which would hold up the rest of its chain. The
+  // polls will hear when the change is over.
+  if preflight.recalled_change(config, link) is some(objection) { return :waiting(objection) }
+
+  _turn = turns.wait_for(link) else return :failed
+  :on(current) = Board.assignment(link.id) else return :failed
+  if preflight.before_scan(config, link) is some(objection) { return :waiting(objection) }
+
+  var channels = copy link.channels, noise = Map<Channel, Decibels>()
   channels.push_unique(current)
-  noise = config.radios[link.id].scan(channels, config.policy.scan_timeout()) else {
-    Log.line("link {link.name}: the scan didn't finish")
-    return false
+
+  // The ends scan one after the other, since a near end that is scanning can't pass on a call.
+  for end in [End.far, End.near] {
+    if preflight.recalled_change(config, link) is some(objection) { return :waiting(objection) }
+    scanner = if end is :far { config.radios[link.id].far } else { config.radios[link.id].near }
+    heard = scanner.scan(channels, config.policy.scan_timeout()) else {
+      Log.line("link {link.name}: the scan didn't finish")
+      return :failed
+    }
+
+    for i, channel in channels {
+      noise[channel] = max(heard[i], noise.get(channel) else heard[i])
+    }
   }
 
   Board.add_scan(link.id, noise)
-  true
+  :made
 }
 
 // Plans a move for a poor link, and takes the steps until one isn't kept.

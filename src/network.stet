@@ -26,6 +26,9 @@ pub fn Link.is_neighbor_of(self, other: Link) -> Bool {
 
 pub fn Link.is_beyond(self, other: Link) -> Bool { @upstream.has(other.id) }
 
+// Whether interrupting `other` would cut the keeper off from a radio of this link.
+pub fn Link.depends_on(self, other: Link) -> Bool { @id == other.id or @is_beyond(other) }
+
 // Whether interrupting one of the two links would cut the keeper off from a radio of the other.
 pub fn Link.shares_chain_with(self, other: Link) -> Bool {
   @id == other.id or @is_beyond(other) or other.is_beyond(self)

@@ -1,5 +1,5 @@
-// Asks the radios around a link whether it's safe to retune it. Turns and reservations only know of
-// the keeper's own changes, and a technician may be making one too.
+// Asks the radios around a link whether it's safe to scan or retune it. Turns and reservations only
+// know of the keeper's own changes, and a technician may be making one too.
 import semaphore
 import tasks
 import ./assignments { share_a_mast }
@@ -157,6 +157,28 @@ pub fn before_rescue(config: Config, link: Link, to: Channel) -> Objection? {
   objection(link, to, ask_around(config, link))
 }
 
+// Silence is no objection here, so the caller also has to heed `recalled_change`.
+pub fn before_scan(config: Config, link: Link) -> Objection? {
+  claim if result is none { answers_allow_scan(config, link) }
+
+  answers = ask(config, config.links.filter(other => other.depends_on(link)))
+  busy = try answers.first_where(answer => answer.reading.is_changing())
+  :changing(busy.link.name)
+}
+
+// A change that a scan of this link could cut off, going by the radios' last words.
+pub fn recalled_change(config: Config, link: Link) -> Objection? {
+  claim if result is none { last_words_allow_scan(config, link) }
+
+  for other in config.links {
+    if other.depends_on(link) and config.radios[other.id].last_words().is_changing() {
+      return :changing(other.name)
+    }
+  }
+
+  none
+}
+
 data Answer { link: Link, reading: Reading }
 
 // If many branches asked at once, their calls would crowd out those of the moves under way.
@@ -181,11 +203,21 @@ fn ask_around(config: Config, link: Link) -> List<Answer> {
   around = config.links.filter(
     other => other.id != link.id and (other.shares_chain_with(link) or other.is_neighbor_of(link))
   )
-  answers = tasks.map(around, max_tasks: radio.max_links_asked_at_once, other => {
-    Answer { link: other, reading: config.radios[other.id].read_patiently() }
+  ask(config, around)
+}
+
+fn ask(config: Config, links: [Link]) -> List<Answer> {
+  claim every link in links {
+    any answer in result {
+      answer.link == link and was_read(config.radios[link.id], answer.reading)
+    }
+  }
+
+  answers = tasks.map(links, max_tasks: radio.max_links_asked_at_once, link => {
+    Answer { link, reading: config.radios[link.id].read_patiently() }
   })
 
-  prove every i, other in around { was_read(config.radios[other.id], answers[i].reading) }
+  prove every i, link in links { was_read(config.radios[link.id], answers[i].reading) }
   answers
 }
 

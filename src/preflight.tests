@@ -23,8 +23,9 @@ test "a link waits for a technician's change on its chain" {
 }
 
 test "a channel that a technician is trying on a neighbor isn't taken" {
-  with_keeper(() => {
+  with_keeper(policy: `{"poor_polls":2,"retry_seconds":0}`, () => {
     Peers.jam("market")
+    Peers.links["market"].noise[5260] = -65
     keeper = start_command("run")
     wait(80s)  // No poll of the school comes between this and the plan.
     Peers.arm_by_hand("school", 1h)
@@ -146,9 +147,10 @@ test "whatever a technician is seen to do, and whenever, silence afterward doesn
     Peers.links["clinic"].far.is_powered = false
     _ = start_command("run")
 
-    // If the mast is back and at rest by 25 s, the move rightly starts before the technician does.
+    // The school's channel is known by 26 s. If the mast is back and at rest by then, the move
+    // rightly starts before the technician does.
     handiwork = each(Handiwork.all)
-    wait(each(if handiwork is :tries_again_beyond { 50s } else { 25s }, 100s, 180s))
+    wait(each(if handiwork is :tries_again_beyond { 50s } else { 26s }, 100s, 180s))
     match handiwork {
       :arms_beyond | :tries_again_beyond => Peers.links["clinic"].far.is_powered = true
       :tries_a_channel_beside => Peers.links["school"].near.mhz = 5240

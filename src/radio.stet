@@ -104,19 +104,10 @@ pub fn Ends.fell_silent(self, reading: Reading, since: MonotonicTime) -> Bool {
     or (reading.far is none and @far.fell_silent(since))
 }
 
-// Returns the noise on each channel, at whichever end is louder. The ends scan one after the other,
-// since a near end that is scanning can't pass on a call.
-pub fn Ends.scan(self, channels: [Channel], timeout: Duration) -> Map<Channel, Decibels>? {
-  far = try @far.scan(channels, timeout)
-  near = try @near.scan(channels, timeout)
-  var noise = Map<Channel, Decibels>()
-  for i, channel in channels { noise[channel] = max(near[i], far[i]) }
-  noise
-}
-
 data ScanResult is Json { noise_dbm: List<Decibels> }
 
-fn Radio.scan(self, channels: [Channel], timeout: Duration) -> List<Decibels>? {
+// Returns the noise on each channel.
+pub fn Radio.scan(self, channels: [Channel], timeout: Duration) -> List<Decibels>? {
   body = json.object().put("channels", copy channels).finish()
   request = web.Request { method: "POST", body: :json(body), timeout }
   found = @api.request("/scan", request).parse_json<ScanResult>() catch _ { return none }

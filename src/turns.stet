@@ -73,7 +73,7 @@ fn Line.try_start(edit self, ticket: Int) -> Bool {
 
 // Whether the link has its turn, or one that leads to it has.
 fn Line.may_interrupt(self, link: Link) -> Bool {
-  @working.any(place => place.link.id == link.id or link.is_beyond(place.link))
+  @working.any(place => link.depends_on(place.link))
 }
 
 fn Line.leave(edit self, ticket: Int) {
