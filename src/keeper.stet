@@ -197,6 +197,11 @@ fn scan(config: Config, link: Link) -> ScanEnding {
 
   // A scan that knows it has to wait takes no turn, which would hold up the rest of its chain. The
   // polls will hear when the change is over.
+  claim before turns.wait_for(_) { preflight.last_words_allow_scan(config, link) }
+
+  // Neither silence nor a change elsewhere makes it wait.
+  claim if result is :waiting(objection) { preflight.holds_up_scan(config, link, objection) }
+
   if preflight.recalled_change(config, link) is some(objection) { return :waiting(objection) }
 
   _turn = turns.wait_for(link) else return :failed

@@ -34,13 +34,17 @@ spec fn says_it_is_changing(answer: Status?) -> Bool {
   answer is some(status) and (status.change is not none or status.channel != status.saved)
 }
 
+spec fn shows_a_change(reading: Reading) -> Bool {
+  says_it_is_changing(reading.near) or says_it_is_changing(reading.far)
+}
+
 spec fn says_it_overlaps(answer: Status?, to: Channel) -> Bool {
   answer is some(status) and (status.channel.overlaps(to) or status.saved.overlaps(to))
 }
 
 // Whether what the radios of `other` said rules out tuning `link` to this channel.
 spec fn is_in_the_way(other: Link, reading: Reading, link: Link, to: Channel) -> Bool {
-  is_changing = says_it_is_changing(reading.near) or says_it_is_changing(reading.far)
+  is_changing = shows_a_change(reading)
   overlaps = says_it_overlaps(reading.near, to) or says_it_overlaps(reading.far, to)
   (share_a_chain(other, link) and is_changing) or (share_a_mast(other, link) and overlaps)
 }
@@ -75,10 +79,6 @@ spec fn is_cut_off_by_scan(other: Link, scanned: Link) -> Bool {
   other.id == scanned.id or other.upstream.has(scanned.id)
 }
 
-spec fn shows_a_change(reading: Reading) -> Bool {
-  says_it_is_changing(reading.near) or says_it_is_changing(reading.far)
-}
-
 pub spec fn answers_allow_scan(config: Config, link: Link) -> Bool {
   every other in config.links {
     if is_cut_off_by_scan(other, link) {
@@ -97,6 +97,24 @@ pub spec fn last_words_allow_scan(config: Config, link: Link) -> Bool {
       }
     }
   }
+}
+
+// The objection names a link that the scan may cut off, and one of whose radios told of a change.
+pub spec fn holds_up_scan(config: Config, link: Link, found: Objection) -> Bool {
+  found is :changing(name) and any other in config.links {
+    other.name == name
+      and is_cut_off_by_scan(other, link)
+      and has_told_of_change(config.radios[other.id])
+  }
+}
+
+spec fn has_told_of_change(ends: Ends) -> Bool {
+  (any Ends.read_patiently(asked) returned reading {
+    identical(asked, ends) and shows_a_change(reading)
+  })
+    or any Ends.last_words(asked) returned reading {
+      identical(asked, ends) and shows_a_change(reading)
+    }
 }
 
 // A radio may be silent because it's in the middle of a change. So it's taken to be dark only if
@@ -160,6 +178,7 @@ pub fn before_rescue(config: Config, link: Link, to: Channel) -> Objection? {
 // Silence is no objection here, so the caller also has to heed `recalled_change`.
 pub fn before_scan(config: Config, link: Link) -> Objection? {
   claim if result is none { answers_allow_scan(config, link) }
+  claim if result is some(found) { holds_up_scan(config, link, found) }
 
   answers = ask(config, config.links.filter(other => other.depends_on(link)))
   busy = try answers.first_where(answer => answer.reading.is_changing())
@@ -169,6 +188,7 @@ pub fn before_scan(config: Config, link: Link) -> Objection? {
 // A change that a scan of this link could cut off, going by the radios' last words.
 pub fn recalled_change(config: Config, link: Link) -> Objection? {
   claim if result is none { last_words_allow_scan(config, link) }
+  claim if result is some(found) { holds_up_scan(config, link, found) }
 
   for other in config.links {
     if other.depends_on(link) and config.radios[other.id].last_words().is_changing() {
@@ -207,10 +227,9 @@ fn ask_around(config: Config, link: Link) -> List<Answer> {
 }
 
 fn ask(config: Config, links: [Link]) -> List<Answer> {
-  claim every link in links {
-    any answer in result {
-      answer.link == link and was_read(config.radios[link.id], answer.reading)
-    }
+  claim result.size == links.size
+  claim every i, link in links {
+    result[i].link == link and was_read(config.radios[link.id], result[i].reading)
   }
 
   answers = tasks.map(links, max_tasks: radio.max_links_asked_at_once, link => {

@@ -107,6 +107,91 @@ test "a change that is heard of during the far end's scan holds up the near end'
   })
 }
 
+test "each spell of waiting is logged, and a failed scan ends one" {
+  with_keeper(two_branches(), `{"scan_seconds":60,"retry_seconds":60}`, () => {
+    if each(false, true) { Peers.links["trunk"].near.ignores = ["scan"] }
+    keeper = start_command("run")
+    for spells in 1..=2 {
+      Peers.arm_by_hand("clinic", 4m)
+      wait(6m)
+      expect keeper.stderr().count(trunk_waits) == spells
+    }
+  })
+}
+
+test "a move waits for its scan, which is made even if the link recovers meanwhile" {
+  with_keeper(two_branches(), () => {
+    keeper = start_command("run")
+    wait(70s)
+    Peers.scans = []
+    Peers.jam("trunk")
+    Peers.arm_by_hand("clinic", 1h)
+    wait(5m)
+    expect Peers.scans.is_empty() and Peers.events.is_empty()
+    expect waits_logged(keeper) == [trunk_waits]
+
+    recovers = each(false, true)
+    if recovers { Peers.links["trunk"].noise = Map() }
+    wait(1m)
+    Peers.confirm_by_hand("clinic")
+    wait(90s)
+    expect Peers.scans == ["trunk", "trunk"]
+    expect Peers.channel_of("trunk") == if recovers { 5180 } else { 5240 }
+  })
+}
+
+test "a waiting scan holds up no poll, and no move or rescue on its chain" {
+  Peers.links["school"].near_mast = "trunk"
+  with_keeper(copy Peers.links, `{"poor_polls":2,"poll_seconds":5,"scan_seconds":60}`, () => {
+    keeper = start_command("run")
+    wait(30s)
+
+    // The radio goes dark in its change, so each round of questions would take 15 s.
+    Peers.arm_by_hand("clinic", 1h)
+    wait(6s)
+    Peers.links["clinic"].far.is_powered = false
+    wait(1m + each(0s, 10s, 20s))
+    expect waits_logged(keeper) == [trunk_waits, market_waits]
+
+    Peers.jam("school")
+    Peers.links["school"].near.ignores = ["confirm"]
+    expect becomes_true(16s, () => Peers.events.has("school far arm"))
+    wait(149s)
+    Peers.links["school"].near.ignores = []
+    expect becomes_true(25s, () => Peers.channel_of("school") == 5240)
+    expect keeper.stderr().contains("link school: looking for the far end")
+
+    Peers.jam("trunk")
+    expect becomes_true(6s, () => keeper.stderr().contains("link trunk: poor"))
+  })
+}
+
+test "dark masts on other branches don't delay a scan" {
+  Peers.links = Map()
+  for i in 0..8 {
+    Peers.links["hill-{i}"] = link_on("town", 5180 + 20 * i)
+    Peers.links["village-{i}"] = link_on("hill-{i}", 5500)
+    Peers.links["village-{i}"].far.is_powered = false
+  }
+
+  with_keeper(copy Peers.links, `{"poll_seconds":2}`, () => {
+    _ = start_command("run")
+    wait(2s * 2 + 15s + 1s)
+    expect Peers.scans.size == 16
+  })
+}
+
+test "a stop doesn't wait for a scan's questions, and nothing is scanned after it" {
+  with_keeper(two_branches(), () => {
+    Peers.links["clinic"].far.is_powered = false
+    keeper = start_command("run")
+    wait(35s)
+    keeper.signal(:term)
+    expect keeper.wait_for_exit(1s) == 0
+    expect Peers.scans.is_empty()
+  })
+}
+
 type LinkNumber = Int where 0 <= it < 5
 
 // A technician's change on a network of any shape. The radio may fall silent once it has been
