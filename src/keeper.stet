@@ -9,6 +9,7 @@ import ./channel { Channel }
 import ./config { Config }
 import ./moves { StepResult }
 import ./network { Link }
+import ./planner { Step }
 import ./policy { Decibels }
 import ./preflight { Objection, Sweeps }
 import ./radio { End, Radio }
@@ -113,14 +114,16 @@ fn look_after(config: Config, records: Records, link: Link) {
   policy = config.policy
   var scan_due = Clock.monotonic(), is_scan_waiting = false, was_postponed = false
 
-  // The first plan waits until the neighbors have had time for their first scans.
-  var move_allowed = Clock.monotonic() + policy.poll_every * 3
+  // The first plan waits until the neighbors have had time for their first scans. A technician may
+  // hold one up for longer, so a link that finds no plan tries again when such a scan is made.
+  var move_allowed = Clock.monotonic() + policy.poll_every * 3, awaited = List<Link>()
   while tasks.sleep(policy.poll_every) is :woke {
     moves.settle_open_move(config, records, link)
     learn_channel(config, link)
     health = Board.health(link.id)
     if not health.is_up() or Board.assignment(link.id) is not :on(_) { continue }
 
+    if awaited.any(is_scanned) { move_allowed = Clock.monotonic() }
     wants_to_move = health.stays_poor(policy) and Clock.monotonic() >= move_allowed
     if is_scan_waiting or Clock.monotonic() >= scan_due or (wants_to_move and not was_postponed) {
       ending = scan(config, link)
@@ -137,6 +140,7 @@ fn look_after(config: Config, records: Records, link: Link) {
       if ending is :failed {
         scan_due = Clock.monotonic() + policy.retry_after
         move_allowed = scan_due
+        awaited = []
         continue
       }
 
@@ -144,7 +148,9 @@ fn look_after(config: Config, records: Records, link: Link) {
     }
 
     if wants_to_move {
-      was_postponed = relieve(config, records, link) is :postponed
+      plan = plan_move(config, link)
+      awaited = if plan is none { unscanned_neighbors(config, link) } else { [] }
+      was_postponed = plan is some(steps) and take_steps(config, records, link, steps) is :postponed
       if not was_postponed { move_allowed = Clock.monotonic() + policy.retry_after }
     }
   }
@@ -229,23 +235,34 @@ fn scan(config: Config, link: Link) -> ScanEnding {
   :made
 }
 
-// Plans a move for a poor link, and takes the steps until one isn't kept.
-fn relieve(config: Config, records: Records, link: Link) -> StepResult {
+fn is_scanned(link: Link) -> Bool { not Board.health(link.id).noise.is_empty() }
+
+fn unscanned_neighbors(config: Config, link: Link) -> List<Link> {
+  config.links.filter(other => other.is_neighbor_of(link) and not is_scanned(other))
+}
+
+// Plans a move for a poor link, or logs why it can't.
+fn plan_move(config: Config, link: Link) -> List<Step>? {
   for other in config.links {
     if other.is_neighbor_of(link) and Board.assignment(other.id) is :unknown {
       Log.line(
         "link {link.name}: stays poor, but the channel of its neighbor {other.name} isn't known"
       )
-      return :not_kept
+      return none
     }
   }
 
   last_words = config.radios.map(ends => ends.last_words())
   steps = Board.plan(link.id, last_words, Clock.monotonic()) else {
     Log.line("link {link.name}: stays poor, and no quieter channel can be had")
-    return :not_kept
+    return none
   }
 
+  steps
+}
+
+// Takes the steps of a poor link's plan until one isn't kept.
+fn take_steps(config: Config, records: Records, link: Link, steps: [Step]) -> StepResult {
   for step in steps {
     makes_room_for: Text? = if step.link == link.id { none } else { link.name }
     ending = moves.take_step(config, records, step, makes_room_for)

@@ -140,6 +140,36 @@ test "a move waits for its scan, which is made even if the link recovers meanwhi
   })
 }
 
+test "a move that needs a neighbor's first scan is made soon after the change that held that up" {
+  with_keeper(two_branches(), `{"poor_polls":2,"retry_seconds":900}`, () => {
+    // The poor link's only quiet channel is its neighbor's.
+    (poor, neighbor) = each(("school", "trunk"), ("trunk", "market"), ("market", "clinic"))
+    wanted = Peers.links[neighbor].near.mhz
+    for mhz in [5180, 5200, 5220, 5240, 5260] {
+      if mhz != wanted { Peers.links[poor].noise[mhz] = -65 }
+    }
+
+    Peers.arm_by_hand("clinic", 1h, is_far: false)
+    _ = start_command("run")
+    wait(5m)
+    expect Peers.events.is_empty()
+
+    Peers.confirm_by_hand("clinic", is_far: false)
+    wait(3m)
+    expect Peers.channel_of(poor) == wanted
+  })
+}
+
+test "a link that has nowhere to go tries once more for a neighbor's scan, and then pauses" {
+  with_keeper(two_branches(), () => {
+    for mhz in [5180, 5200, 5220, 5240, 5260] { Peers.links["school"].noise[mhz] = -65 }
+    Peers.arm_by_hand("clinic", 5m)
+    keeper = start_command("run")
+    wait(15m)
+    expect keeper.stderr().count("link school: stays poor") == 2
+  })
+}
+
 test "a waiting scan holds up no poll, and no move or rescue on its chain" {
   Peers.links["school"].near_mast = "trunk"
   with_keeper(copy Peers.links, `{"poor_polls":2,"poll_seconds":5,"scan_seconds":60}`, () => {
