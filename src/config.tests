@@ -63,3 +63,40 @@ test "another port, scheme, path or query is another radio" {
   )
   with_radios(urls, () => { expect run_command("check") == accepted })
 }
+
+// Where a radio is. Any two of these that differ are different radios.
+data Place { is_https: Bool, host: Choice, port: Choice, path: Choice, query: Choice }
+
+type Choice = Int where 0 <= it < 5
+type Slashes = Int where 0 <= it <= 2
+
+const hosts: List<Text> = ["10.0.0.1", "10.0.0.18", "mast.example", "[fd00::1]", "[fd00::1:80]"]
+const ports = [80, 443, 8, 8080, 4430]
+const paths: List<Text> = ["", "/radio", "/radio/2", "/radio2", "/radio:80"]
+const queries: List<Text> = ["", "?", "?at=a", "?at=a/", "?at=a//"]
+
+data Spelling { in_capitals: Bool, shows_own_port: Bool, extra: Slashes, at_end: Slashes }
+
+fn Place.url(self, spelling: Spelling) -> Text {
+  (scheme, own_port) = if @is_https { ("https", 443) } else { ("http", 80) }
+  number = ports[@port]
+  shown_port = if number == own_port and not spelling.shows_own_port { "" } else { ":{number}" }
+  path = paths[@path].replace("/", "/".repeat(1 + spelling.extra)) + "/".repeat(spelling.at_end)
+  url = "{scheme}://{hosts[@host]}{shown_port}{path}{queries[@query]}"
+  if spelling.in_capitals { url.upper_ascii() } else { url }
+}
+
+test "two URLs are refused just if they spell one place" (a: Place, b: Place, ways: [Spelling; 2]) {
+  other = each(
+    a,
+    Place { ..a, is_https: b.is_https },
+    Place { ..a, host: b.host },
+    Place { ..a, port: b.port },
+    Place { ..a, path: b.path },
+    Place { ..a, query: b.query },
+  )
+  (first, second) = (a.url(ways[0]), other.url(ways[1]))
+  with_radios([first, "http://10.0.0.2", second, "http://10.0.0.4"], () => {
+    expect run_command("check") == if other == a { refusal_of(second) } else { accepted }
+  })
+}
