@@ -76,8 +76,31 @@ fn ConfigFile.refuse_repeated_urls(self) {
   var seen = Set<Text>()
   for link in @links {
     for url in [link.near.url.text(), link.far.url.text()] {
-      is_new = seen.add(url.lower_ascii().trim_suffix("/"))
-      if not is_new { fail error.other("two radios have the URL {url}") }
+      is_new = seen.add(normalized(url))
+      if not is_new {
+        fail error.other("two radios have the URL {system.unquoted_line(url)}")
+      }
     }
   }
+}
+
+// Leaves out letter case, the scheme's own port, and the path's doubled and final slashes. A URL
+// with parts that no radio's has is left for `address` to refuse.
+fn normalized(url: Str) -> Text {
+  lowered = url.lower_ascii()
+  parts = Url.raw_parts(lowered) else return lowered
+  (some(scheme), some(host)) = (parts.scheme, parts.host) else return lowered
+  if parts.userinfo is not none or parts.fragment is not none { return lowered }
+
+  var text = "{scheme}://{host}"
+  if parts.port is some(number) and (scheme, number) is not ("http", 80) | ("https", 443) {
+    text.add(":{number}")
+  }
+
+  for segment in parts.path.split('/') {
+    if not segment.is_empty() { text.add("/{segment}") }
+  }
+
+  if parts.query is some(query) { text.add("?{query}") }
+  text
 }
