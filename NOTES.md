@@ -1,24 +1,7 @@
 # Notes
 
 ## Open questions
-- **Which radios are these?** SPEC.md names no make and no protocol. The keeper speaks one of its
-  own (PROTOCOL.md), so real radios need an agent that speaks it, or another src/radio.stet.
-- **Should a dark mast hold up the links that lead to it?** Nobody can ask a silent radio whether
-  it's in the middle of a change. The keeper waits for as long as its own reversals take, and then
-  goes ahead, so that one village's power cut doesn't leave all the others on a bad link. That would
-  miss a technician's change with a longer timer, if its radios were never heard in it. A move of
-  the keeper's that isn't settled counts as dark too. The alternative is to wait for every mast.
-- **And one that went dark in a technician's change?** Its timer isn't known, so no link of its chain
-  moves until that radio answers or the keeper is restarted, and the log says why. If radios reported
-  the time left, the keeper could wait just that long.
-- **How are technicians kept out during a move?** They aren't. A change that one starts beyond a
-  link, just after the radios were asked, breaks rule 3. Stopping that takes a lock in the protocol.
-- **Should a scan wait for a technician's change?** It doesn't, since it changes no link. But it may
-  cut off the masts beyond for as long as `reversal_seconds`, and so lose the technician's
-  confirmation. The alternative is to ask the radios beyond before every scan.
-- **How long may a stop wait for a mast?** A stranded mast looks just like one that has lost its
-  power, which may be dark for days. So a stop gives up after five reversal times, names the links
-  and exits with 1. Rule 5 then depends on someone starting the keeper again.
+None.
 
 ## Rules that must always hold
 1. A change becomes permanent only after both ends answer on the new channel.
@@ -34,6 +17,20 @@
 8. A scan that waited is made once that change is over and the link is up.
 
 ## Other rules
+- Radios speak PROTOCOL.md, with whole numbers only and no lock. So a technician who starts just
+  after the radios were asked can be missed, by a scan as by a move.
+- A dark mast holds up the moves of the links that lead to it for one wait only, which lasts as long
+  as the keeper's own reversals. That misses a technician's change with a longer timer, if its radios
+  were never heard in it. A move of the keeper's that isn't settled counts as dark too.
+- A radio that went dark in a technician's change holds up its chain's moves, and the scans of the
+  links that lead to it, until it answers or the keeper restarts. The log says why.
+- A stop goes on with rescues for five reversal times, and then exits with 1. Rule 5 then depends on
+  someone starting the keeper again.
+- If a change is heard of while the far end scans, the near end isn't scanned, and the whole scan waits.
+- A link whose own polls show a change counts as not up. It logs `changing`, and tries no scan.
+- A spell of waiting lasts until the scan is made or fails, even if another link's change takes over.
+- A poor link that found no plan tries again once a neighbor has had its first scan, without waiting
+  for `retry_seconds`.
 - Channels whose edges only touch don't overlap. For a guard band, space the frequencies out.
 - A link that is wholly down isn't moved, since its far end can't be told.
 - A link isn't scanned or changed while the keeper is working on any other link of its chain.

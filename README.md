@@ -8,6 +8,10 @@ the far end and then the near one, tests the link, confirms the change and recor
 Separate branches move at the same time. If the far end kept a change that the near end reversed,
 the keeper takes the near end after it, even after a crash.
 
+A scan may drop its link, so it waits while one of the link's radios, or one beyond it, is in the
+middle of a technician's change. The log says `not scanning yet` once, and the scan is tried again
+every `poll_seconds`. A move that needs the scan waits too.
+
 Radios have to speak the small HTTP protocol in [PROTOCOL.md](PROTOCOL.md). So far only simulated
 ones have.
 
@@ -45,6 +49,10 @@ Start from [demo/network.json](demo/network.json). `home` is the keeper's own ma
 have to form a tree from there. A link's `near` end is the one toward home. It may be moved to any
 of its `frequencies`, with its `width`, all in MHz.
 
+Every command refuses two radios with the same URL, ignoring letter case, the scheme's own port (80
+for http, 443 for https), and the path's doubled and final slashes. Any other difference makes two
+radios, so two names for one host aren't noticed.
+
 If `RADIO_TOKEN` is set, it's sent to every radio as a bearer token, which takes https. `ca_file`
 names a PEM file, for radios whose certificates are your own. `policy` may set any of these:
 
@@ -71,11 +79,13 @@ The rules are numbered as in [NOTES.md](NOTES.md).
 | 4. Armed, far end first | In a move, no radio is retuned until both have said that they're armed, and the far end gets its order first. A rescue retunes only the near end, once that is armed. Nothing else gives a radio an order. | That a move fits in the time before its reversal. |
 | 5. No stranded mast | The near end is confirmed only after the far end has confirmed, or in a rescue has said that it has saved the new channel. A near end that is back on the old channel, with a silent far end, is judged to need a rescue. | That the rescue comes and works, under lost and late calls, kills, power cuts and a failing disk. That a stop settles every move or exits with 1. |
 | 6. A true record | A move is saved before it's tried. An outcome is saved only if both ends confirmed the move, or were at rest on the channel that it implies, after the last order to them. Only then is a channel freed: the old one if the move was kept, and otherwise the new one. A save lists the move once, and keeps the others that it read. | That every move gets an outcome in the end, and that the files read back, also after a power cut. |
+| 7. No scan amid a change | No radio is scanned until its link's radios and all those beyond have been asked, within the link's turn, and none answers that it's changing. Nor does any of their last words, which are recalled before each end's scan. | That a technician's confirmation then gets through. |
+| 8. A scan that waited is made | A scan waits only if a radio of its link, or one beyond, tells of a change in its answer or its last word. It takes no turn if a last word already tells of one. | That it's tried again and made, and logged once. That it holds up no poll, move or rescue of another link. |
 
 A radio's *last word* is the latest status that it gave, unless that was in one of the keeper's own
 changes. Noting and recalling it is only tested.
 
-A keeper that never moved a link would pass the proofs. That it does move them is tested, along with
+A keeper that never scanned or moved a link would pass the proofs. That it does is tested, along with
 when a link counts as poor, which channel it gets, which URL is which radio's, the calls' paths and
 JSON, and the command line. The simulated radios check rules 1 to 3 at every retuning or
 confirmation. The scripts in test/ run the built program, also over https with `ca_file` and
@@ -84,5 +94,5 @@ confirmation. The scripts in test/ run the built program, also over https with `
 Checked at run time: the description, including that its links form a tree. The keeper also stops
 with a panic if it would finish a move that isn't open, or take a moving link's channel from a radio.
 
-All of it assumes that the radios keep to PROTOCOL.md, and that the description is true. Rules 2
-and 3 can miss a technician's work that the keeper never hears of (see NOTES.md's open questions).
+All of it assumes that the radios keep to PROTOCOL.md, and that the description is true. Rules 2, 3
+and 7 can miss a technician's work that the keeper doesn't hear of in time (see NOTES.md).
