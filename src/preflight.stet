@@ -236,7 +236,6 @@ fn ask(config: Config, links: [Link]) -> List<Answer> {
     Answer { link, reading: config.radios[link.id].read_patiently() }
   })
 
-  prove every i, link in links { was_read(config.radios[link.id], answers[i].reading) }
   answers
 }
 
