@@ -85,11 +85,11 @@ The rules are numbered as in [NOTES.md](NOTES.md).
 A radio's *last word* is the latest status that it gave, unless that was in one of the keeper's own
 changes. Noting and recalling it is only tested.
 
-A keeper that never scanned or moved a link would pass the proofs. That it does is tested, along with
-when a link counts as poor, which channel it gets, which URL is which radio's, the calls' paths and
-JSON, and the command line. The simulated radios check rules 1 to 3 at every retuning or
-confirmation. The scripts in test/ run the built program, also over https with `ca_file` and
-`RADIO_TOKEN`, and need python3 and openssl.
+A keeper that never scanned or moved a link would pass the proofs. That it does is tested, along
+with when a link counts as poor, which channel it gets, which URL is which radio's, the calls' paths
+and JSON, and the command line. The simulated radios check rules 1 to 3 at every retuning or
+confirmation, and rule 7 at every scan. The scripts in test/ run the built program, also over https
+with `ca_file` and `RADIO_TOKEN`, and need python3 and openssl.
 
 Checked at run time: the description, including that its links form a tree. The keeper also stops
 with a panic if it would finish a move that isn't open, or take a moving link's channel from a radio.
