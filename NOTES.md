@@ -1,7 +1,9 @@
 # Notes
 
 ## Open questions
-None.
+- Should an owed move cut short the pause of `retry_seconds`? The ticket lifts that pause only for a
+  neighbor that becomes free. So for now, if an urgent move fails at 16:55, the owed one comes at
+  17:10 and not at 17:00.
 
 ## Rules that must always hold
 1. A change becomes permanent only after both ends answer on the new channel.
@@ -14,7 +16,10 @@ None.
 6. Every move is recorded once, and the record says truly whether it was kept.
 7. No link is scanned while one of its radios, or one beyond it, is known to be in the middle of a
    technician's change.
-8. A scan that waited is made once that change is over and the link is up.
+8. A scan that waited is made once that change is over and the link is up, and free or urgent.
+9. No scan or move begins on a busy link, unless that link is itself urgent. A busy neighbor is
+   never shifted, even if it's urgent too.
+10. Busy hours only put work off, and never delay a rescue.
 
 ## Other rules
 - Radios speak PROTOCOL.md, with whole numbers only and no lock. So a technician who starts just
@@ -29,15 +34,25 @@ None.
 - If a change is heard of while the far end scans, the near end isn't scanned, and the whole scan waits.
 - A link whose own polls show a change counts as not up. It logs `changing`, and tries no scan.
 - A spell of waiting lasts until the scan is made or fails, even if another link's change takes over.
-- A poor link that found no plan tries again once a neighbor has had its first scan, without waiting
-  for `retry_seconds`.
+- A poor link that found no plan tries again once a neighbor has had its first scan, or one that was
+  busy is free, without waiting for `retry_seconds`.
+- A range of days such as `mon-mon` is that one day.
+- A scan begins with the call to its far end, and a move when it's recorded. Each step of a plan is a
+  move of its own, so a link that becomes busy during its neighbor's shift waits.
+- A move that was held is planned afresh, from a new scan.
+- A shift that is held is logged under the busy neighbor's name.
+- An owed move waits for the link's first measured poll in free time, which says if it's still poor.
+- An owed move counts as tried if the shift that it needs fails. It finds no channel if a neighbor's
+  isn't known. A scan that fails, or a move that is only put off, leaves the debt.
+- A link that still stays poor on a new channel, while it's busy, is owed another move.
+- A rescue waits for its turn as ever, also behind work on its chain that was held until then.
 - Channels whose edges only touch don't overlap. For a guard band, space the frequencies out.
 - A link that is wholly down isn't moved, since its far end can't be told.
 - A link isn't scanned or changed while the keeper is working on any other link of its chain.
 - A neighbor is shifted only if no free channel would do as much: cure the link, or else help it.
 - A shifted neighbor goes to a free channel, and never shifts a third link or swaps places.
 - A move is kept if five readings on the new channel are all good. Short of good, a poor link has to
-  gain `min_gain_db`, and a neighbor mustn't lose anything.
+  gain `min_gain_db`, a neighbor mustn't lose anything, and a move `after busy hours` isn't kept.
 - A rescue is kept at the first reading, of any strength, in which the far end has saved the channel.
 - A rescue waits while a neighbor answers from an overlapping channel, so rule 2 comes before rule 5.
 - A neighbor stays where it was shifted to, even if the move that it made room for fails.
@@ -56,6 +71,6 @@ None.
   That goes by the present `reversal_seconds`, so don't shorten it while a move isn't settled.
 - The keeper doesn't start on a damaged record, on an unsettled move of a link that is no longer
   described, or while another keeper uses the same folder.
-- Polls, scans, radios' last words and avoided channels are forgotten at a restart.
+- Polls, scans, radios' last words, avoided channels and owed moves are forgotten at a restart.
 - `history` lists only the links that are described now.
 - A name is 1 to 100 small letters, digits and dashes, since a link's is also its file's.
