@@ -5,6 +5,7 @@ import settings
 import system
 import web
 import ./channel { Channel, Megahertz }
+import ./hours { BusySpan, Hours, UtcOffset }
 import ./network { Link, Span }
 import ./policy { Policy }
 import ./radio { Ends, Radio }
@@ -14,6 +15,8 @@ pub data ConfigFile is Json {
   links: List<LinkEntry>,
   policy: Policy = Policy {},
   ca_file: Path?,
+  utc_offset: UtcOffset?,
+  busy_hours: List<BusySpan> = [],
 }
 
 pub data LinkEntry {
@@ -22,6 +25,7 @@ pub data LinkEntry {
   far: EndEntry,
   width: Megahertz,
   frequencies: List<Megahertz>,
+  busy_hours: List<BusySpan> = [],
 }
 
 pub data EndEntry { mast: Name, url: system.Setting }
@@ -33,23 +37,35 @@ fn is_name(text: Str) -> Bool {
   1 <= text.size <= 100 and text.bytes.all(byte => byte is 'a'..='z' | '0'..='9' | '-')
 }
 
-// `links` and `radios` are both indexed by LinkId.
+// `links`, `radios` and `hours` are all indexed by LinkId.
 pub type Config {
   pub readonly links: List<Link>,
   pub readonly radios: List<Ends>,
+  pub readonly hours: List<Hours>,
   pub readonly policy: Policy,
 }
   claim @radios.size == @links.size
+  claim @hours.size == @links.size
   claim network.are_placed(@links)
 
 pub fn Config.from_file(file: ConfigFile) -> Config {
   if file.links.is_empty() { fail error.other("there are no links") }
   file.refuse_repeated_urls()
-  Config {
-    links: network.build(file.home, file.links.map(link => link.span())),
-    radios: file.radios(),
-    policy: file.policy,
+  links = network.build(file.home, file.links.map(link => link.span()))
+  Config { links, radios: file.radios(), hours: file.hours_of(links), policy: file.policy }
+}
+
+fn ConfigFile.hours_of(self, links: [Link]) -> List<Hours> {
+  own = @links.map(link => link.busy_hours)
+  has_spans = not @busy_hours.is_empty() or own.any(spans => not spans.is_empty())
+  if has_spans and @utc_offset is none { fail error.other("busy hours need a utc_offset") }
+
+  all = hours.of_links(links, own, @busy_hours, @utc_offset else hours.utc)
+  for link in links {
+    if all[link.id].is_never_free() { fail error.other("link {link.name} is never free") }
   }
+
+  all
 }
 
 fn LinkEntry.span(self) -> Span {

@@ -1,0 +1,120 @@
+// The hours of the week in which a link is busy.
+import ./network { Link }
+
+const minutes_per_day = 24 * 60
+const minutes_per_week = 7 * minutes_per_day
+const day_names: List<Text> = ["mon", "tue", "wed", "thu", "fri", "sat", "sun"]
+
+type Day = Int where 0 <= it < 7
+type MinuteOfDay = Int where 0 <= it < minutes_per_day
+
+fn parse_day(name: Str) -> Day? { Day.of(try day_names.find_where(day => day == name)) }
+
+fn parse_time(text: Str) -> MinuteOfDay? {
+  if text.size != 5 or text[2] != ':' { return none }
+  (hour, minute) = (try text.bytes[..2].parse_digits(10), try text.bytes[3..].parse_digits(10))
+  if hour < 24 and minute < 60 { Int(hour) * 60 + Int(minute) } else { none }
+}
+
+fn show_time(time: MinuteOfDay) -> Text { "{(time / 60).zero_pad(2)}:{(time % 60).zero_pad(2)}" }
+
+// How far local time is ahead of UTC.
+pub type UtcOffset { minutes: Int } where -14 * 60 <= minutes <= 14 * 60
+
+pub const utc = UtcOffset { minutes: 0 }
+
+pub UtcOffset is Shown {
+  fn text(self) -> Text {
+    "{if @minutes < 0 { "-" } else { "+" }}{show_time(@minutes.abs())}"
+  }
+}
+
+pub UtcOffset is FromText {
+  misfit = "must be from -14:00 to +14:00, with its sign"
+
+  fn read(text: Str) -> UtcOffset? {
+    minutes = try parse_time(try (text.strip_prefix("+") else text.strip_prefix("-")))
+    if minutes > 14 * 60 { return none }
+    UtcOffset { minutes: if text.starts_with("-") { -minutes } else { minutes } }
+  }
+}
+
+// One entry of `busy_hours`. The days are those on which it starts.
+pub type BusySpan { first_day: Day, last_day: Day, from: MinuteOfDay, to: MinuteOfDay }
+
+pub BusySpan is Shown {
+  fn text(self) -> Text {
+    "{day_names[@first_day]}-{day_names[@last_day]} {show_time(@from)}-{show_time(@to)}"
+  }
+}
+
+pub BusySpan is FromText {
+  misfit = "must be like mon-fri 08:00-17:00, with times from 00:00 to 23:59"
+
+  fn read(text: Str) -> BusySpan? {
+    (days, some(times)) = text.cut(' ') else return none
+    (first_day, last_day) = days.cut('-')
+    (from, some(to)) = times.cut('-') else return none
+    BusySpan {
+      first_day: try parse_day(first_day),
+      last_day: try parse_day(last_day else first_day),
+      from: try parse_time(from),
+      to: try parse_time(to),
+    }
+  }
+}
+
+// One day of a span, in minutes from Monday's start. Sunday's may end in the next week.
+data Period { start: Int, end: Int }
+
+fn BusySpan.periods(self) -> List<Period> {
+  length = if @to > @from { @to - @from } else { @to + minutes_per_day - @from }
+  List.filled_by((@last_day - @first_day).floor_mod(7) + 1, i => {
+    start = (@first_day + i) % 7 * minutes_per_day + @from
+    Period { start, end: start + length }
+  })
+}
+
+// All the times at which one link is busy. `periods` are in order of their starts.
+pub type Hours { offset: UtcOffset, periods: List<Period> }
+
+// Work on a link cuts off those beyond it, so it has their hours as well as its own. `own` and the
+// result are indexed by LinkId.
+pub fn of_links(
+  links: [Link],
+  own: [List<BusySpan>],
+  everywhere: [BusySpan],
+  offset: UtcOffset,
+) -> List<Hours> {
+  claim result.size == own.size
+
+  var spans = own.map(its_own => its_own + everywhere)
+  for link in links {
+    for nearer in link.upstream { spans[nearer].extend(own[link.id]) }
+  }
+
+  spans.map(all => Hours(all, offset))
+}
+
+fn Hours.new(spans: [BusySpan], offset: UtcOffset) -> Hours {
+  var periods = spans.flat_map(span => span.periods())
+  periods.sort_by(period => (period.start, period.end))
+  periods.dedup()
+  Hours { offset, periods }
+}
+
+// The first free minute from this one on, or one that's a week or more away if there's none.
+fn Hours.next_free(self, minute: Int) -> Int {
+  var free = minute
+  this_week = minute.floor_div(minutes_per_week)
+  for week in this_week - 1..=this_week + 1 {
+    monday = week * minutes_per_week
+    for period in @periods {
+      if monday + period.start <= free { free = max(free, monday + period.end) }
+    }
+  }
+
+  free
+}
+
+pub fn Hours.is_never_free(self) -> Bool { @next_free(0) >= minutes_per_week }
