@@ -1,4 +1,5 @@
 // The hours of the week in which a link is busy.
+import system
 import ./network { Link }
 
 const minutes_per_day = 24 * 60
@@ -118,3 +119,33 @@ fn Hours.next_free(self, minute: Int) -> Int {
 }
 
 pub fn Hours.is_never_free(self) -> Bool { @next_free(0) >= minutes_per_week }
+
+// A local time, in minutes from the start of a Monday. Unlike its text, it differs from week to
+// week.
+pub type LocalTime { minute: Int }
+
+pub LocalTime is Shown {
+  fn text(self) -> LogLine {
+    day = day_names[@minute.floor_mod(minutes_per_week) / minutes_per_day]
+    system.unquoted_line("{day} {show_time(@minute.floor_mod(minutes_per_day))}")
+  }
+}
+
+// 1970 began on a Thursday.
+fn Hours.local_minute(self, at: Moment) -> Int {
+  at.micros().floor_div(60_000_000) + @offset.minutes + 3 * minutes_per_day
+}
+
+// Returns none if the link is free at that time.
+pub fn Hours.busy_until(self, at: Moment) -> LocalTime? {
+  now = @local_minute(at)
+  minute = @next_free(now)
+  if minute == now { none } else { LocalTime { minute } }
+}
+
+// When a link that's free at that time is next busy. Returns none if it never is.
+pub fn Hours.free_until(self, at: Moment) -> LocalTime? {
+  now = @local_minute(at)
+  wait = try @periods.map(period => (period.start - now).floor_mod(minutes_per_week)).min()
+  LocalTime { minute: now + wait }
+}

@@ -4,6 +4,7 @@ import client
 import io
 import settings
 import sockets
+import time
 import ./assignments { Assignments }
 import ./board { Knowledge }
 import ./config { Config, ConfigFile }
@@ -41,12 +42,18 @@ data Options {
 }
 
 type Command =
-  | run      // watch the links and move the poor ones, until stopped
-  | check    // check the network's description, and call no radio
-  | status   // ask every link how it is, and change nothing
-  | history  // list the moves so far
+  | run                  // watch the links and move the poor ones, until stopped
+  | check                // check the network's description, and call no radio
+  | status               // ask every link how it is, and change nothing
+  | history              // list the moves so far
+  | hours(HoursOptions)  // say which links are busy, and until when
+
+data HoursOptions {
+  at: time.Timestamp?,  // an RFC 3339 time to answer for (default: now)
+}
 
 Options is cli.Cli { command as "COMMAND" }
+HoursOptions is cli.Cli { at as "--at TIME" }
 
 fn load_config() -> Config {
   Config.from_file(settings.load(() => {
@@ -70,6 +77,7 @@ fn perform(command: Command, config: Config, records: Records) -> u8 {
     :check => report.print_routes(config)
     :status => report.print_status(config)
     :history => report.print_history(config, records)
+    :hours(options) => report.print_hours(config, options.at?.moment() else Clock.now())
   }
 }
 

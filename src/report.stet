@@ -15,6 +15,21 @@ pub fn print_routes(config: Config) -> u8 {
   0
 }
 
+pub fn print_hours(config: Config, at: Moment) -> u8 {
+  for link in config.links {
+    hours = config.hours[link.id]
+    if hours.busy_until(at) is some(end) {
+      Console.print("{link.name}: busy until {end}")
+    } else if hours.free_until(at) is some(end) {
+      Console.print("{link.name}: free until {end}")
+    } else {
+      Console.print("{link.name}: always free")
+    }
+  }
+
+  0
+}
+
 // Returns 1 unless every link is good.
 pub fn print_status(config: Config) -> u8 {
   rows =

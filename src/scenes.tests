@@ -1,5 +1,6 @@
 // Helpers for the tests that run the whole program.
-import server/scenarios { run_command }
+import time
+import server/scenarios { checkpoint, move_clock, run_command }
 import ./field { FakeLink }
 import ./main
 
@@ -17,4 +18,9 @@ pub fn history() -> List<Text> {
   printed = run_command("history")
   expect printed.exit_code == 0
   printed.stdout.lines().map(line => copy (line.cut(' ').1 else panic("a line has a time")))
+}
+
+// Sets the machine's date to an RFC 3339 time.
+pub fn set_clock(to: Str) {
+  move_clock((time.parse(to) else panic("it's a time")) - Moment.from_ms(checkpoint().at))
 }
