@@ -2,6 +2,7 @@
 import ./assignments { Assignment, Assignments }
 import ./channel { Channel }
 import ./health { Health }
+import ./hours { LocalTime }
 import ./network { Link, LinkId }
 import ./planner { Outlook, Step }
 import ./policy { Decibels, Policy }
@@ -15,6 +16,7 @@ pub shared port Board = Knowledge {
   add_poll,
   add_scan,
   avoid,
+  note_hold,
   plan,
   can_take,
   begin,
@@ -31,6 +33,7 @@ pub type Knowledge {
   healths: List<Health>,
   open_moves: Map<LinkId, Move> = Map(),
   called_off: Set<LinkId> = Set(),
+  held_until: Map<LinkId, LocalTime> = Map(),
 }
   // A link holds two channels just while it has an open move, and they're that move's.
   claim every link, move in @open_moves {
@@ -64,6 +67,13 @@ pub fn Knowledge.add_scan(edit self, link: LinkId, take noise: Map<Channel, Deci
 
 pub fn Knowledge.avoid(edit self, link: LinkId, channel: Channel, now: MonotonicTime) {
   @healths[link].avoid(channel, until: now + @policy.avoid_for)
+}
+
+// Returns whether this is the first work that the busy spell with this end has held.
+pub fn Knowledge.note_hold(edit self, link: LinkId, end: LocalTime) -> Bool {
+  is_first = @held_until.get(link) != end
+  @held_until[link] = end
+  is_first
 }
 
 // `last_words` is indexed by LinkId.

@@ -30,6 +30,7 @@ pub data FakeLink {
   hidden_noise: Map<Int, Int> = Map(),  // interference that a scan misses
   loss_percent: Int = 0,                // of the calls that cross it
   drops_in_scans: Bool = false,
+  busy_hours: List<Text> = [],  // in UTC
 }
 
 pub fn link_on(near_mast: Str, mhz: Int) -> FakeLink {
@@ -84,9 +85,16 @@ pub fn describe(links: Map<Text, FakeLink>, policy: Str) -> Text {
       .object("far", json.object().put("mast", name).put("url", "{air}/{name}/far"))
       .put("width", 20)
       .put("frequencies", link.frequencies)
+      .put("busy_hours", link.busy_hours)
       .finish()
   )
-  "\{\"home\":\"town\",\"policy\":{policy},\"links\":[{entries.join(",")}]}"
+  offset = if links.all((_, link) => link.busy_hours.is_empty()) {
+    ""
+  } else {
+    `"utc_offset":"+00:00",`
+  }
+
+  "\{\"home\":\"town\",{offset}\"policy\":{policy},\"links\":[{entries.join(",")}]}"
 }
 
 pub Field is Peers {

@@ -124,6 +124,8 @@ pub fn Hours.is_never_free(self) -> Bool { @next_free(0) >= minutes_per_week }
 // week.
 pub type LocalTime { minute: Int }
 
+pub LocalTime is Equal
+
 pub LocalTime is Shown {
   fn text(self) -> LogLine {
     day = day_names[@minute.floor_mod(minutes_per_week) / minutes_per_day]

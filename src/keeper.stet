@@ -7,6 +7,7 @@ import tasks
 import ./board { Board, Knowledge }
 import ./channel { Channel }
 import ./config { Config }
+import ./holds
 import ./moves { StepResult }
 import ./network { Link }
 import ./planner { Step }
@@ -127,6 +128,11 @@ fn look_after(config: Config, records: Records, link: Link) {
     wants_to_move = health.stays_poor(policy) and Clock.monotonic() >= move_allowed
     if is_scan_waiting or Clock.monotonic() >= scan_due or (wants_to_move and not was_postponed) {
       ending = scan(config, link)
+      if ending is :held {
+        was_postponed = false
+        continue
+      }
+
       if ending is :waiting(objection) {
         if not is_scan_waiting {
           Log.line("link {link.name}: not scanning yet, since {objection}")
@@ -147,12 +153,18 @@ fn look_after(config: Config, records: Records, link: Link) {
       scan_due = Clock.monotonic() + policy.scan_every
     }
 
-    if wants_to_move {
-      plan = plan_move(config, link)
-      awaited = if plan is none { unscanned_neighbors(config, link) } else { [] }
-      was_postponed = plan is some(steps) and take_steps(config, records, link, steps) is :postponed
-      if not was_postponed { move_allowed = Clock.monotonic() + policy.retry_after }
+    if not wants_to_move { continue }
+
+    // A move that's held gets a new scan in the end, since the noise will have changed by then.
+    if holds.holds_work(config, link) {
+      was_postponed = false
+      continue
     }
+
+    plan = plan_move(config, link)
+    awaited = if plan is none { unscanned_neighbors(config, link) } else { [] }
+    was_postponed = plan is some(steps) and take_steps(config, records, link, steps) is :postponed
+    if not was_postponed { move_allowed = Clock.monotonic() + policy.retry_after }
   }
 }
 
@@ -182,7 +194,7 @@ fn learn_channel(config: Config, link: Link) {
   Log.line("link {link.name}: found on {status.saved}")
 }
 
-type ScanEnding = made | failed | waiting(Objection)
+type ScanEnding = made | failed | held | waiting(Objection)
 
 // Finds the noise on each channel, at whichever end is louder.
 fn scan(config: Config, link: Link) -> ScanEnding {
@@ -208,11 +220,13 @@ fn scan(config: Config, link: Link) -> ScanEnding {
   // Neither silence nor a change elsewhere makes it wait.
   claim if result is :waiting(objection) { preflight.holds_up_scan(config, link, objection) }
 
+  if holds.holds_work(config, link) { return :held }
   if preflight.recalled_change(config, link) is some(objection) { return :waiting(objection) }
 
   _turn = turns.wait_for(link) else return :failed
   :on(current) = Board.assignment(link.id) else return :failed
   if preflight.before_scan(config, link) is some(objection) { return :waiting(objection) }
+  if holds.holds_work(config, link) { return :held }  // The turn and the answers took time.
 
   var channels = copy link.channels, noise = Map<Channel, Decibels>()
   channels.push_unique(current)

@@ -3,6 +3,7 @@ import tasks
 import uuid
 import ./board { Board }
 import ./config { Config }
+import ./holds
 import ./network { Link, LinkId }
 import ./planner { Step }
 import ./preflight
@@ -99,16 +100,18 @@ pub fn take_step(
 
   turn = turns.wait_for(config.links[step.link]) else return :postponed
   if not Board.can_take(step) { return :postponed }  // A neighbor got there first.
+  if holds.holds_work(config, turn.link) { return :postponed }
   if preflight.before_move(config, turn.link, step.to) is some(objection) {
     Log.line("link {turn.link.name}: not moving yet, since {objection}")
     return :postponed
   }
 
-  // The link may have gone down, been changed or recovered since the plan was made.
+  // The link may have gone down, been changed, recovered or become busy since the plan was made.
   reading = config.radios[step.link].read_patiently()
   snr_before = reading.snr_on(step.from) else return :postponed
   has_recovered = makes_room_for is none and snr_before >= config.policy.poor_below
   if reading.is_changing() or has_recovered { return :postponed }
+  if holds.holds_work(config, turn.link) { return :postponed }
 
   id = "{uuid.v4(Random.bytes(16))}"
   move = Move { id, began: Clock.now(), from: step.from, to: step.to, makes_room_for, snr_before }

@@ -1,0 +1,124 @@
+// Work that busy hours put off, on the simulated radios.
+import server/scenarios { Peers, becomes_true, start_command, wait }
+import ./field { Field }
+import ./scenes { history, set_clock, with_keeper }
+import ./workday { hold_of, holds_logged, keeper_at, set_signals, skip_to, wait_until }
+
+with scenarios, Peers = Field { links: workday.links() }
+
+test "scans wait for closing time, and say so once" {
+  with_keeper(workday.links(), `{}`, () => {
+    skip_to("16:00:00")
+    keeper = start_command("run")
+    wait(1m)
+    expect Peers.scans == ["school", "school"]
+
+    wait_until("16:59:59")
+    expect Peers.scans.size == 2
+    wait(1m)
+    expect Peers.scans[2..].sorted() == ["clinic", "clinic", "market", "market", "trunk", "trunk"]
+    expect holds_logged(keeper) == [hold_of("trunk"), hold_of("market"), hold_of("clinic")]
+  })
+}
+
+test "each busy spell that holds work is logged, even one that ends at the same time a week on" {
+  with_keeper(workday.links(), `{"scan_seconds":300}`, () => {
+    keeper = keeper_at("10:00:00")
+    wait(1m)
+    expect holds_logged(keeper).is_empty()  // No scan is due yet.
+    wait(5m)
+    set_clock("2027-01-15T10:00:00Z")
+    wait(5m)
+    expect keeper.stderr().count(hold_of("trunk")) == 2
+  })
+}
+
+test "a usable trunk is left alone all day, and moves just after closing time" {
+  with_keeper(workday.links(), `{}`, () => {
+    keeper = keeper_at("10:00:00")
+    set_signals("trunk", [6, 30, 30, 30, 30])
+    wait_until("16:59:59")
+    expect Peers.scans == ["school", "school"] and Peers.events.is_empty()
+    expect keeper.stderr().count(hold_of("trunk")) == 1
+
+    wait(90s)
+    expect history() == ["trunk 5180/20 > 5220/20 at 6 dB: kept"]
+  })
+}
+
+test "a move that waited for a dark mast doesn't begin, and is planned afresh in the evening" {
+  with_keeper(workday.links(), `{"retry_seconds":86400}`, () => {
+    Peers.links["clinic"].far.is_powered = false
+    keeper = keeper_at("07:30:00")
+    set_signals("trunk", [9, 30, 30, 30, 30])
+    expect becomes_true(6m, () => Peers.scans == ["trunk", "trunk"])
+    skip_to("07:59:00")
+    wait(10m)
+    expect Peers.events.is_empty() and holds_logged(keeper) == [hold_of("trunk")]
+
+    set_signals("trunk", [9, 30, 9, 30, 30])
+    skip_to("17:00:00")
+    wait(5m)
+    expect history() == ["trunk 5180/20 > 5240/20 at 9 dB: kept"]
+  })
+}
+
+test "a scan that waited for a technician doesn't begin, and is made in the evening" {
+  with_keeper(workday.links(), `{}`, () => {
+    Peers.arm_by_hand("clinic", 10m)
+    keeper = keeper_at("07:59:00")
+    wait(10m)
+    expect Peers.scans.is_empty() and keeper.stderr().contains("link trunk: not scanning yet")
+
+    skip_to("17:00:00")
+    wait(1m)
+    expect Peers.scans.size == 6
+  })
+}
+
+test "a scan that has begun is finished, and those that waited for their turns don't begin" {
+  with_keeper(workday.links(), `{}`, () => {
+    Peers.links["trunk"].far.scan_takes = 50s
+    skip_to("07:59:00")
+    _ = start_command("run")
+    wait(5m)
+    expect Peers.scans == ["trunk", "school", "school", "trunk"]
+  })
+}
+
+test "a move that has begun is finished, and its rescue comes as soon as with no busy hours" {
+  if each(false, true) { Peers.links["clinic"].busy_hours = [] }
+  with_keeper(copy Peers.links, `{}`, () => {
+    _ = keeper_at("07:30:00")
+    set_signals("trunk", [9, 30, 30, 30, 30])
+    Peers.links["trunk"].near.ignores = ["confirm"]
+    expect becomes_true(6m, () => Peers.events.has("trunk far arm"))
+    skip_to(each("07:59:00", "07:59:59"))
+    wait(149s)
+    Peers.links["trunk"].near.ignores = []
+
+    // The reversal is waited out for 150 s, and then come two rounds of questions.
+    wait(30s)
+    expect Peers.events.count(event => event == "trunk near arm") == 1
+    wait(5s)
+    expect history() == ["trunk 5180/20 > 5220/20 at 9 dB: kept"]
+  })
+}
+
+test "a keeper that starts in busy hours polls, and rescues a mast" {
+  with_keeper(workday.links(), `{}`, () => {
+    first = keeper_at("07:30:00")
+    set_signals("trunk", [9, 30, 30, 30, 30])
+    Peers.links["trunk"].near.ignores = ["confirm"]
+    expect becomes_true(6m, () => Peers.events.has("trunk far confirm"))
+    first.signal(:kill)
+    wait(1s)
+
+    Peers.links["trunk"].near.ignores = []
+    skip_to("10:00:00")
+    second = start_command("run")
+    wait(4m)
+    expect history() == ["trunk 5180/20 > 5220/20 at 9 dB: kept"]
+    expect second.stderr().contains("link clinic: good")
+  })
+}
