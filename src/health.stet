@@ -10,6 +10,7 @@ pub type Health {
   pub noise: Map<Channel, Decibels> = Map(),
   snr: Decibels? = none,
   poor_polls: Int = 0,
+  urgent_polls: Int = 0,
   missed_polls: Int = 0,
   avoided_until: Map<Channel, MonotonicTime> = Map(),
 }
@@ -23,6 +24,7 @@ pub fn Health.add_poll(edit self, reading: Reading, policy: Policy, is_amid_work
   if reading.snr() is some(snr) and not reading.is_changing() {
     @snr = snr
     @poor_polls = if snr < policy.poor_below { @poor_polls + 1 } else { 0 }
+    @urgent_polls = if snr < policy.urgent_below { @urgent_polls + 1 } else { 0 }
     @missed_polls = 0
   } else if not is_amid_work {
     // If the polls that a scan cuts off were counted, its plan would take the links to be gone.
@@ -34,6 +36,10 @@ pub fn Health.is_up(self) -> Bool { @snr is not none and @missed_polls == 0 }
 
 pub fn Health.stays_poor(self, policy: Policy) -> Bool {
   @is_up() and @poor_polls >= policy.poor_polls
+}
+
+pub fn Health.is_urgent(self, policy: Policy) -> Bool {
+  @stays_poor(policy) and @urgent_polls >= policy.poor_polls
 }
 
 // A channel that failed its test may look just as quiet in the next scan.

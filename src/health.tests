@@ -4,15 +4,11 @@ import ./status { Status }
 const three_polls = Policy { poor_polls: 3 }
 
 // The near end always hears well.
-fn after_polls(far_snrs: [Decibels?]) -> Health {
+fn after_polls(far_snrs: [Decibels?], policy: Policy = three_polls) -> Health {
   near = Status { channel: at(5180), saved: at(5180), snr_db: 30 }
   var health = Health()
   for snr_db in far_snrs {
-    health.add_poll(
-      Reading { near, far: Status { ..near, snr_db } },
-      three_polls,
-      is_amid_work: false,
-    )
+    health.add_poll(Reading { near, far: Status { ..near, snr_db } }, policy, is_amid_work: false)
   }
 
   health
@@ -48,4 +44,14 @@ test "a channel that failed is avoided only for a time" {
   health.avoid(at(5200), until: now + 1h)
   expect health.outlook(three_polls, now + 59m)?.avoided == [at(5200)]
   expect health.outlook(three_polls, now + 1h)?.avoided == []
+}
+
+test "a link is urgent while it stays poor and its latest measured polls were all very low" {
+  expect after_polls([14, 5, none, 5, 5]).is_urgent(three_polls)
+  expect not after_polls([5, 5, 6, 5, 5]).is_urgent(three_polls)
+  expect not after_polls([5, 5, 5, 6]).is_urgent(three_polls)
+  expect not after_polls([5, 5, 5, none]).is_urgent(three_polls)
+
+  lenient = Policy { ..three_polls, poor_below: 4 }
+  expect not after_polls([5, 5, 5], lenient).is_urgent(lenient)
 }

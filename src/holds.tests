@@ -122,3 +122,57 @@ test "a keeper that starts in busy hours polls, and rescues a mast" {
     expect second.stderr().contains("link clinic: good")
   })
 }
+
+test "an urgent link moves after ten polls, and not again in the evening" {
+  (snr, policy) = each((5, `{}`), (9, `{"urgent_below_db":10}`))
+  with_keeper(workday.links(), policy, () => {
+    _ = keeper_at("10:00:00")
+    set_signals("trunk", [snr, 30, 30, 30, 30])
+    wait(4m + 25s)
+    expect Peers.scans.is_empty()
+    wait(90s)
+    expect Peers.scans == ["trunk", "trunk"]
+    expect history() == ["trunk 5180/20 > 5220/20 at {snr} dB: kept"]
+
+    skip_to("16:59:00")
+    wait_until("17:30:00")
+    expect history().size == 1
+  })
+}
+
+test "an urgent link still waits for a technician" {
+  with_keeper(workday.links(), `{}`, () => {
+    _ = keeper_at("10:00:00")
+    set_signals("trunk", [5, 30, 30, 30, 30])
+    Peers.arm_by_hand("clinic", 9m)
+    wait(8m)
+    expect Peers.scans.is_empty() and Peers.events.is_empty()
+    wait(3m)
+    expect Peers.channel_of("trunk") == 5220
+  })
+}
+
+test "a link that stops being urgent while it waits for a dark mast isn't moved" {
+  with_keeper(workday.links(), `{}`, () => {
+    Peers.links["clinic"].far.is_powered = false
+    keeper = keeper_at("10:00:00")
+    set_signals("trunk", [5, 30, 30, 30, 30])
+    expect becomes_true(6m, () => Peers.scans == ["trunk", "trunk"])
+    wait(1m)
+    set_signals("trunk", [6, 30, 30, 30, 30])
+    wait(10m)
+    expect Peers.events.is_empty() and holds_logged(keeper) == [hold_of("trunk")]
+  })
+}
+
+test "a neighbor that becomes busy while its shift waits isn't shifted" {
+  with_keeper(workday.links(), `{}`, () => {
+    Peers.links["clinic"].far.is_powered = false
+    keeper = keeper_at("07:30:00")
+    set_signals("school", [30, 5, 5, 5, 5])
+    expect becomes_true(6m, () => Peers.scans == ["school", "school"])
+    skip_to("07:59:00")
+    wait(10m)
+    expect Peers.events.is_empty() and holds_logged(keeper) == [hold_of("trunk")]
+  })
+}

@@ -98,9 +98,10 @@ pub fn take_step(
   claim Board.call_off never called or Ends.order never called
   claim before Board.call_off(id) { id == step.link }
 
+  is_shift = makes_room_for is not none
   turn = turns.wait_for(config.links[step.link]) else return :postponed
   if not Board.can_take(step) { return :postponed }  // A neighbor got there first.
-  if holds.holds_work(config, turn.link) { return :postponed }
+  if holds.holds_step(config, turn.link, is_shift) { return :postponed }
   if preflight.before_move(config, turn.link, step.to) is some(objection) {
     Log.line("link {turn.link.name}: not moving yet, since {objection}")
     return :postponed
@@ -109,9 +110,9 @@ pub fn take_step(
   // The link may have gone down, been changed, recovered or become busy since the plan was made.
   reading = config.radios[step.link].read_patiently()
   snr_before = reading.snr_on(step.from) else return :postponed
-  has_recovered = makes_room_for is none and snr_before >= config.policy.poor_below
+  has_recovered = not is_shift and snr_before >= config.policy.poor_below
   if reading.is_changing() or has_recovered { return :postponed }
-  if holds.holds_work(config, turn.link) { return :postponed }
+  if holds.holds_step(config, turn.link, is_shift) { return :postponed }
 
   id = "{uuid.v4(Random.bytes(16))}"
   move = Move { id, began: Clock.now(), from: step.from, to: step.to, makes_room_for, snr_before }

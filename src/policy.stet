@@ -8,6 +8,7 @@ pub data Policy {
   poll_every: time.Seconds = 30s,
   scan_every: time.Seconds = 6h,
   poor_below: Decibels = 15,
+  urgent_below: Decibels = 6,
   poor_polls: Int = 10,
   min_gain: Decibels = 6,
   reverse_after: time.Seconds = 2m,
@@ -29,6 +30,7 @@ pub Policy is Json {
   retry_after as "retry_seconds"
   avoid_for as "avoid_seconds"
   poor_below as "poor_below_db"
+  urgent_below as "urgent_below_db"
   min_gain as "min_gain_db"
 }
 
