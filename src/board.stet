@@ -76,17 +76,18 @@ pub fn Knowledge.note_hold(edit self, link: LinkId, end: LocalTime) -> Bool {
   is_first
 }
 
-// `last_words` is indexed by LinkId.
+// `last_words` is indexed by LinkId. The `busy` neighbors get no outlook, so no plan shifts them.
 pub fn Knowledge.plan(
   self,
   poor: LinkId,
+  busy: [LinkId],
   last_words: [Reading],
   now: MonotonicTime,
 ) -> List<Step>? {
   links = @assignments.links
   var outlooks = Map<LinkId, Outlook>()
   for link in links {
-    if link.id == poor or link.is_neighbor_of(links[poor]) {
+    if link.id == poor or (link.is_neighbor_of(links[poor]) and not busy.has(link.id)) {
       var outlook = @healths[link.id].outlook(@policy, now) else continue
       outlook.avoided += link.channels.filter(
         channel => @is_taken_by_hand(link, channel, last_words)

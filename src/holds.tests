@@ -165,8 +165,8 @@ test "a link that stops being urgent while it waits for a dark mast isn't moved"
   })
 }
 
-test "a neighbor that becomes busy while its shift waits isn't shifted" {
-  with_keeper(workday.links(), `{}`, () => {
+test "a neighbor that becomes busy while its shift waits is shifted in the evening" {
+  with_keeper(workday.links(), `{"retry_seconds":86400}`, () => {
     Peers.links["clinic"].far.is_powered = false
     keeper = keeper_at("07:30:00")
     set_signals("school", [30, 5, 5, 5, 5])
@@ -174,5 +174,69 @@ test "a neighbor that becomes busy while its shift waits isn't shifted" {
     skip_to("07:59:00")
     wait(10m)
     expect Peers.events.is_empty() and holds_logged(keeper) == [hold_of("trunk")]
+
+    skip_to("17:00:00")
+    wait(5m)
+    expect Peers.channel_of("trunk") == 5220 and Peers.channel_of("school") == 5180
+  })
+}
+
+test "an urgent link waits for the busy neighbor in its way, and no longer" {
+  with_keeper(workday.links(), each(`{}`, `{"retry_seconds":86400}`), () => {
+    // A keeper that starts in busy hours has yet to scan the neighbor.
+    if each(false, true) {
+      skip_to("10:00:00")
+      _ = start_command("run")
+    } else {
+      _ = keeper_at("10:00:00")
+    }
+
+    set_signals("trunk", [5, 30, 5, 5, 5])
+    wait(10m)
+    skip_to("16:55:00")
+    wait_until("16:59:59")
+    expect Peers.events.is_empty() and Peers.scans.has("trunk") and not Peers.scans.has("market")
+
+    wait(150s)
+    expect history() == [
+      "market 5200/20 > 5220/20 to make room for trunk: kept",
+      "trunk 5180/20 > 5200/20 at 5 dB: kept",
+    ]
+  })
+}
+
+test "the plan is the best that leaves busy neighbors alone" {
+  with_keeper(workday.links(), `{}`, () => {
+    _ = keeper_at("10:00:00")
+    school_has_a_cure = each(false, true)
+    set_signals("trunk", [5, 30, 5, 12, if school_has_a_cure { 20 } else { 5 }])
+    wait(10m)
+    if school_has_a_cure {
+      expect history() == [
+        "school 5260/20 > 5200/20 to make room for trunk: kept",
+        "trunk 5180/20 > 5260/20 at 5 dB: kept",
+      ]
+    } else {
+      expect history() == ["trunk 5180/20 > 5240/20 at 5 dB: kept"]
+    }
+  })
+}
+
+test "a link that has nowhere to go tries once more when its neighbor is free, and then pauses" {
+  with_keeper(workday.links(), `{"retry_seconds":86400}`, () => {
+    keeper = keeper_at("16:30:00")
+    set_signals("school", [5, 5, 5, 5, 5])
+    wait_until("17:30:00")
+    expect keeper.stderr().count("link school: stays poor") == 2
+  })
+}
+
+test "a busy neighbor isn't shifted even if it's urgent itself" {
+  with_keeper(workday.links(), `{}`, () => {
+    _ = keeper_at("10:00:00")
+    set_signals("trunk", [5, 5, 5, 5, 5])
+    set_signals("school", [30, 5, 5, 5, 5])
+    wait(30m)
+    expect Peers.scans.has("trunk") and Peers.events.is_empty()
   })
 }

@@ -138,6 +138,8 @@ fn Hours.local_minute(self, at: Moment) -> Int {
   at.micros().floor_div(60_000_000) + @offset.minutes + 3 * minutes_per_day
 }
 
+pub fn Hours.is_busy(self, at: Moment) -> Bool { @busy_until(at) is not none }
+
 // Returns none if the link is free at that time.
 pub fn Hours.busy_until(self, at: Moment) -> LocalTime? {
   now = @local_minute(at)

@@ -9,7 +9,7 @@ import ./channel { Channel }
 import ./config { Config }
 import ./holds
 import ./moves { StepResult }
-import ./network { Link }
+import ./network { Link, LinkId }
 import ./planner { Step }
 import ./policy { Decibels }
 import ./preflight { Objection, Sweeps }
@@ -116,15 +116,16 @@ fn look_after(config: Config, records: Records, link: Link) {
   var scan_due = Clock.monotonic(), is_scan_waiting = false, was_postponed = false
 
   // The first plan waits until the neighbors have had time for their first scans. A technician may
-  // hold one up for longer, so a link that finds no plan tries again when such a scan is made.
-  var move_allowed = Clock.monotonic() + policy.poll_every * 3, awaited = List<Link>()
+  // hold one up for longer, so a link that finds no plan tries again when such a scan is made, and
+  // also when a busy neighbor is free.
+  var move_allowed = Clock.monotonic() + policy.poll_every * 3, awaited = List<Chance>()
   while tasks.sleep(policy.poll_every) is :woke {
     moves.settle_open_move(config, records, link)
     learn_channel(config, link)
     health = Board.health(link.id)
     if not health.is_up() or Board.assignment(link.id) is not :on(_) { continue }
 
-    if awaited.any(is_scanned) { move_allowed = Clock.monotonic() }
+    if awaited.any(chance => chance.has_come(config)) { move_allowed = Clock.monotonic() }
     wants_to_move = health.stays_poor(policy) and Clock.monotonic() >= move_allowed
     if is_scan_waiting or Clock.monotonic() >= scan_due or (wants_to_move and not was_postponed) {
       ending = scan(config, link)
@@ -161,8 +162,9 @@ fn look_after(config: Config, records: Records, link: Link) {
       continue
     }
 
-    plan = plan_move(config, link)
-    awaited = if plan is none { unscanned_neighbors(config, link) } else { [] }
+    busy = neighbors(config, link).filter(other => is_busy(config, other))
+    plan = plan_move(config, link, busy)
+    awaited = if plan is none { chances(config, link, busy) } else { [] }
     was_postponed = plan is some(steps) and take_steps(config, records, link, steps) is :postponed
     if not was_postponed { move_allowed = Clock.monotonic() + policy.retry_after }
   }
@@ -249,14 +251,31 @@ fn scan(config: Config, link: Link) -> ScanEnding {
   :made
 }
 
-fn is_scanned(link: Link) -> Bool { not Board.health(link.id).noise.is_empty() }
+fn is_scanned(link: LinkId) -> Bool { not Board.health(link).noise.is_empty() }
 
-fn unscanned_neighbors(config: Config, link: Link) -> List<Link> {
-  config.links.filter(other => other.is_neighbor_of(link) and not is_scanned(other))
+fn is_busy(config: Config, link: LinkId) -> Bool { config.hours[link].is_busy(Clock.now()) }
+
+fn neighbors(config: Config, link: Link) -> List<LinkId> {
+  config.links.filter(other => other.is_neighbor_of(link)).map(other => other.id)
 }
 
-// Plans a move for a poor link, or logs why it can't.
-fn plan_move(config: Config, link: Link) -> List<Step>? {
+// What could let a plan shift a neighbor that it had to leave alone.
+type Chance = first_scan(LinkId) | free_time(LinkId)
+
+fn chances(config: Config, link: Link, busy: [LinkId]) -> List<Chance> {
+  unscanned = neighbors(config, link).filter(other => not is_scanned(other))
+  unscanned.map(other => Chance.first_scan(other)) + busy.map(other => Chance.free_time(other))
+}
+
+fn Chance.has_come(self, config: Config) -> Bool {
+  match self {
+    :first_scan(neighbor) => is_scanned(neighbor)
+    :free_time(neighbor) => not is_busy(config, neighbor)
+  }
+}
+
+// Plans a move for a poor link that leaves its busy neighbors alone, or logs why it can't.
+fn plan_move(config: Config, link: Link, busy: [LinkId]) -> List<Step>? {
   for other in config.links {
     if other.is_neighbor_of(link) and Board.assignment(other.id) is :unknown {
       Log.line(
@@ -267,7 +286,7 @@ fn plan_move(config: Config, link: Link) -> List<Step>? {
   }
 
   last_words = config.radios.map(ends => ends.last_words())
-  steps = Board.plan(link.id, last_words, Clock.monotonic()) else {
+  steps = Board.plan(link.id, busy, last_words, Clock.monotonic()) else {
     Log.line("link {link.name}: stays poor, and no quieter channel can be had")
     return none
   }
