@@ -4,7 +4,7 @@ import ./channel { Channel }
 import ./health { Health }
 import ./hours { LocalTime }
 import ./network { Link, LinkId }
-import ./planner { Outlook, Step }
+import ./planner { Outlook, Reason, Step }
 import ./policy { Decibels, Policy }
 import ./records { Move, Outcome }
 import ./status { Reading }
@@ -16,6 +16,7 @@ pub shared port Board = Knowledge {
   add_poll,
   add_scan,
   avoid,
+  end_debt,
   note_hold,
   plan,
   can_take,
@@ -52,13 +53,20 @@ pub fn Knowledge.new(links: List<Link>, policy: Policy) -> Knowledge {
 pub fn Knowledge.assignment(self, link: LinkId) -> Assignment { @assignments.held[link] }
 
 pub fn Knowledge.observe(edit self, link: LinkId, channel: Channel) {
+  if @assignment(link) is :on(known) and known != channel { @healths[link].end_debt() }
   @assignments.observe(link, channel)
 }
 
 pub fn Knowledge.health(self, link: LinkId) -> Health { @healths[link] }
 
-pub fn Knowledge.add_poll(edit self, link: LinkId, reading: Reading, is_amid_work: Bool) {
-  @healths[link].add_poll(reading, @policy, is_amid_work)
+pub fn Knowledge.add_poll(
+  edit self,
+  link: LinkId,
+  reading: Reading,
+  is_amid_work: Bool,
+  is_busy: Bool,
+) {
+  @healths[link].add_poll(reading, @policy, is_amid_work, is_busy)
 }
 
 pub fn Knowledge.add_scan(edit self, link: LinkId, take noise: Map<Channel, Decibels>) {
@@ -68,6 +76,8 @@ pub fn Knowledge.add_scan(edit self, link: LinkId, take noise: Map<Channel, Deci
 pub fn Knowledge.avoid(edit self, link: LinkId, channel: Channel, now: MonotonicTime) {
   @healths[link].avoid(channel, until: now + @policy.avoid_for)
 }
+
+pub fn Knowledge.end_debt(edit self, link: LinkId) { @healths[link].end_debt() }
 
 // Returns whether this is the first work that the busy spell with this end has held.
 pub fn Knowledge.note_hold(edit self, link: LinkId, end: LocalTime) -> Bool {
@@ -80,6 +90,7 @@ pub fn Knowledge.note_hold(edit self, link: LinkId, end: LocalTime) -> Bool {
 pub fn Knowledge.plan(
   self,
   poor: LinkId,
+  reason: Reason,
   busy: [LinkId],
   last_words: [Reading],
   now: MonotonicTime,
@@ -96,7 +107,10 @@ pub fn Knowledge.plan(
     }
   }
 
-  planner.plan(poor, @assignments, outlooks, @policy)
+  match reason {
+    :poor => planner.plan(poor, @assignments, outlooks, @policy)
+    :after_busy_hours => [try planner.plan_after_busy_hours(poor, @assignments, outlooks, @policy)]
+  }
 }
 
 // Whether a neighbor's radio is in the way, on a channel that the keeper doesn't have down for it.
@@ -155,4 +169,5 @@ pub fn Knowledge.finish(edit self, link: LinkId, outcome: Outcome) {
   @assignments.finish(link, was_kept: outcome is :kept)
   @open_moves.swap_remove(link)
   @called_off.swap_remove(link)
+  if outcome is :kept { @healths[link].end_debt() }
 }

@@ -1,13 +1,18 @@
 // What the polls and scans of one link add up to. None of it is saved, since a restart can measure
 // it again.
 import ./channel { Channel }
-import ./planner { Outlook }
+import ./planner { Outlook, Reason }
 import ./policy { Decibels, Policy }
 import ./status { Reading }
+
+// A link that stays poor while it's busy is owed a move. That falls due at its first measured poll
+// in free time.
+pub type Debt = incurred | due
 
 pub type Health {
   pub readonly latest: Reading = Reading { near: none, far: none },
   pub noise: Map<Channel, Decibels> = Map(),
+  pub readonly debt: Debt? = none,
   snr: Decibels? = none,
   poor_polls: Int = 0,
   urgent_polls: Int = 0,
@@ -19,13 +24,21 @@ pub fn Health.new() -> Health { Health {} }
 
 // A poll that measures nothing neither adds to a run of poor ones nor ends it. A link that drops
 // out now and then is just the kind that needs to move.
-pub fn Health.add_poll(edit self, reading: Reading, policy: Policy, is_amid_work: Bool) {
+pub fn Health.add_poll(
+  edit self,
+  reading: Reading,
+  policy: Policy,
+  is_amid_work: Bool,
+  is_busy: Bool,
+) {
   @latest = reading
   if reading.snr() is some(snr) and not reading.is_changing() {
     @snr = snr
     @poor_polls = if snr < policy.poor_below { @poor_polls + 1 } else { 0 }
     @urgent_polls = if snr < policy.urgent_below { @urgent_polls + 1 } else { 0 }
     @missed_polls = 0
+    if is_busy and @stays_poor(policy) { @debt = :incurred }
+    if not is_busy and @debt is not none { @debt = :due }
   } else if not is_amid_work {
     // If the polls that a scan cuts off were counted, its plan would take the links to be gone.
     @missed_polls += 1
@@ -41,6 +54,13 @@ pub fn Health.stays_poor(self, policy: Policy) -> Bool {
 pub fn Health.is_urgent(self, policy: Policy) -> Bool {
   @stays_poor(policy) and @urgent_polls >= policy.poor_polls
 }
+
+pub fn Health.reason_to_move(self, policy: Policy) -> Reason? {
+  if @stays_poor(policy) { return :poor }
+  if @is_up() and @debt == :due { :after_busy_hours } else { none }
+}
+
+pub fn Health.end_debt(edit self) { @debt = none }
 
 // A channel that failed its test may look just as quiet in the next scan.
 pub fn Health.avoid(edit self, channel: Channel, until: MonotonicTime) {

@@ -8,7 +8,12 @@ fn after_polls(far_snrs: [Decibels?], policy: Policy = three_polls) -> Health {
   near = Status { channel: at(5180), saved: at(5180), snr_db: 30 }
   var health = Health()
   for snr_db in far_snrs {
-    health.add_poll(Reading { near, far: Status { ..near, snr_db } }, policy, is_amid_work: false)
+    health.add_poll(
+      Reading { near, far: Status { ..near, snr_db } },
+      policy,
+      is_amid_work: false,
+      is_busy: false,
+    )
   }
 
   health

@@ -10,7 +10,7 @@ import ./config { Config }
 import ./holds
 import ./moves { StepResult }
 import ./network { Link, LinkId }
-import ./planner { Step }
+import ./planner { Reason, Step }
 import ./policy { Decibels }
 import ./preflight { Objection, Sweeps }
 import ./radio { End, Radio }
@@ -103,7 +103,12 @@ fn poll(config: Config, link: Link) {
   loop {
     reading = config.radios[link.id].read()
     if tasks.is_canceled() { return }
-    Board.add_poll(link.id, reading, is_amid_work: Turns.may_interrupt(link))
+    Board.add_poll(
+      link.id,
+      reading,
+      is_amid_work: Turns.may_interrupt(link),
+      is_busy: is_busy(config, link.id),
+    )
     condition = reading.condition(config.policy.poor_below)
     if logged != condition { Log.line("link {link.name}: {condition.name}") }
     logged = condition
@@ -113,7 +118,10 @@ fn poll(config: Config, link: Link) {
 
 fn look_after(config: Config, records: Records, link: Link) {
   policy = config.policy
-  var scan_due = Clock.monotonic(), is_scan_waiting = false, was_postponed = false
+  var scan_due = Clock.monotonic(), is_scan_waiting = false
+
+  // A move that's postponed keeps its scan, unless it's held or comes to have another reason.
+  var postponed: Reason? = none
 
   // The first plan waits until the neighbors have had time for their first scans. A technician may
   // hold one up for longer, so a link that finds no plan tries again when such a scan is made, and
@@ -125,12 +133,17 @@ fn look_after(config: Config, records: Records, link: Link) {
     health = Board.health(link.id)
     if not health.is_up() or Board.assignment(link.id) is not :on(_) { continue }
 
+    // Interference often ends with the busy hours, so a poll has to say how the link is now.
+    if health.debt == :incurred and not is_busy(config, link.id) { continue }
+
     if awaited.any(chance => chance.has_come(config)) { move_allowed = Clock.monotonic() }
-    wants_to_move = health.stays_poor(policy) and Clock.monotonic() >= move_allowed
-    if is_scan_waiting or Clock.monotonic() >= scan_due or (wants_to_move and not was_postponed) {
+    wanted = if Clock.monotonic() >= move_allowed { health.reason_to_move(policy) } else { none }
+    if is_scan_waiting
+        or Clock.monotonic() >= scan_due
+        or (wanted is not none and wanted != postponed) {
       ending = scan(config, link)
       if ending is :held {
-        was_postponed = false
+        postponed = none
         continue
       }
 
@@ -154,19 +167,26 @@ fn look_after(config: Config, records: Records, link: Link) {
       scan_due = Clock.monotonic() + policy.scan_every
     }
 
-    if not wants_to_move { continue }
+    reason = wanted else continue
 
-    // A move that's held gets a new scan in the end, since the noise will have changed by then.
-    if holds.holds_work(config, link) {
-      was_postponed = false
+    // The scan took time, in which a link that's owed a move may have recovered or been shifted.
+    is_outdated = health.debt is not none and Board.health(link.id).reason_to_move(policy) != reason
+    if is_outdated or holds.holds_work(config, link) {
+      postponed = none
       continue
     }
 
     busy = neighbors(config, link).filter(other => is_busy(config, other))
-    plan = plan_move(config, link, busy)
+    plan = plan_move(config, link, reason, busy)
     awaited = if plan is none { chances(config, link, busy) } else { [] }
-    was_postponed = plan is some(steps) and take_steps(config, records, link, steps) is :postponed
-    if not was_postponed { move_allowed = Clock.monotonic() + policy.retry_after }
+    if plan is some(steps) and take_steps(config, records, link, reason, steps) is :postponed {
+      postponed = reason
+      continue
+    }
+
+    postponed = none
+    move_allowed = Clock.monotonic() + policy.retry_after
+    if health.debt == :due { Board.end_debt(link.id) }
   }
 }
 
@@ -274,31 +294,40 @@ fn Chance.has_come(self, config: Config) -> Bool {
   }
 }
 
-// Plans a move for a poor link that leaves its busy neighbors alone, or logs why it can't.
-fn plan_move(config: Config, link: Link, busy: [LinkId]) -> List<Step>? {
+// Plans a move that leaves the link's busy neighbors alone, or logs why it can't.
+fn plan_move(config: Config, link: Link, reason: Reason, busy: [LinkId]) -> List<Step>? {
+  (need, lack): (LogLine, LogLine) = match reason {
+    :poor => ("stays poor", "no quieter channel")
+    :after_busy_hours => ("is owed a move", "no other good channel")
+  }
+
   for other in config.links {
     if other.is_neighbor_of(link) and Board.assignment(other.id) is :unknown {
-      Log.line(
-        "link {link.name}: stays poor, but the channel of its neighbor {other.name} isn't known"
-      )
+      Log.line("link {link.name}: {need}, but the channel of its neighbor {other.name} isn't known")
       return none
     }
   }
 
   last_words = config.radios.map(ends => ends.last_words())
-  steps = Board.plan(link.id, busy, last_words, Clock.monotonic()) else {
-    Log.line("link {link.name}: stays poor, and no quieter channel can be had")
+  steps = Board.plan(link.id, reason, busy, last_words, Clock.monotonic()) else {
+    Log.line("link {link.name}: {need}, and {lack} can be had")
     return none
   }
 
   steps
 }
 
-// Takes the steps of a poor link's plan until one isn't kept.
-fn take_steps(config: Config, records: Records, link: Link, steps: [Step]) -> StepResult {
+// Takes the steps of a link's plan until one isn't kept.
+fn take_steps(
+  config: Config,
+  records: Records,
+  link: Link,
+  reason: Reason,
+  steps: [Step],
+) -> StepResult {
   for step in steps {
     makes_room_for: Text? = if step.link == link.id { none } else { link.name }
-    ending = moves.take_step(config, records, step, makes_room_for)
+    ending = moves.take_step(config, records, step, reason, makes_room_for)
     if ending is not :kept { return ending }
   }
 

@@ -5,7 +5,7 @@ import ./board { Board }
 import ./config { Config }
 import ./holds
 import ./network { Link, LinkId }
-import ./planner { Step }
+import ./planner { Reason, Step }
 import ./preflight
 import ./radio { Ends }
 import ./records { Move, Outcome, Records }
@@ -64,11 +64,13 @@ spec fn is_recorded(link: LinkId, outcome: Outcome) -> Bool {
   any Records.save(_, turn, move) returned _ { turn.link.id == link and move.outcome == outcome }
 }
 
-// `makes_room_for` names the poor link, if this step only shifts its neighbor.
+// `reason` is the whole plan's. `makes_room_for` names the poor link, if this step only shifts its
+// neighbor.
 pub fn take_step(
   config: Config,
   records: Records,
   step: Step,
+  reason: Reason,
   makes_room_for: Text?,
 ) -> StepResult {
   // A channel is tried only in a turn, and once it has been cleared, reserved and recorded.
@@ -110,12 +112,21 @@ pub fn take_step(
   // The link may have gone down, been changed, recovered or become busy since the plan was made.
   reading = config.radios[step.link].read_patiently()
   snr_before = reading.snr_on(step.from) else return :postponed
-  has_recovered = not is_shift and snr_before >= config.policy.poor_below
+  has_recovered = reason is :poor and not is_shift and snr_before >= config.policy.poor_below
   if reading.is_changing() or has_recovered { return :postponed }
   if holds.holds_step(config, turn.link, is_shift) { return :postponed }
 
   id = "{uuid.v4(Random.bytes(16))}"
-  move = Move { id, began: Clock.now(), from: step.from, to: step.to, makes_room_for, snr_before }
+  move = Move {
+    id,
+    began: Clock.now(),
+    from: step.from,
+    to: step.to,
+    makes_room_for,
+    is_after_busy_hours: reason is :after_busy_hours,
+    snr_before,
+  }
+
   if not Board.begin(step.link, move) { return :postponed }
 
   // A signal to stop waits for the move, all of whose waits have limits of their own.

@@ -10,6 +10,9 @@ pub data Outlook { snr: Decibels, noise: Map<Channel, Decibels>, avoided: List<C
 
 pub data Step { link: LinkId, from: Channel, to: Channel }
 
+// Why a link wants to move: it stays poor, or it did while it was busy and no longer does.
+pub type Reason = poor | after_busy_hours
+
 // Returns the steps in order, with the poor link's own last. A plan that should cure the link beats
 // one that only helps it. After that the one with fewer steps wins, and then the quieter channel.
 pub fn plan(
@@ -29,6 +32,22 @@ pub fn plan(
     .filter_map(prospect => (prospect.snr, try (copy situation).clear_the_way(prospect.step)))
   (_, best) = try plans.min_by(((snr, steps)) => (snr < policy.poor_below, steps.size, -snr))
   best
+}
+
+// Returns the step to the quietest free channel that promises a good signal. It needs no gain,
+// since the noise that the link is leaving has gone for the night.
+pub fn plan_after_busy_hours(
+  link: LinkId,
+  assignments: Assignments,
+  outlooks: Map<LinkId, Outlook>,
+  policy: Policy,
+) -> Step? {
+  situation = Situation { links: assignments.links, held: assignments.held, outlooks, policy }
+  good = situation.prospects(link).filter(
+    prospect => prospect.snr >= policy.poor_below
+      and situation.blockers(link, prospect.step.to).is_empty()
+  )
+  (try good.min_by(prospect => -prospect.snr)).step
 }
 
 data Situation {

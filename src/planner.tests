@@ -107,3 +107,18 @@ test "in crowded networks of mixed widths, each step of a plan is free when its 
 
   expect longest >= 3
 }
+
+test "after busy hours a link takes the quietest free, good channel, and shifts nobody" {
+  var all = Assignments(valley_links()), noise = Map<Channel, Decibels>()
+  for link, mhz in [5180, 5200, 5220, 5180] { all.observe(link, at(mhz)) }
+  (on_5240, on_5260, avoided, mhz) = each(
+    (-80, -85, 5500, 5260),
+    (-80, -80, 5500, 5240),
+    (-85, -75, 5240, 5260),
+    (-85, -74, 5240, 0),
+  )
+  for i, dbm in [-90, -99, -99, on_5240, on_5260] { noise[band[i]] = dbm }
+  var outlooks = Map.of(valley_links(), link => (link.id, Outlook { snr: 30, noise }))
+  outlooks[hill].avoided = [at(avoided)]
+  expect (plan_after_busy_hours(hill, all, outlooks, Policy {})?.to.mhz else 0) == mhz
+}
