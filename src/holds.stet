@@ -4,18 +4,34 @@ import ./board { Board }
 import ./config { Config }
 import ./network { Link }
 
+pub spec fn was_free(link: Link) -> Bool { holds_if_busy(link: link) returned false }
+
+spec fn was_urgent(config: Config, link: Link) -> Bool {
+  any Board.health(id) returned health { id == link.id and health.is_urgent(config.policy) }
+}
+
+pub spec fn allows_work(config: Config, link: Link) -> Bool {
+  was_free(link) or was_urgent(config, link)
+}
+
 // Whether a scan that's due, or a move for the link's own sake, has to wait.
 pub fn holds_work(config: Config, link: Link) -> Bool {
+  claim result == not allows_work(config, link)
+
   not Board.health(link.id).is_urgent(config.policy) and holds_if_busy(config, link)
 }
 
 // Whether a step of a plan has to wait. Nothing is urgent enough to shift a busy neighbor.
 pub fn holds_step(config: Config, link: Link, is_shift: Bool) -> Bool {
+  claim result == not (if is_shift { was_free(link) } else { allows_work(config, link) })
+
   if is_shift { holds_if_busy(config, link) } else { holds_work(config, link) }
 }
 
 // The log tells of a hold once in each busy spell.
 fn holds_if_busy(config: Config, link: Link) -> Bool {
+  claim any Clock.now() returned now { result == config.hours[link.id].is_busy(now) }
+
   end = config.hours[link.id].busy_until(Clock.now()) else return false
   if Board.note_hold(link.id, end) {
     Log.line("link {link.name}: waiting, since it's busy until {end}")

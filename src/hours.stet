@@ -65,10 +65,37 @@ pub BusySpan is FromText {
   }
 }
 
+spec fn BusySpan.starts_on(self, day: Int) -> Bool {
+  if @first_day <= @last_day {
+    @first_day <= day <= @last_day
+  } else {
+    day >= @first_day or day <= @last_day
+  }
+}
+
+pub spec fn BusySpan.covers(self, day: Day, time: MinuteOfDay) -> Bool {
+  if @from < @to { return @starts_on(day) and @from <= time < @to }
+  (@starts_on(day) and time >= @from)
+    or (@starts_on(if day == 0 { 6 } else { day - 1 }) and time < @to)
+}
+
 // One day of a span, in minutes from Monday's start. Sunday's may end in the next week.
 data Period { start: Int, end: Int }
+  where 0 <= start < minutes_per_week, start < end <= start + minutes_per_day
+
+fn Period.covers(self, minute: Int) -> Bool {
+  @start <= minute < @end or minute < @end - minutes_per_week
+}
+
+spec fn any_covers(periods: [Period], day: Day, time: MinuteOfDay) -> Bool {
+  any period in periods { period.covers(day * minutes_per_day + time) }
+}
 
 fn BusySpan.periods(self) -> List<Period> {
+  claim every day: Day {
+    every time: MinuteOfDay { any_covers(result, day, time) == @covers(day, time) }
+  }
+
   length = if @to > @from { @to - @from } else { @to + minutes_per_day - @from }
   List.filled_by((@last_day - @first_day).floor_mod(7) + 1, i => {
     start = (@first_day + i) % 7 * minutes_per_day + @from
@@ -79,6 +106,14 @@ fn BusySpan.periods(self) -> List<Period> {
 // All the times at which one link is busy. `periods` are in order of their starts.
 pub type Hours { offset: UtcOffset, periods: List<Period> }
 
+pub spec fn Hours.includes(self, span: BusySpan) -> Bool {
+  every day: Day {
+    every time: MinuteOfDay {
+      if span.covers(day, time) { any_covers(@periods, day, time) }
+    }
+  }
+}
+
 // Work on a link cuts off those beyond it, so it has their hours as well as its own. `own` and the
 // result are indexed by LinkId.
 pub fn of_links(
@@ -88,16 +123,55 @@ pub fn of_links(
   offset: UtcOffset,
 ) -> List<Hours> {
   claim result.size == own.size
+  claim every id, hours in result {
+    every span in own[id] + everywhere { hours.includes(span) }
+  }
+
+  claim every id, hours in result {
+    every link in links {
+      if link.upstream.has(id) and own.get(link.id) is some(beyond) {
+        every span in beyond { hours.includes(span) }
+      }
+    }
+  }
 
   var spans = own.map(its_own => its_own + everywhere)
-  for link in links {
-    for nearer in link.upstream { spans[nearer].extend(own[link.id]) }
+  for done, link in links {
+    invariant has_spans_of(links[..done], spans, own, everywhere)
+
+    for passed, nearer in link.upstream {
+      invariant has_spans_of(links[..done], spans, own, everywhere)
+      invariant every id in link.upstream[..passed] { passes_on(link, id, spans, own) }
+
+      spans[nearer].extend(own[link.id])
+    }
   }
 
   spans.map(all => Hours(all, offset))
 }
 
+spec fn passes_on(link: Link, id: Int, spans: [List<BusySpan>], own: [List<BusySpan>]) -> Bool {
+  0 <= id < spans.size and link.id < own.size and every span in own[link.id] { spans[id].has(span) }
+}
+
+spec fn has_spans_of(
+  links: [Link],
+  spans: [List<BusySpan>],
+  own: [List<BusySpan>],
+  everywhere: [BusySpan],
+) -> Bool {
+  spans.size == own.size
+    and (every id, all in spans {
+      every span in own[id] + everywhere { all.has(span) }
+    })
+    and every link in links {
+      every id in link.upstream { passes_on(link, id, spans, own) }
+    }
+}
+
 fn Hours.new(spans: [BusySpan], offset: UtcOffset) -> Hours {
+  claim every span in spans { result.includes(span) }
+
   var periods = spans.flat_map(span => span.periods())
   periods.sort_by(period => (period.start, period.end))
   periods.dedup()
@@ -142,9 +216,13 @@ pub fn Hours.is_busy(self, at: Moment) -> Bool { @busy_until(at) is not none }
 
 // Returns none if the link is free at that time.
 pub fn Hours.busy_until(self, at: Moment) -> LocalTime? {
+  spec minute = @local_minute(at).floor_mod(minutes_per_week)
+  claim (result is not none)
+    == any_covers(@periods, minute / minutes_per_day, minute % minutes_per_day)
+
   now = @local_minute(at)
-  minute = @next_free(now)
-  if minute == now { none } else { LocalTime { minute } }
+  if not @periods.any(period => period.covers(now.floor_mod(minutes_per_week))) { return none }
+  LocalTime { minute: @next_free(now) }
 }
 
 // When a link that's free at that time is next busy. Returns none if it never is.

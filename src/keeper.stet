@@ -235,6 +235,15 @@ fn scan(config: Config, link: Link) -> ScanEnding {
       and (after Radio.scan returned _ { preflight.last_words_allow_scan(config, link) })
   }
 
+  // The link was found free, or urgent, after the waits for its turn and for the radios' answers.
+  claim before Radio.scan(_, _, _) {
+    (after turns.wait_for(_) returned _ { holds.allows_work(config, link) })
+      and after Radio.status returned _ { holds.allows_work(config, link) }
+  }
+
+  // A scan that has begun isn't held.
+  claim if result is :held { Radio.scan never called }
+
   // A scan that knows it has to wait takes no turn, which would hold up the rest of its chain. The
   // polls will hear when the change is over.
   claim before turns.wait_for(_) { preflight.last_words_allow_scan(config, link) }
@@ -325,6 +334,11 @@ fn take_steps(
   reason: Reason,
   steps: [Step],
 ) -> StepResult {
+  // Another link's step is always taken as a shift, which that link's urgency doesn't excuse.
+  claim before moves.take_step(_, _, step, _, makes_room_for) {
+    step.link == link.id or makes_room_for is not none
+  }
+
   for step in steps {
     makes_room_for: Text? = if step.link == link.id { none } else { link.name }
     ending = moves.take_step(config, records, step, reason, makes_room_for)

@@ -4,10 +4,11 @@ import uuid
 import ./board { Board }
 import ./config { Config }
 import ./holds
+import ./hours { Hours }
 import ./network { Link, LinkId }
 import ./planner { Reason, Step }
 import ./preflight
-import ./radio { Ends }
+import ./radio { Ends, Radio }
 import ./records { Move, Outcome, Records }
 import ./settlement
 import ./trial { Trial }
@@ -64,6 +65,10 @@ spec fn is_recorded(link: LinkId, outcome: Outcome) -> Bool {
   any Records.save(_, turn, move) returned _ { turn.link.id == link and move.outcome == outcome }
 }
 
+spec fn hours_allow(config: Config, link: Link, is_shift: Bool) -> Bool {
+  if is_shift { holds.was_free(link) } else { holds.allows_work(config, link) }
+}
+
 // `reason` is the whole plan's. `makes_room_for` names the poor link, if this step only shifts its
 // neighbor.
 pub fn take_step(
@@ -87,6 +92,15 @@ pub fn take_step(
           and move.outcome is none
           and Board.begin(step.link, move) returned true
       }
+  }
+
+  // The hours allowed the move after the waits for its turn, a dark mast and the radios' answers.
+  claim before Board.begin(id, move) {
+    link = config.links[id]
+    is_shift = move.makes_room_for is not none
+    (after turns.wait_for(_) returned _ { hours_allow(config, link, is_shift) })
+      and (after preflight.before_move returned _ { hours_allow(config, link, is_shift) })
+      and after Radio.status returned _ { hours_allow(config, link, is_shift) }
   }
 
   claim before Trial.follow_far_end(attempt) {
@@ -134,6 +148,8 @@ pub fn take_step(
 }
 
 fn carry_out(config: Config, records: Records, turn: Turn, move: Move) -> StepResult {
+  claim never uses Hours.busy_until  // A move that has begun is finished, whatever the hour.
+
   link = turn.link
   records.save(turn, move) catch e {
     // The move stays open, since a save that fails may still have reached the disk.
@@ -160,6 +176,7 @@ pub fn settle_open_move(config: Config, records: Records, link: Link) {
   claim before Trial.follow_far_end(attempt) { may_rescue(config, link, attempt) }
   claim before Records.save(_, turn, move) { is_true_record(config, turn.link, move) }
   claim before Board.finish(id, outcome) { is_recorded(id, outcome) }
+  claim never uses Hours.busy_until
 
   if Board.open_move(link.id) is none { return }
   turn = turns.wait_for(link) else return
