@@ -1,6 +1,7 @@
 // Work that busy hours put off, on the simulated radios.
 import server/scenarios { Peers, becomes_true, start_command, wait }
-import ./field { Field }
+import ./field { Field, link_on }
+import ./samples
 import ./scenes { history, set_clock, with_keeper }
 import ./workday { hold_of, holds_logged, keeper_at, set_signals, skip_to, wait_until }
 
@@ -238,5 +239,63 @@ test "a busy neighbor isn't shifted even if it's urgent itself" {
     set_signals("school", [30, 5, 5, 5, 5])
     wait(30m)
     expect Peers.scans.has("trunk") and Peers.events.is_empty()
+  })
+}
+
+type LinkNumber = Int where 0 <= it < 4
+
+// Poor links of any tree, whose work queues up just as one link's busy hours begin.
+data Morning {
+  parents: [u8; 4],
+  busy: LinkNumber,
+  is_poor: [Bool; 4],
+  head_start: u8,
+  has_slow_scans: Bool,
+  technician: LinkNumber?,
+}
+
+// How many scans and moves have begun on each of these links. Both begin at the far end.
+fn work_begun(names: [Text]) -> List<(Int, Int)> {
+  names.map(
+    name => (
+      Peers.scans.count(scanned => scanned == name).ceil_div(2),
+      Peers.events.count(event => event == "{name} far arm"),
+    )
+  )
+}
+
+test "nothing begins on a busy link, and every poor link is cured in the end" (morning: Morning) {
+  Peers.links = Map()
+  for i, span in samples.tree(morning.parents) {
+    near_mast = if span.near_mast == "m0" { "town" } else { span.near_mast }
+    var link = link_on(near_mast, 5180 + 20 * i)
+    link.frequencies = [5180 + 20 * i, 5500 + 20 * i]
+    if i == morning.busy { link.busy_hours = ["fri 08:00-17:00"] }
+    if morning.is_poor[i] { link.noise[link.near.mhz] = -69 }
+    if morning.has_slow_scans { link.far.scan_takes = 20s }
+    Peers.links[span.far_mast] = link
+  }
+
+  names = Peers.links.keys()
+  busy =
+    names.filter(name => name == names[morning.busy] or Peers.leads_to(name, names[morning.busy]))
+  with_keeper(copy Peers.links, `{"poor_polls":2,"retry_seconds":86400}`, () => {
+    skip_to("07:00:00")
+    _ = start_command("run")
+    wait(10s)
+    if morning.technician is some(i) { Peers.arm_by_hand(names[i], 2m) }
+    wait(1s * Int(morning.head_start))
+    skip_to("08:00:00")
+    wait(200ms)  // A call may be on its way.
+    begun = work_begun(busy)
+    wait(8m)
+    expect work_begun(busy) == begun
+
+    skip_to("17:00:00")
+    wait(6m)
+    for i, name in names {
+      mhz = Peers.channel_of(name)
+      expect Peers.scans.has(name) and mhz == 20 * i + if morning.is_poor[i] { 5500 } else { 5180 }
+    }
   })
 }
