@@ -34,6 +34,7 @@ The history has a time, and then:
 | `run` | Keeps the links until it's stopped, and logs to standard error. Have it restarted if it dies, since a move that was cut short may need it. |
 | `check` | Checks the network's description, and calls no radio. |
 | `status` | Asks every link how it is. Exits with 1 unless all are good. |
+| `hours` | Says until when each link is busy or free, now or `--at` an RFC 3339 time. Calls no radio. |
 | `history` | Lists the moves that are recorded in `--data`, which is `data` by default. |
 
 A mistake in the command line or the description exits with 2, and any other failure with 1.
@@ -61,11 +62,40 @@ names a PEM file, for radios whose certificates are your own. `policy` may set a
 | `poll_seconds` | 30 | The time between a link's polls |
 | `scan_seconds` | 21600 | The time between its routine scans |
 | `poor_below_db` | 15 | A poll is poor if either end's signal-to-noise ratio is lower |
+| `urgent_below_db` | 6 | A link that stays poor is urgent if its latest `poor_polls` measured polls were all lower |
 | `poor_polls` | 10 | How many poor polls, with no good one between, lead to a move |
 | `min_gain_db` | 6 | How much quieter the new channel has to be |
 | `reversal_seconds` | 120 | How long a radio waits for a confirmation. Other time limits follow it |
 | `retry_seconds` | 900 | The pause after a link has tried to move, or a scan has failed |
 | `avoid_seconds` | 21600 | How long a link avoids a channel that failed its test |
+
+## Busy hours
+
+A scan or a move cuts off everything beyond its link. To keep them out of working hours, give the
+top level or any link `busy_hours`, and the top level a `utc_offset` from `-14:00` to `+14:00`:
+
+    "utc_offset": "+03:00",
+    "busy_hours": ["mon-fri 08:00-17:00", "sat 22:00-02:00"],
+
+A span has a day or a range of days, which may wrap (`sat-mon`), and two local times from `00:00` to
+`23:59`. The start is included and the end isn't. An end at or before the start is on the next day.
+A link is *busy* during its own spans, the top level's and those of every link beyond it, and
+otherwise *free*. Every command refuses a link that is never free.
+
+- No scan, move or neighbor's shift begins on a busy link. The log says `waiting, since it's busy`
+  once in each busy spell, and the work starts within a few polls of its end. Work that has begun is
+  finished, and polls and rescues ignore the hours.
+- An *urgent* link (see `urgent_below_db`) is scanned and moved though it's busy. But a busy neighbor
+  is never shifted, so a link that needs its channel tries again once it's free.
+- A link that stayed poor while it was busy is *owed* a move once it's free. If it still stays poor,
+  that's an ordinary move. Otherwise it's scanned, and goes to the quietest other free channel that
+  promises a good signal. That move shifts nobody and is kept only if all its readings are good.
+  `history` gives its reason as `after busy hours`.
+- The debt ends when that move is tried or finds no channel, when a kept move or a technician gives
+  the link another channel, and at a restart.
+
+There's no daylight saving: the offset is fixed, so edit it and restart when the clocks change. And a
+night's scan can't see daytime noise, so the channel that it picks may turn out poor by day too.
 
 ## How sure it is
 
@@ -80,7 +110,9 @@ The rules are numbered as in [NOTES.md](NOTES.md).
 | 5. No stranded mast | The near end is confirmed only after the far end has confirmed, or in a rescue has said that it has saved the new channel. A near end that is back on the old channel, with a silent far end, is judged to need a rescue. | That the rescue comes and works, under lost and late calls, kills, power cuts and a failing disk. That a stop settles every move or exits with 1. |
 | 6. A true record | A move is saved before it's tried. An outcome is saved only if both ends confirmed the move, or were at rest on the channel that it implies, after the last order to them. Only then is a channel freed: the old one if the move was kept, and otherwise the new one. A save lists the move once, and keeps the others that it read. | That every move gets an outcome in the end, and that the files read back, also after a power cut. |
 | 7. No scan amid a change | No radio is scanned until its link's radios and all those beyond have been asked, within the link's turn, and none answers that it's changing. Nor does any of their last words, which are recalled before each end's scan. | That a technician's confirmation then gets through. |
-| 8. A scan that waited is made | A scan waits only if a radio of its link, or one beyond, tells of a change in its answer or its last word. It takes no turn if a last word already tells of one. | That it's tried again and made, and logged once. That it holds up no poll, move or rescue of another link. |
+| 8. A scan that waited is made | A scan waits for a change only if a radio of its link, or one beyond, tells of a change in its answer or its last word. It takes no turn if a last word already tells of one. | That it's tried again and made, and logged once. That it holds up no poll, move or rescue of another link. |
+| 9. Nothing begins on a busy link | No radio is scanned and no move is begun unless the link was found free, or urgent, after its turn came and the radios were asked. For a neighbor's shift, only free will do. A link counts as busy in every minute of its own spans, the top level's and those beyond it. | Reading the spans, working out the local time, and when a link is urgent. That plans leave busy neighbors alone. |
+| 10. Hours only put work off | The code that settles or rescues a move, or carries out one that has begun, never looks at the hours. A scan isn't held once an end has been scanned. | That a link is busy at no other time, and when a spell ends. That held work starts soon after, and is logged once. That a rescue comes as soon as with no hours. Everything about owed moves. |
 
 A radio's *last word* is the latest status that it gave, unless that was in one of the keeper's own
 changes. Noting and recalling it is only tested.
@@ -95,4 +127,5 @@ Checked at run time: the description, including that its links form a tree. The 
 with a panic if it would finish a move that isn't open, or take a moving link's channel from a radio.
 
 All of it assumes that the radios keep to PROTOCOL.md, and that the description is true. Rules 2, 3
-and 7 can miss a technician's work that the keeper doesn't hear of in time (see NOTES.md).
+and 7 can miss a technician's work that the keeper doesn't hear of in time (see NOTES.md). Rules 9
+and 10 go by the clock of the keeper's machine.
