@@ -139,9 +139,8 @@ pub fn of_links(
   for done, link in links {
     invariant has_spans_of(links[..done], spans, own, everywhere)
 
-    for passed, nearer in link.upstream {
+    for nearer in link.upstream {
       invariant has_spans_of(links[..done], spans, own, everywhere)
-      invariant every id in link.upstream[..passed] { passes_on(link, id, spans, own) }
 
       spans[nearer].extend(own[link.id])
     }
