@@ -55,6 +55,7 @@
   gain `min_gain_db`, a neighbor mustn't lose anything, and a move `after busy hours` isn't kept.
 - A rescue is kept at the first reading, of any strength, in which the far end has saved the channel.
 - A rescue waits while a neighbor answers from an overlapping channel, so rule 2 comes before rule 5.
+  That doesn't let the neighbor move in its busy hours.
 - A neighbor stays where it was shifted to, even if the move that it made room for fails.
 - A failed test waits for the reversal, so the link may be down for `reversal_seconds`.
 - A move whose outcome is unknown is "not settled". Its link holds both channels, and the near end

@@ -148,7 +148,7 @@ pub fn take_step(
 }
 
 fn carry_out(config: Config, records: Records, turn: Turn, move: Move) -> StepResult {
-  claim never uses Hours.busy_until  // A move that has begun is finished, whatever the hour.
+  claim never uses Hours.local_minute  // A move that has begun is finished, whatever the hour.
 
   link = turn.link
   records.save(turn, move) catch e {
@@ -176,7 +176,7 @@ pub fn settle_open_move(config: Config, records: Records, link: Link) {
   claim before Trial.follow_far_end(attempt) { may_rescue(config, link, attempt) }
   claim before Records.save(_, turn, move) { is_true_record(config, turn.link, move) }
   claim before Board.finish(id, outcome) { is_recorded(id, outcome) }
-  claim never uses Hours.busy_until
+  claim never uses Hours.local_minute  // Every question about the hours goes through this.
 
   if Board.open_move(link.id) is none { return }
   turn = turns.wait_for(link) else return
