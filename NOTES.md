@@ -1,9 +1,11 @@
 # Notes
 
 ## Open questions
-- Should an owed move cut short the pause of `retry_seconds`? The ticket lifts that pause only for a
-  neighbor that becomes free. So for now, if an urgent move fails at 16:55, the owed one comes at
-  17:10 and not at 17:00.
+- May a rescue use a closed channel? If the keeper restarts with an unsettled move to a channel that
+  has since been closed, the far end may be there already, and can be reached nowhere else. "`run`
+  tunes no radio to a closed channel" would then strand the mast, against rule 5. So for now the
+  rescue goes ahead, and the link then leaves the channel. A far end that has only lost its power
+  looks the same, so the near end keeps trying the closed channel until the far end answers.
 
 ## Rules that must always hold
 1. A change becomes permanent only after both ends answer on the new channel.
@@ -20,6 +22,9 @@
 9. No scan or move begins on a busy link, unless that link is itself urgent. A busy neighbor is
    never shifted, even if it's urgent too.
 10. Busy hours only put work off, and never delay a rescue.
+11. No link is moved or shifted to a closed channel. Only the rescue of a move that began before its
+    channel was closed tunes a radio there, since rule 5 comes first.
+12. A description that closes nothing behaves as it did before `closed_mhz`, and old records still open.
 
 ## Other rules
 - Radios speak PROTOCOL.md, with whole numbers only and no lock. So a technician who starts just
@@ -44,7 +49,16 @@
 - An owed move waits for the link's first measured poll in free time, which says if it's still poor.
 - An owed move counts as tried if the shift that it needs fails. It finds no channel if a neighbor's
   isn't known. A scan that fails, or a move that is only put off, leaves the debt.
+- An owed move doesn't cut `retry_seconds` short. If an urgent move fails at 16:55, the owed one
+  comes at 17:10.
 - A link that still stays poor on a new channel, while it's busy, is owed another move.
+- A link that's newly found on a closed channel tries to leave without waiting for `retry_seconds`.
+  After a start it waits three polls, as every move does.
+- A try to leave a closed channel stands for an owed move that's due, and ends the debt as that would.
+  It too finds no channel if a neighbor's isn't known, and the log then names the neighbor.
+- A link that found no way off a closed channel tries again as soon as it comes to stay poor, so its
+  ordinary move isn't put off. After a move that failed, it waits for `retry_seconds` as ever.
+- An ordinary move or a shift is recorded as that, even if it takes its link off a closed channel.
 - A rescue waits for its turn as ever, also behind work on its chain that was held until then.
 - Channels whose edges only touch don't overlap. For a guard band, space the frequencies out.
 - A link that is wholly down isn't moved, since its far end can't be told.
@@ -52,7 +66,8 @@
 - A neighbor is shifted only if no free channel would do as much: cure the link, or else help it.
 - A shifted neighbor goes to a free channel, and never shifts a third link or swaps places.
 - A move is kept if five readings on the new channel are all good. Short of good, a poor link has to
-  gain `min_gain_db`, a neighbor mustn't lose anything, and a move `after busy hours` isn't kept.
+  gain `min_gain_db`, a neighbor mustn't lose anything, and a move `after busy hours` or
+  `off a closed channel` isn't kept.
 - A rescue is kept at the first reading, of any strength, in which the far end has saved the channel.
 - A rescue waits while a neighbor answers from an overlapping channel, so rule 2 comes before rule 5.
   That doesn't let the neighbor move in its busy hours.
