@@ -5,6 +5,7 @@ import settings
 import system
 import web
 import ./channel { Channel, Megahertz }
+import ./closures { ClosedRange }
 import ./hours { BusySpan, Hours, UtcOffset }
 import ./network { Link, Span }
 import ./policy { Policy }
@@ -17,6 +18,7 @@ pub data ConfigFile is Json {
   ca_file: Path?,
   utc_offset: UtcOffset?,
   busy_hours: List<BusySpan> = [],
+  closed_mhz: List<ClosedRange> = [],
 }
 
 pub data LinkEntry {
@@ -42,6 +44,7 @@ pub type Config {
   pub readonly links: List<Link>,
   pub readonly radios: List<Ends>,
   pub readonly hours: List<Hours>,
+  pub readonly closed: List<ClosedRange>,
   pub readonly policy: Policy,
 }
   claim @radios.size == @links.size
@@ -52,7 +55,13 @@ pub fn Config.from_file(file: ConfigFile) -> Config {
   if file.links.is_empty() { fail error.other("there are no links") }
   file.refuse_repeated_urls()
   links = network.build(file.home, file.links.map(link => link.span()))
-  Config { links, radios: file.radios(), hours: file.hours_of(links), policy: file.policy }
+  Config {
+    links,
+    radios: file.radios(),
+    hours: file.hours_of(links),
+    closed: file.closed_mhz,
+    policy: file.policy,
+  }
 }
 
 fn ConfigFile.hours_of(self, links: [Link]) -> List<Hours> {

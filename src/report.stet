@@ -1,5 +1,6 @@
 // The commands that only look.
 import tasks
+import ./closures { is_closed }
 import ./config { Config }
 import ./network { Link }
 import ./radio
@@ -9,7 +10,13 @@ import ./records { Records }
 pub fn print_routes(config: Config) -> u8 {
   for link in config.links {
     masts = link.upstream.map(id => config.links[id].near_mast) + [link.near_mast, link.far_mast]
-    Console.print("{link.name}: {masts.join(" > ")}")
+    var line = "{link.name}: {masts.join(" > ")}"
+    closed = link.channels.filter(channel => is_closed(channel, config.closed))
+    if not closed.is_empty() {
+      line.add(" (closed: {closed.map(channel => "{channel.mhz}").join(", ")})")
+    }
+
+    Console.print(line)
   }
 
   0
