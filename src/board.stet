@@ -1,6 +1,7 @@
 // What the keeper's tasks know between them.
 import ./assignments { Assignment, Assignments }
 import ./channel { Channel }
+import ./closures { ClosedRange }
 import ./health { Health }
 import ./hours { LocalTime }
 import ./network { Link, LinkId }
@@ -93,6 +94,7 @@ pub fn Knowledge.plan(
   reason: Reason,
   busy: [LinkId],
   last_words: [Reading],
+  closed: [ClosedRange],
   now: MonotonicTime,
 ) -> List<Step>? {
   links = @assignments.links
@@ -108,8 +110,10 @@ pub fn Knowledge.plan(
   }
 
   match reason {
-    :poor => planner.plan(poor, @assignments, outlooks, @policy)
-    :after_busy_hours => [try planner.plan_after_busy_hours(poor, @assignments, outlooks, @policy)]
+    :poor => planner.plan(poor, @assignments, outlooks, closed, @policy)
+    :after_busy_hours => [
+      try planner.plan_after_busy_hours(poor, @assignments, outlooks, closed, @policy),
+    ]
   }
 }
 

@@ -59,6 +59,7 @@ pub shared type Field {
   pub scans: List<Text> = [],
   pub scans_amid_changes: Int = 0,  // how often a scan and a change on one chain have overlapped
   pub most_changing_at_once: Int = 0,
+  pub closed: List<(Int, Int)> = [],  // the ranges that no radio may be tuned into
   pub luck: random.Rng = random.new(1),
 }
 
@@ -267,6 +268,8 @@ fn Field.arm(edit self, name: Str, is_far: Bool, request: PeerRequest) -> FakeRe
 fn Field.tune(edit self, name: Str, is_far: Bool, request: PeerRequest) -> FakeResponse {
   if not @links[name].end(is_far).is_armed_for(request.text_at("change")) { return refusal() }
   mhz = request.int_at("channel.mhz")
+  for (low, high) in @closed { expect mhz + 10 <= low or mhz - 10 >= high }  // Rule 11
+
   masts: List<Text> = [name, @links[name].near_mast]
   for other, link in @links {
     if other == name { continue }

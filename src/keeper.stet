@@ -318,7 +318,7 @@ fn plan_move(config: Config, link: Link, reason: Reason, busy: [LinkId]) -> List
   }
 
   last_words = config.radios.map(ends => ends.last_words())
-  steps = Board.plan(link.id, reason, busy, last_words, Clock.monotonic()) else {
+  steps = Board.plan(link.id, reason, busy, last_words, config.closed, Clock.monotonic()) else {
     Log.line("link {link.name}: {need}, and {lack} can be had")
     return none
   }

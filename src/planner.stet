@@ -2,6 +2,7 @@
 // `Assignments.reserve` decides on each step when its time comes.
 import ./assignments { Assignment, Assignments }
 import ./channel { Channel }
+import ./closures { ClosedRange, is_closed }
 import ./network { Link, LinkId }
 import ./policy { Decibels, Policy }
 
@@ -19,9 +20,17 @@ pub fn plan(
   poor: LinkId,
   assignments: Assignments,
   outlooks: Map<LinkId, Outlook>,
+  closed: [ClosedRange],
   policy: Policy,
 ) -> List<Step>? {
-  situation = Situation { links: assignments.links, held: assignments.held, outlooks, policy }
+  situation = Situation {
+    links: assignments.links,
+    held: assignments.held,
+    outlooks,
+    closed,
+    policy,
+  }
+
   outlook = try outlooks.get(poor)
   :on(from) = situation.held[poor] else return none
 
@@ -40,9 +49,17 @@ pub fn plan_after_busy_hours(
   link: LinkId,
   assignments: Assignments,
   outlooks: Map<LinkId, Outlook>,
+  closed: [ClosedRange],
   policy: Policy,
 ) -> Step? {
-  situation = Situation { links: assignments.links, held: assignments.held, outlooks, policy }
+  situation = Situation {
+    links: assignments.links,
+    held: assignments.held,
+    outlooks,
+    closed,
+    policy,
+  }
+
   good = situation.prospects(link).filter(
     prospect => prospect.snr >= policy.poor_below
       and situation.blockers(link, prospect.step.to).is_empty()
@@ -54,6 +71,7 @@ data Situation {
   links: [Link],
   held: List<Assignment>,
   outlooks: read Map<LinkId, Outlook>,
+  closed: [ClosedRange],
   policy: Policy,
 }
 
@@ -64,7 +82,10 @@ fn Situation.prospects(self, link: LinkId) -> List<Prospect> {
   :on(from) = @held[link] else return []
   outlook = @outlooks.get(link) else return []
   noise_now = outlook.noise.get(from) else return []
-  @links[link].channels.filter(to => to != from and not outlook.avoided.has(to)).filter_map(to => {
+  candidates = @links[link].channels.filter(
+    to => to != from and not outlook.avoided.has(to) and not is_closed(to, @closed)
+  )
+  candidates.filter_map(to => {
     noise = try outlook.noise.get(to)
     Prospect { step: Step { link, from, to }, snr: outlook.snr + noise_now - noise }
   })

@@ -23,7 +23,7 @@ fn plan_for_hill(
     outlooks[link] = Outlook { snr: -60 - noise[at(mhz)], noise, avoided }
   }
 
-  steps = try plan(hill, all, outlooks, Policy {})
+  steps = try plan(hill, all, outlooks, [], Policy {})
   steps.map(step => (step.link, step.to.mhz))
 }
 
@@ -54,7 +54,7 @@ test "a link that was set on top of its neighbor moves away, though its scan is 
   var all = Assignments(valley_links())
   for link, mhz in [5180, 5180, 5220, 5240] { all.observe(link, at(mhz)) }
   outlook = Outlook { snr: 5, noise: Map.of(band, channel => (channel, -90)) }
-  expect plan(hill, all, Map.of_pairs([(hill, outlook)]), Policy {})
+  expect plan(hill, all, Map.of_pairs([(hill, outlook)]), [], Policy {})
     == [Step { link: hill, from: at(5180), to: at(5200) }]
 }
 
@@ -70,7 +70,7 @@ test "two neighbors make room for a wide link, and the choosier one goes first" 
   jammed = Outlook { snr: 5, noise: Map.of_pairs([(old_wide, -65), (new_wide, -90)]) }
   good = Outlook { snr: 30, noise: Map.of(band, channel => (channel, -90)) }
   outlooks = Map.of_pairs([(hill, jammed), (market, good), (school, good)])
-  expect plan(hill, all, outlooks, Policy {}) == [
+  expect plan(hill, all, outlooks, [], Policy {}) == [
     Step { link: school, from: at(5220), to: at(5240) },
     Step { link: market, from: at(5200), to: at(5260) },
     Step { link: hill, from: old_wide, to: new_wide },
@@ -96,7 +96,7 @@ test "in crowded networks of mixed widths, each step of a plan is free when its 
     }
 
     poor = rng.below(6)
-    steps = plan(poor, all, outlooks, Policy {}) else continue
+    steps = plan(poor, all, outlooks, [], Policy {}) else continue
     longest = max(longest, steps.size)
     expect steps.last()?.link == poor
     for step in steps {
@@ -120,5 +120,5 @@ test "after busy hours a link takes the quietest free, good channel, and shifts 
   for i, dbm in [-90, -99, -99, on_5240, on_5260] { noise[band[i]] = dbm }
   var outlooks = Map.of(valley_links(), link => (link.id, Outlook { snr: 30, noise }))
   outlooks[hill].avoided = [at(avoided)]
-  expect (plan_after_busy_hours(hill, all, outlooks, Policy {})?.to.mhz else 0) == mhz
+  expect (plan_after_busy_hours(hill, all, outlooks, [], Policy {})?.to.mhz else 0) == mhz
 }
