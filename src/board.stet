@@ -111,8 +111,8 @@ pub fn Knowledge.plan(
 
   match reason {
     :poor => planner.plan(poor, @assignments, outlooks, closed, @policy)
-    :after_busy_hours => [
-      try planner.plan_after_busy_hours(poor, @assignments, outlooks, closed, @policy),
+    :after_busy_hours | :closed_channel => [
+      try planner.plan_without_gain(poor, @assignments, outlooks, closed, @policy),
     ]
   }
 }

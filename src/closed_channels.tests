@@ -2,7 +2,7 @@
 import server/scenarios { HostProcess, Peers, becomes_true, start_command, wait, write_file }
 import ./field { FakeLink, Field, link_on }
 import ./scenes { history, with_keeper }
-import ./workday { set_signals, skip_to }
+import ./workday { hold_of, holds_logged, set_signals, skip_to, wait_until }
 
 //     town ── trunk ── market ── clinic
 fn chain() -> Map<Text, FakeLink> {
@@ -82,7 +82,7 @@ fn interrupt_move_after(order: Str) {
   Peers.links["market"].near.ignores = []
 }
 
-test "a mast is rescued though its channel has been closed since the move began" {
+test "a mast is rescued though its channel has been closed since the move began, and then leaves" {
   with_keeper(chain(), () => {
     interrupt_move_after("far confirm")
     _ = keeper_closing(5210, 5230)
@@ -90,6 +90,10 @@ test "a mast is rescued though its channel has been closed since the move began"
     expect becomes_true(5m, () => Peers.channel_of("market") == 5220)
     wait(1s)
     expect history() == ["market 5200/20 > 5220/20 at 5 dB: kept"]
+
+    Peers.closed = [(5210, 5230)]
+    wait(2m)
+    expect history()[1..] == ["market 5220/20 > 5240/20 off a closed channel: kept"]
   })
 }
 
@@ -100,5 +104,149 @@ test "an interrupted move that needs no rescue doesn't go back to its closed cha
     wait(10m)
     expect history()
       == ["market 5200/20 > 5220/20 at 5 dB: reversed", "market 5200/20 > 5240/20 at 5 dB: kept"]
+  })
+}
+
+const way_off = "market 5200/20 > 5240/20 off a closed channel"
+const no_way_off = "link market: is on a closed channel, and no other good channel can be had"
+
+test "a link leaves a closed channel for the quietest free one, whatever its signal" {
+  with_keeper(() => {
+    set_signals("market", [30, each(30, 9, 2), 20, 25, 18])
+    _ = keeper_closing(5190, 5210, each(`{}`, `{"poor_polls":1,"retry_seconds":0}`))
+    wait(3m)
+    expect history() == ["{way_off}: kept"]
+    wait(30m, jumps: 200)
+    expect history().size == 1
+  })
+}
+
+test "a link with no good channel stays, says why, and tries again after each pause" {
+  with_keeper(() => {
+    set_signals("market", [30, 30, 14, 14, 14])
+    keeper = keeper_closing(5190, 5210)
+    for tries in 1..=2 {
+      wait(if tries == 1 { 15m } else { 5m }, jumps: 200)
+      expect keeper.stderr().count(no_way_off) == tries
+    }
+
+    set_signals("market", [30, 30, 14, 14, 20])
+    wait(11m)
+    expect Peers.events.is_empty()
+    wait(3m)
+    expect history() == ["market 5200/20 > 5260/20 off a closed channel: kept"]
+  })
+}
+
+test "a move off a closed channel is kept only if it's good, and the next try goes elsewhere" {
+  with_keeper(() => {
+    set_signals("market", [30, each(30, 7), 20, 25, 18])
+    Peers.links["market"].hidden_noise[5240] = -74
+    _ = keeper_closing(5190, 5210)
+    wait(18m, jumps: 200)
+    expect history() == ["{way_off}: reversed"]
+    wait(4m)
+    expect history()[1..] == ["market 5200/20 > 5220/20 off a closed channel: kept"]
+  })
+}
+
+test "with no good channel free, only a link that stays poor takes a gain or shifts a neighbor" {
+  with_keeper(() => {
+    (signals, moves): ([Int; 5], List<Text>) = each(
+      ([5, 5, 5, 12, 5], ["trunk 5180/20 > 5240/20 at 5 dB: kept"]),
+      (
+        [9, 30, 9, 9, 9],
+        [
+          "market 5200/20 > 5220/20 to make room for trunk: kept",
+          "trunk 5180/20 > 5200/20 at 9 dB: kept",
+        ],
+      ),
+      ([20, 30, 9, 9, 9], []),
+    )
+    Peers.links.swap_remove("clinic")
+    set_signals("trunk", signals)
+    keeper = keeper_closing(5170, 5190, `{"poor_polls":2}`)
+    wait(5m)
+    expect keeper.stderr().count(no_way_off.replace("market", "trunk")) == 1
+    expect history() == moves
+  })
+}
+
+test "a link leaves a closed channel once its busy hours end, for that reason even if it's owed" {
+  with_keeper(() => {
+    give_clinic_hours()
+    skip_to("16:00:00")
+    set_signals("market", [30, each(30, 9), 20, 25, 18])
+    keeper = keeper_closing(5190, 5210)
+    wait(10m)
+    if each(true, false) { set_signals("market", [30, 30, 20, 25, 18]) }
+
+    wait_until("16:59:59")
+    expect Peers.events.is_empty() and Peers.scans.is_empty()
+    expect holds_logged(keeper).count(line => line == hold_of("market")) == 1
+    wait(90s)
+    expect history() == ["{way_off}: kept"]
+    wait(30m, jumps: 200)
+    expect history().size == 1
+  })
+}
+
+test "an urgent link leaves a closed channel though it's busy" {
+  with_keeper(() => {
+    give_clinic_hours()
+    skip_to("10:00:00")
+    set_signals("market", [30, 5, 20, 25, 18])
+    _ = keeper_closing(5190, 5210)
+    wait(7m)
+    expect history() == ["{way_off}: kept"]
+  })
+}
+
+test "a link that a technician sets to a closed channel leaves it once that change is over" {
+  with_keeper(() => {
+    _ = keeper_closing(5600, 5650)
+    wait(3m)
+    for is_far in [true, false] {
+      Peers.arm_by_hand("clinic", 10m, is_far)
+      Peers.links["clinic"].end(is_far).mhz = 5620
+    }
+
+    wait(5m)
+    expect Peers.events.is_empty()
+    for is_far in [true, false] { Peers.confirm_by_hand("clinic", is_far) }
+    wait(90s)
+    expect history() == ["clinic 5620/20 > 5180/20 off a closed channel: kept"]
+  })
+}
+
+test "a link that is shifted off a closed channel while it waits for its scan doesn't move again" {
+  with_keeper(() => {
+    // So the shift has its turn long before it begins.
+    Peers.links["clinic"].far.is_powered = false
+    Peers.links["market"] = FakeLink { ..link_on("trunk", 5205), frequencies: [5240, 5260] }
+    set_signals("market", [30, 30, 14, 14, 14])
+    Peers.links["market"].noise[5205] = -74
+    Peers.links["trunk"].frequencies = [5180, 5200]
+    _ = keeper_closing(5210, 5215, `{"retry_seconds":0}`)
+    set_signals("trunk", [9, 30, 9, 9, 9])
+    expect becomes_true(10m, () => Peers.events.has("market far tune"))
+    set_signals("market", [30, 30, 14, 15, 30])
+    wait(8m, jumps: 200)
+    expect history() == [
+      "market 5205/20 > 5240/20 to make room for trunk: kept",
+      "trunk 5180/20 > 5200/20 at 9 dB: kept",
+    ]
+  })
+}
+
+test "when a whole network is on closed channels, every link gets off them" {
+  with_keeper(() => {
+    Peers.links = field.valley_links()
+    for _, edit link in Peers.links { link.frequencies += [5280] }
+    _ = keeper_closing(5170, 5230, `{"poll_seconds":4}`)
+    simulate(only: [], () => wait(2m))
+    expect history().size == 4
+    expect history().all(line => line.ends_with("off a closed channel: kept"))
+    expect Peers.most_changing_at_once == 2
   })
 }

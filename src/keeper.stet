@@ -6,6 +6,7 @@ import semaphore { Semaphore }
 import tasks
 import ./board { Board, Knowledge }
 import ./channel { Channel }
+import ./closures { is_closed }
 import ./config { Config }
 import ./holds
 import ./moves { StepResult }
@@ -120,8 +121,8 @@ fn look_after(config: Config, records: Records, link: Link) {
   policy = config.policy
   var scan_due = Clock.monotonic(), is_scan_waiting = false
 
-  // A move that's postponed keeps its scan, unless it's held or comes to have another reason.
-  var postponed: Reason? = none
+  // A move that's postponed keeps its scan, unless it's held or comes to have other reasons.
+  var postponed = List<Reason>()
 
   // The first plan waits until the neighbors have had time for their first scans. A technician may
   // hold one up for longer, so a link that finds no plan tries again when such a scan is made, and
@@ -137,13 +138,13 @@ fn look_after(config: Config, records: Records, link: Link) {
     if health.debt == :incurred and not is_busy(config, link.id) { continue }
 
     if awaited.any(chance => chance.has_come(config)) { move_allowed = Clock.monotonic() }
-    wanted = if Clock.monotonic() >= move_allowed { health.reason_to_move(policy) } else { none }
+    wanted = if Clock.monotonic() >= move_allowed { reasons_to_move(config, link) } else { [] }
     if is_scan_waiting
         or Clock.monotonic() >= scan_due
-        or (wanted is not none and wanted != postponed) {
+        or (not wanted.is_empty() and wanted != postponed) {
       ending = scan(config, link)
       if ending is :held {
-        postponed = none
+        postponed = []
         continue
       }
 
@@ -167,27 +168,45 @@ fn look_after(config: Config, records: Records, link: Link) {
       scan_due = Clock.monotonic() + policy.scan_every
     }
 
-    reason = wanted else continue
+    if wanted.is_empty() { continue }
 
-    // The scan took time, in which a link that's owed a move may have recovered or been shifted.
-    is_outdated = health.debt is not none and Board.health(link.id).reason_to_move(policy) != reason
+    // The scan took time, in which a link that's owed a move, or was on a closed channel, may have
+    // recovered or been shifted.
+    is_outdated = (health.debt is not none or wanted.has(:closed_channel))
+      and not wanted.all(reason => reasons_to_move(config, link).has(reason))
     if is_outdated or holds.holds_work(config, link) {
-      postponed = none
+      postponed = []
       continue
     }
 
     busy = neighbors(config, link).filter(other => is_busy(config, other))
-    plan = plan_move(config, link, reason, busy)
+    plan = first_plan(config, link, wanted, busy)
     awaited = if plan is none { chances(config, link, busy) } else { [] }
-    if plan is some(steps) and take_steps(config, records, link, reason, steps) is :postponed {
-      postponed = reason
+    if plan is some((reason, steps))
+        and take_steps(config, records, link, reason, steps) is :postponed {
+      postponed = wanted
       continue
     }
 
-    postponed = none
+    postponed = []
     move_allowed = Clock.monotonic() + policy.retry_after
     if health.debt == :due { Board.end_debt(link.id) }
   }
+}
+
+// The link's reasons, in the order that they're tried. A move off a closed channel goes where an
+// owed one would, so it stands for that too.
+fn reasons_to_move(config: Config, link: Link) -> List<Reason> {
+  reason = Board.health(link.id).reason_to_move(config.policy)
+  if is_on_closed_channel(config, link) {
+    return if reason == :poor { [:closed_channel, :poor] } else { [:closed_channel] }
+  }
+
+  if reason is some(only) { [only] } else { [] }
+}
+
+fn is_on_closed_channel(config: Config, link: Link) -> Bool {
+  Board.assignment(link.id) is :on(channel) and is_closed(channel, config.closed)
 }
 
 // The radios are the authority on which channel a link is on, at the start and after someone has
@@ -303,11 +322,26 @@ fn Chance.has_come(self, config: Config) -> Bool {
   }
 }
 
+// Returns the first of the reasons for which there's a plan, and that plan.
+fn first_plan(
+  config: Config,
+  link: Link,
+  reasons: [Reason],
+  busy: [LinkId],
+) -> (Reason, List<Step>)? {
+  for reason in reasons {
+    if plan_move(config, link, reason, busy) is some(steps) { return (reason, steps) }
+  }
+
+  none
+}
+
 // Plans a move that leaves the link's busy neighbors alone, or logs why it can't.
 fn plan_move(config: Config, link: Link, reason: Reason, busy: [LinkId]) -> List<Step>? {
   (need, lack): (LogLine, LogLine) = match reason {
     :poor => ("stays poor", "no quieter channel")
     :after_busy_hours => ("is owed a move", "no other good channel")
+    :closed_channel => ("is on a closed channel", "no other good channel")
   }
 
   for other in config.links {

@@ -138,6 +138,7 @@ pub fn take_step(
     to: step.to,
     makes_room_for,
     is_after_busy_hours: reason is :after_busy_hours,
+    is_off_closed_channel: reason is :closed_channel,
     snr_before,
   }
 

@@ -11,8 +11,11 @@ pub data Outlook { snr: Decibels, noise: Map<Channel, Decibels>, avoided: List<C
 
 pub data Step { link: LinkId, from: Channel, to: Channel }
 
-// Why a link wants to move: it stays poor, or it did while it was busy and no longer does.
-pub type Reason = poor | after_busy_hours
+// Why a link wants to move.
+pub type Reason =
+  | poor              // it stays poor
+  | after_busy_hours  // it did while it was busy, and no longer does
+  | closed_channel    // it's on one, whatever its signal
 
 // Returns the steps in order, with the poor link's own last. A plan that should cure the link beats
 // one that only helps it. After that the one with fewer steps wins, and then the quieter channel.
@@ -44,8 +47,8 @@ pub fn plan(
 }
 
 // Returns the step to the quietest free channel that promises a good signal. It needs no gain,
-// since the noise that the link is leaving has gone for the night.
-pub fn plan_after_busy_hours(
+// since the link is leaving a closed channel, or noise that has gone for the night.
+pub fn plan_without_gain(
   link: LinkId,
   assignments: Assignments,
   outlooks: Map<LinkId, Outlook>,

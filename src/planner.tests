@@ -120,5 +120,5 @@ test "after busy hours a link takes the quietest free, good channel, and shifts 
   for i, dbm in [-90, -99, -99, on_5240, on_5260] { noise[band[i]] = dbm }
   var outlooks = Map.of(valley_links(), link => (link.id, Outlook { snr: 30, noise }))
   outlooks[hill].avoided = [at(avoided)]
-  expect (plan_after_busy_hours(hill, all, outlooks, [], Policy {})?.to.mhz else 0) == mhz
+  expect (plan_without_gain(hill, all, outlooks, [], Policy {})?.to.mhz else 0) == mhz
 }

@@ -16,14 +16,15 @@ pub data Move {
   to: Channel,
   makes_room_for: Text? = none,
   is_after_busy_hours: Bool = false,
+  is_off_closed_channel: Bool = false,
   snr_before: Decibels,
   outcome: Outcome? = none,
 }
 
 // What the new channel has to reach in its test. Short of good, a poor link has to gain enough, and
-// a neighbor mustn't lose. After busy hours, only good will do.
+// a neighbor mustn't lose. After busy hours or off a closed channel, only good will do.
 pub fn Move.needed_snr(self, policy: Policy) -> Int {
-  if @is_after_busy_hours { return policy.poor_below }
+  if @is_after_busy_hours or @is_off_closed_channel { return policy.poor_below }
   gain = if @makes_room_for is none { policy.min_gain } else { 0 }
   min(@snr_before + gain, policy.poor_below)
 }

@@ -66,6 +66,8 @@ pub fn print_history(config: Config, records: Records) -> u8 {
   for (link, move) in moves.sorted_by(((_, each_move)) => each_move.began) {
     reason = if move.makes_room_for is some(other) {
       "to make room for {other}"
+    } else if move.is_off_closed_channel {
+      "off a closed channel"
     } else if move.is_after_busy_hours {
       "after busy hours"
     } else {
