@@ -55,7 +55,8 @@
 - A link that's newly found on a closed channel tries to leave without waiting for `retry_seconds`.
   After a start it waits three polls, as every move does.
 - A try to leave a closed channel stands for an owed move that's due, and ends the debt as that would.
-  It too finds no channel if a neighbor's isn't known, and the log then names the neighbor.
+  It too finds no channel if a neighbor's isn't known, and the log then names the neighbor. The link
+  tries again as soon as that channel is known.
 - A link that found no way off a closed channel tries again as soon as it comes to stay poor, so its
   ordinary move isn't put off. After a move that failed, it waits for `retry_seconds` as ever.
 - An ordinary move or a shift is recorded as that, even if it takes its link off a closed channel.

@@ -250,3 +250,54 @@ test "when a whole network is on closed channels, every link gets off them" {
     expect Peers.most_changing_at_once == 2
   })
 }
+
+test "a link that's set to a closed channel doesn't wait out the pause after its last try" {
+  with_keeper(() => {
+    Peers.links["clinic"] = link_on("market", 5620)
+    has_channel = each(true, false)
+    if not has_channel { set_signals("clinic", [9, 9, 9, 9, 9]) }
+    _ = keeper_closing(5600, 5650)
+    wait(3m)
+    expect history().size == if has_channel { 1 } else { 0 }
+
+    mhz = if has_channel { 5620 } else { 5640 }
+    Peers.links["clinic"] = link_on("market", mhz)
+    wait(90s)
+    expect history().size == if has_channel { 2 } else { 1 }
+    expect history().last() == "clinic {mhz}/20 > 5180/20 off a closed channel: kept"
+  })
+}
+
+test "a link leaves a closed channel as soon as its neighbors' channels are known" {
+  with_keeper(() => {
+    set_signals("market", [30, 30, 20, 25, 18])
+    Peers.links["clinic"].near.is_powered = false
+    keeper = keeper_closing(5190, 5210)
+    wait(5m)
+    expect keeper.stderr().count("is on a closed channel, but the channel of its neighbor") == 1
+
+    Peers.links["clinic"].near.is_powered = true
+    wait(2m)
+    expect history() == ["{way_off}: kept"]
+  })
+}
+
+test "a try that found no way off a closed channel doesn't put off an ordinary move" {
+  with_keeper(() => {
+    set_signals("market", [5, 5, 5, 12, 5])
+    _ = keeper_closing(5190, 5210)
+    wait(6m)
+    expect history() == ["market 5200/20 > 5240/20 at 5 dB: kept"]
+  })
+}
+
+test "a poor link with nowhere to go still pauses between its tries" {
+  with_keeper(() => {
+    set_signals("market", [9, 9, 9, 9, 9])
+    keeper = keeper_closing(5190, 5210)
+    wait(19m, jumps: 200)
+    expect keeper.stderr().count(no_way_off) == 2  // at the start, and once it has stayed poor
+    wait(2m)
+    expect keeper.stderr().count(no_way_off) == 3
+  })
+}

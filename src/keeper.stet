@@ -127,10 +127,17 @@ fn look_after(config: Config, records: Records, link: Link) {
   // The first plan waits until the neighbors have had time for their first scans. A technician may
   // hold one up for longer, so a link that finds no plan tries again when such a scan is made, and
   // also when a busy neighbor is free.
-  var move_allowed = Clock.monotonic() + policy.poll_every * 3, awaited = List<Chance>()
+  first_plan_at = Clock.monotonic() + policy.poll_every * 3
+  var move_allowed = first_plan_at, awaited = List<Chance>()
   while tasks.sleep(policy.poll_every) is :woke {
     moves.settle_open_move(config, records, link)
-    learn_channel(config, link)
+
+    // A link that's newly found on a closed channel starts afresh, whatever it tried before.
+    if learn_channel(config, link) and is_on_closed_channel(config, link) {
+      move_allowed = first_plan_at
+      postponed = []
+    }
+
     health = Board.health(link.id)
     if not health.is_up() or Board.assignment(link.id) is not :on(_) { continue }
 
@@ -181,7 +188,7 @@ fn look_after(config: Config, records: Records, link: Link) {
 
     busy = neighbors(config, link).filter(other => is_busy(config, other))
     plan = first_plan(config, link, wanted, busy)
-    awaited = if plan is none { chances(config, link, busy) } else { [] }
+    awaited = if plan is none { chances(config, link, wanted, busy) } else { [] }
     if plan is some((reason, steps))
         and take_steps(config, records, link, reason, steps) is :postponed {
       postponed = wanted
@@ -210,8 +217,8 @@ fn is_on_closed_channel(config: Config, link: Link) -> Bool {
 }
 
 // The radios are the authority on which channel a link is on, at the start and after someone has
-// changed it by hand.
-fn learn_channel(config: Config, link: Link) {
+// changed it by hand. Returns whether they had news.
+fn learn_channel(config: Config, link: Link) -> Bool {
   claim before Board.observe(id, channel) {
     id == link.id and turns.wait_for(link) returned some(_) and after turns.wait_for(_) returned _ {
       any Radio.status(asked) returned some(status) {
@@ -223,16 +230,17 @@ fn learn_channel(config: Config, link: Link) {
     }
   }
 
-  polled = Board.health(link.id).latest.near else return
-  if polled.is_changing() or Board.assignment(link.id) == :on(polled.saved) { return }
+  polled = Board.health(link.id).latest.near else return false
+  if polled.is_changing() or Board.assignment(link.id) == :on(polled.saved) { return false }
 
   // The poll may be older than the link's last move, so ask again while nobody can move it.
-  _turn = turns.wait_for(link) else return
-  if Board.assignment(link.id) is :moving(_, _) { return }
-  status = config.radios[link.id].near.status() else return
-  if status.is_changing() or Board.assignment(link.id) == :on(status.saved) { return }
+  _turn = turns.wait_for(link) else return false
+  if Board.assignment(link.id) is :moving(_, _) { return false }
+  status = config.radios[link.id].near.status() else return false
+  if status.is_changing() or Board.assignment(link.id) == :on(status.saved) { return false }
   Board.observe(link.id, status.saved)
   Log.line("link {link.name}: found on {status.saved}")
+  true
 }
 
 type ScanEnding = made | failed | held | waiting(Objection)
@@ -307,18 +315,33 @@ fn neighbors(config: Config, link: Link) -> List<LinkId> {
   config.links.filter(other => other.is_neighbor_of(link)).map(other => other.id)
 }
 
-// What could let a plan shift a neighbor that it had to leave alone.
-type Chance = first_scan(LinkId) | free_time(LinkId)
+// What could give a plan to a link that found none.
+type Chance =
+  | first_scan(LinkId)    // a neighbor can then be shifted
+  | free_time(LinkId)     // and so can one that was busy
+  | first_answer(LinkId)  // a neighbor's channel is then known
+  | poor_spell(LinkId)    // the link itself may then make an ordinary move
 
-fn chances(config: Config, link: Link, busy: [LinkId]) -> List<Chance> {
+fn chances(config: Config, link: Link, reasons: [Reason], busy: [LinkId]) -> List<Chance> {
+  var found = List<Chance>()
+  if reasons.has(:closed_channel) {
+    unknown = neighbors(config, link).filter(other => Board.assignment(other) is :unknown)
+    found = unknown.map(other => Chance.first_answer(other))
+    if not reasons.has(:poor) { return found + [Chance.poor_spell(link.id)] }
+  }
+
   unscanned = neighbors(config, link).filter(other => not is_scanned(other))
-  unscanned.map(other => Chance.first_scan(other)) + busy.map(other => Chance.free_time(other))
+  found
+    + unscanned.map(other => Chance.first_scan(other))
+    + busy.map(other => Chance.free_time(other))
 }
 
 fn Chance.has_come(self, config: Config) -> Bool {
   match self {
     :first_scan(neighbor) => is_scanned(neighbor)
     :free_time(neighbor) => not is_busy(config, neighbor)
+    :first_answer(neighbor) => Board.assignment(neighbor) is not :unknown
+    :poor_spell(link) => Board.health(link).stays_poor(config.policy)
   }
 }
 
