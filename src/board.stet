@@ -97,6 +97,8 @@ pub fn Knowledge.plan(
   closed: [ClosedRange],
   now: MonotonicTime,
 ) -> List<Step>? {
+  claim if result is some(steps) { planner.keeps_off(steps, closed) }
+
   links = @assignments.links
   var outlooks = Map<LinkId, Outlook>()
   for link in links {

@@ -12,7 +12,7 @@ pub Channel is Shown {
 }
 
 // Frequencies are counted in half-megahertz slots, since a channel's width may be odd.
-spec fn covers(channel: Channel, slot: Int) -> Bool {
+pub spec fn covers(channel: Channel, slot: Int) -> Bool {
   2 * channel.mhz - channel.width <= slot < 2 * channel.mhz + channel.width
 }
 

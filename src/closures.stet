@@ -28,3 +28,17 @@ fn ClosedRange.closes(self, channel: Channel) -> Bool {
 pub fn is_closed(channel: Channel, closed: [ClosedRange]) -> Bool {
   closed.any(range => range.closes(channel))
 }
+
+// Whether some half-megahertz slot of the channel's width lies inside the range.
+spec fn ClosedRange.shares_a_slot(self, band: Channel) -> Bool {
+  any slot: Int { channel.covers(band, slot) and 2 * @low <= slot < 2 * @high }
+}
+
+pub proof fn closed_is_reaching_into_a_range(band: Channel, closed: [ClosedRange]) {
+  claim is_closed(band, closed) == any range in closed { range.shares_a_slot(band) }
+
+  prove every range in closed { range.closes(band) == range.shares_a_slot(band) } by {
+    lowest = max(2 * band.mhz - band.width, 2 * range.low)
+    prove if range.closes(band) { channel.covers(band, lowest) and lowest < 2 * range.high }
+  }
+}

@@ -52,6 +52,8 @@ pub type Config {
   claim network.are_placed(@links)
 
 pub fn Config.from_file(file: ConfigFile) -> Config {
+  claim if succeeds { result.closed == file.closed_mhz }
+
   if file.links.is_empty() { fail error.other("there are no links") }
   file.refuse_repeated_urls()
   links = network.build(file.home, file.links.map(link => link.span()))

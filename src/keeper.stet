@@ -391,6 +391,8 @@ fn take_steps(
   reason: Reason,
   steps: [Step],
 ) -> StepResult {
+  proved require planner.keeps_off(steps, config.closed)
+
   // Another link's step is always taken as a shift, which that link's urgency doesn't excuse.
   claim before moves.take_step(_, _, step, _, makes_room_for) {
     step.link == link.id or makes_room_for is not none

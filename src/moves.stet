@@ -2,6 +2,7 @@
 import tasks
 import uuid
 import ./board { Board }
+import ./closures { is_closed }
 import ./config { Config }
 import ./holds
 import ./hours { Hours }
@@ -78,6 +79,11 @@ pub fn take_step(
   reason: Reason,
   makes_room_for: Text?,
 ) -> StepResult {
+  proved require not is_closed(step.to, config.closed)
+
+  // No radio is tuned to a closed channel, whether the move goes well or needs a rescue.
+  claim before Ends.tune(_, _, _, channel) { not is_closed(channel, config.closed) }
+
   // A channel is tried only in a turn, and once it has been cleared, reserved and recorded.
   claim before Trial.move_link(attempt, _) {
     link = config.links[step.link]

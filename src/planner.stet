@@ -17,6 +17,10 @@ pub type Reason =
   | after_busy_hours  // it did while it was busy, and no longer does
   | closed_channel    // it's on one, whatever its signal
 
+pub spec fn keeps_off(steps: [Step], closed: [ClosedRange]) -> Bool {
+  every step in steps { not is_closed(step.to, closed) }
+}
+
 // Returns the steps in order, with the poor link's own last. A plan that should cure the link beats
 // one that only helps it. After that the one with fewer steps wins, and then the quieter channel.
 pub fn plan(
@@ -26,6 +30,8 @@ pub fn plan(
   closed: [ClosedRange],
   policy: Policy,
 ) -> List<Step>? {
+  claim if result is some(steps) { keeps_off(steps, closed) }
+
   situation = Situation {
     links: assignments.links,
     held: assignments.held,
@@ -55,6 +61,8 @@ pub fn plan_without_gain(
   closed: [ClosedRange],
   policy: Policy,
 ) -> Step? {
+  claim if result is some(step) { not is_closed(step.to, closed) }
+
   situation = Situation {
     links: assignments.links,
     held: assignments.held,
@@ -82,6 +90,8 @@ data Situation {
 data Prospect { step: Step, snr: Int }
 
 fn Situation.prospects(self, link: LinkId) -> List<Prospect> {
+  claim every prospect in result { not is_closed(prospect.step.to, @closed) }
+
   :on(from) = @held[link] else return []
   outlook = @outlooks.get(link) else return []
   noise_now = outlook.noise.get(from) else return []
@@ -119,6 +129,10 @@ fn Situation.refuges(self, link: LinkId, wanted: Channel) -> List<Prospect> {
 // Returns a shift for each neighbor that's in the way of `goal`, and then `goal` itself. The
 // neighbor with the fewest places to go chooses first.
 fn Situation.clear_the_way(take self, goal: Step) -> List<Step>? {
+  claim if result is some(steps) {
+    every step in steps { step == goal or not is_closed(step.to, (old self).closed) }
+  }
+
   blockers = @blockers(goal.link, goal.to).sorted_by(link => @refuges(link, goal.to).size)
   var steps = List<Step>()
   for blocker in blockers {
