@@ -139,11 +139,7 @@ pub fn of_links(
   for done, link in links {
     invariant has_spans_of(links[..done], spans, own, everywhere)
 
-    for nearer in link.upstream {
-      invariant has_spans_of(links[..done], spans, own, everywhere)
-
-      spans[nearer].extend(own[link.id])
-    }
+    for nearer in link.upstream { spans[nearer].extend(own[link.id]) }
   }
 
   spans.map(all => Hours(all, offset))
