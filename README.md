@@ -32,7 +32,7 @@ The history has a time, and then:
 | Command | What it does |
 |-|-|
 | `run` | Keeps the links until it's stopped, and logs to standard error. Have it restarted if it dies, since a move that was cut short may need it. |
-| `check` | Checks the network's description, and calls no radio. |
+| `check` | Checks the network's description, and lists each link's route and closed frequencies. Calls no radio. |
 | `status` | Asks every link how it is. Exits with 1 unless all are good. |
 | `hours` | Says until when each link is busy or free, now or `--at` an RFC 3339 time. Calls no radio. |
 | `history` | Lists the moves that are recorded in `--data`, which is `data` by default. |
@@ -48,7 +48,7 @@ default `reversal_seconds`, and a service manager should allow for that. A secon
 
 Start from [demo/network.json](demo/network.json). `home` is the keeper's own mast, and the links
 have to form a tree from there. A link's `near` end is the one toward home. It may be moved to any
-of its `frequencies`, with its `width`, all in MHz.
+of its `frequencies` that isn't closed, with its `width`, all in MHz.
 
 Every command refuses two radios with the same URL, ignoring letter case, the scheme's own port (80
 for http, 443 for https), and the path's doubled and final slashes. Any other difference makes two
@@ -97,6 +97,29 @@ otherwise *free*. Every command refuses a link that is never free.
 There's no daylight saving: the offset is fixed, so edit it and restart when the clocks change. And a
 night's scan can't see daytime noise, so the channel that it picks may turn out poor by day too.
 
+## Closed frequencies
+
+When the regulator closes part of the band, add it at the top level and restart the keeper:
+
+    "closed_mhz": ["5600-5650"],
+
+A range is two whole numbers from 1 to 3000000, with the lower one first, and ranges may overlap. A
+channel is *closed* if any of its width lies inside a range. Edges that only touch don't count.
+`check` lists each link's closed frequencies, as in `trunk: town > hill (closed: 5600, 5620)`.
+
+- No link is moved or shifted to a closed channel. Scans still listen there.
+- A link that's on one, even by a technician's hand, leaves as soon as it's free or urgent, whatever
+  its signal. It goes where an owed move would, and the move is kept on the same terms. `history`
+  gives the reason as `off a closed channel`.
+- If there's no such channel, the link **stays on the closed one**, and the log says `is on a closed
+  channel, and no other good channel can be had`. If it stays poor, it may then make an ordinary
+  move. It tries again after each `retry_seconds`.
+
+There's one exception. If the keeper starts with a move that isn't settled, and that move's channel
+has since been closed, a rescue still looks for the far end there, since the mast could otherwise
+stay stranded. The link then leaves as any other would. To avoid this, stop the keeper with a signal
+and see that it exits with 0 before you start it with the new range.
+
 ## How sure it is
 
 The rules are numbered as in [NOTES.md](NOTES.md).
@@ -113,6 +136,8 @@ The rules are numbered as in [NOTES.md](NOTES.md).
 | 8. A scan that waited is made | A scan waits for a change only if a radio of its link, or one beyond, tells of a change in its answer or its last word. It takes no turn if a last word already tells of one. | That it's tried again and made, and logged once. That it holds up no poll, move or rescue of another link. |
 | 9. Nothing begins on a busy link | No radio is scanned and no move is begun unless the link was found free, or urgent, after its turn came and the radios were asked. For a neighbor's shift, only free will do. A link counts as busy in every minute of its own spans, the top level's and those beyond it. | Reading the spans, working out the local time, and when a link is urgent. That plans leave busy neighbors alone. |
 | 10. Hours only put work off | The code that settles or rescues a move, or carries out one that has begun, never looks at the hours. A scan isn't held once an end has been scanned. | That a link is busy at no other time, and when a spell ends. That held work starts soon after, and is logged once. That a rescue comes as soon as with no hours. Everything about owed moves. |
+| 11. No move to a closed channel | No plan has a step to a closed channel, and no move or shift tunes a radio to one. A channel counts as closed just if some of its width lies inside one of the description's ranges. The later rescue of an unsettled move is left out. | Reading the ranges, and what `check` lists. That a later rescue uses a closed channel only if it was closed after the move began. Everything about leaving a closed channel. |
+| 12. Nothing closed, nothing changed | | That the scenes which close nothing end as before, and that old records open. |
 
 A radio's *last word* is the latest status that it gave, unless that was in one of the keeper's own
 changes. Noting and recalling it is only tested.
@@ -120,8 +145,9 @@ changes. Noting and recalling it is only tested.
 A keeper that never scanned or moved a link would pass the proofs. That it does is tested, along
 with when a link counts as poor, which channel it gets, which URL is which radio's, the calls' paths
 and JSON, and the command line. The simulated radios check rules 1 to 3 at every retuning or
-confirmation, and rule 7 at every scan. The scripts in test/ run the built program, also over https
-with `ca_file` and `RADIO_TOKEN`, and need python3 and openssl.
+confirmation, rule 7 at every scan, and rule 11 at every retuning but that rescue's. The scripts in
+test/ run the built program, also over https with `ca_file` and `RADIO_TOKEN`, and need python3 and
+openssl.
 
 Checked at run time: the description, including that its links form a tree. The keeper also stops
 with a panic if it would finish a move that isn't open, or take a moving link's channel from a radio.
