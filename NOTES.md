@@ -24,7 +24,8 @@
 10. Busy hours only put work off, and never delay a rescue.
 11. No link is moved or shifted to a closed channel. Only the rescue of a move that began before its
     channel was closed tunes a radio there, since rule 5 comes first.
-12. A description that closes nothing behaves as it did before `closed_mhz`, and old records still open.
+12. A description that closes nothing behaves as it did before `closed_mhz`, and old records
+    still open.
 
 ## Other rules
 - Radios speak PROTOCOL.md, with whole numbers only and no lock. So a technician who starts just
@@ -54,9 +55,9 @@
 - A link that still stays poor on a new channel, while it's busy, is owed another move.
 - A link that's newly found on a closed channel tries to leave without waiting for `retry_seconds`.
   After a start it waits three polls, as every move does.
-- A try to leave a closed channel stands for an owed move that's due, and ends the debt as that would.
-  It too finds no channel if a neighbor's isn't known, and the log then names the neighbor. The link
-  tries again as soon as that channel is known.
+- A try to leave a closed channel stands for an owed move that's due, and ends the debt as that
+  would. It too finds no channel if a neighbor's isn't known, and the log then names the neighbor.
+  The link tries again as soon as that channel is known.
 - A link that found no way off a closed channel tries again as soon as it comes to stay poor, so its
   ordinary move isn't put off. After a move that failed, it waits for `retry_seconds` as ever.
 - An ordinary move or a shift is recorded as that, even if it takes its link off a closed channel.

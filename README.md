@@ -136,7 +136,7 @@ The rules are numbered as in [NOTES.md](NOTES.md).
 | 8. A scan that waited is made | A scan waits for a change only if a radio of its link, or one beyond, tells of a change in its answer or its last word. It takes no turn if a last word already tells of one. | That it's tried again and made, and logged once. That it holds up no poll, move or rescue of another link. |
 | 9. Nothing begins on a busy link | No radio is scanned and no move is begun unless the link was found free, or urgent, after its turn came and the radios were asked. For a neighbor's shift, only free will do. A link counts as busy in every minute of its own spans, the top level's and those beyond it. | Reading the spans, working out the local time, and when a link is urgent. That plans leave busy neighbors alone. |
 | 10. Hours only put work off | The code that settles or rescues a move, or carries out one that has begun, never looks at the hours. A scan isn't held once an end has been scanned. | That a link is busy at no other time, and when a spell ends. That held work starts soon after, and is logged once. That a rescue comes as soon as with no hours. Everything about owed moves. |
-| 11. No move to a closed channel | No plan has a step to a closed channel, and no move or shift tunes a radio to one. A channel counts as closed just if some of its width lies inside one of the description's ranges. The later rescue of an unsettled move is left out. | Reading the ranges, and what `check` lists. That a later rescue uses a closed channel only if it was closed after the move began. Everything about leaving a closed channel. |
+| 11. No move to a closed channel | No plan has a step to a closed channel, and no move or shift tunes a radio to one. A channel counts as closed just if some of its width lies inside one of the description's ranges. The later rescue of an unsettled move is left out. | Reading the ranges, and what `check` lists. That after a restart a stranded mast is rescued on a newly closed channel, and a move that needs no rescue doesn't go back there. Everything about leaving a closed channel. |
 | 12. Nothing closed, nothing changed | | That the scenes which close nothing end as before, and that old records open. |
 
 A radio's *last word* is the latest status that it gave, unless that was in one of the keeper's own
