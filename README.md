@@ -122,35 +122,44 @@ and see that it exits with 0 before you start it with the new range.
 
 ## How sure it is
 
-The rules are numbered as in [NOTES.md](NOTES.md).
+The rules are numbered as in [NOTES.md](NOTES.md), and [REVIEWS.md](REVIEWS.md) has the known bugs.
+The table uses these words:
+
+- A link's *chain* is the links that lead to it and those beyond it. Its *neighbors* share a mast
+  with it.
+- A link has its *turn* while the keeper is working on it.
+- A *rescue* takes a link's near end to the new channel of a move that isn't settled, to look for the
+  far end there.
+- A radio's *last word* is the latest status that it gave, unless that was in one of the keeper's own
+  changes.
 
 | Rule | Proved | Only tested |
 |-|-|-|
-| 1. Both ends answer | No confirmation is sent, in a move or a rescue, until both of that link's radios have answered on the new channel. | That a move has five readings, and that they're good enough. |
-| 2. No overlap | A link is retuned only to the new channel of its open move, which holds both channels. No channel is reserved that overlaps one which the keeper has down for another link on either mast. The neighbors' radios are asked first, and none answers that it's on an overlapping channel, or would go back to one. Before a move, nor does any last word that's recalled. | That the keeper catches up with a technician's changes, and with its own records after a restart. |
-| 3. Nothing beyond is changing | A move or a rescue has its link's turn, and no link has a turn together with one beyond it, however far. The radios of the chain's other links are asked within that turn, and none answers that it's changing. Before a move, nor does any last word that's recalled, and if a radio is silent, the move waits and asks again. A rescue goes ahead despite silence. | That this wait, and a turn, last until the reversals have run out, also after a restart. That a scan keeps its turn to its end. |
-| 4. Armed, far end first | In a move, no radio is retuned until both have said that they're armed, and the far end gets its order first. A rescue retunes only the near end, once that is armed. Nothing else gives a radio an order. | That a move fits in the time before its reversal. |
-| 5. No stranded mast | The near end is confirmed only after the far end has confirmed, or in a rescue has said that it has saved the new channel. A near end that is back on the old channel, with a silent far end, is judged to need a rescue. | That the rescue comes and works, under lost and late calls, kills, power cuts and a failing disk. That a stop settles every move or exits with 1. |
-| 6. A true record | A move is saved before it's tried. An outcome is saved only if both ends confirmed the move, or were at rest on the channel that it implies, after the last order to them. Only then is a channel freed: the old one if the move was kept, and otherwise the new one. A save lists the move once, and keeps the others that it read. | That every move gets an outcome in the end, and that the files read back, also after a power cut. |
-| 7. No scan amid a change | No radio is scanned until its link's radios and all those beyond have been asked, within the link's turn, and none answers that it's changing. Nor does any of their last words, which are recalled before each end's scan. | That a technician's confirmation then gets through. |
+| 1. Both ends answer | No confirmation is sent, in a move or a rescue, until both of that link's radios have answered on the new channel. | That a move has five readings that are good enough. Readings in which the link is down don't count against it. |
+| 2. No overlap | A link is retuned only to a channel that it has reserved, and holds its old one until the move is settled. It can't reserve one that overlaps a channel which the keeper has down for a neighbor. The neighbors' radios are asked first, and none answers that it's on an overlapping channel, or would go back to one. A move heeds their last words too, but a rescue doesn't. | That the keeper catches up with a technician's changes, and with its own records after a restart. |
+| 3. Nothing beyond is changing | A link is moved or rescued only in its turn, while no other link of its chain has one. The radios of the chain's other links are asked within that turn, and none answers that it's changing. A move heeds their last words too. If a radio is silent, a move waits once and asks again, and may then go ahead. A rescue doesn't wait. | That this wait, and a turn, last until the reversals have run out, also after a restart. That a scan keeps its turn to its end. |
+| 4. Armed, far end first | In a move, no radio is retuned until both have said that they're armed. The far end's order is sent first, though it may be lost. A rescue retunes only the near end, once that is armed. Nothing else arms, retunes or confirms a radio. | That a move fits in the time before its reversal. |
+| 5. No stranded mast | The near end is confirmed only after the far end has confirmed, or in a rescue has said that it has saved the new channel. A near end that is back on the old channel, with a silent far end, is judged to need a rescue, even if the link still works. | That the rescue comes and works, under lost and late calls, kills, power cuts and a failing disk. That a stop settles every move or exits with 1. |
+| 6. A true record | A move is saved before it's tried. Its outcome is saved only if both ends confirmed it, or both showed that outcome, with no change under way, after the last order to them. Only then is a channel freed: the old one if the move was kept, and otherwise the new one. Each save lists the move once, and keeps the other moves that were read from the file. | That every move gets an outcome in the end, and that the files read back, also after a power cut. A move's reason, and all that `history` prints. |
+| 7. No scan amid a change | No radio is scanned until its link's radios and all those beyond have been asked, within the link's turn, and none answers that it's changing. Their last words are heeded too, before each end's scan. | That a technician's confirmation then gets through. |
 | 8. A scan that waited is made | A scan waits for a change only if a radio of its link, or one beyond, tells of a change in its answer or its last word. It takes no turn if a last word already tells of one. | That it's tried again and made, and logged once. That it holds up no poll, move or rescue of another link. |
-| 9. Nothing begins on a busy link | No radio is scanned and no move is begun unless the link was found free, or urgent, after its turn came and the radios were asked. For a neighbor's shift, only free will do. A link counts as busy in every minute of its own spans, the top level's and those beyond it. | Reading the spans, working out the local time, and when a link is urgent. That plans leave busy neighbors alone. |
-| 10. Hours only put work off | The code that settles or rescues a move, or carries out one that has begun, never looks at the hours. A scan isn't held once an end has been scanned. | That a link is busy at no other time, and when a spell ends. That held work starts soon after, and is logged once. That a rescue comes as soon as with no hours. Everything about owed moves. |
-| 11. No move to a closed channel | No plan has a step to a closed channel, and no move or shift tunes a radio to one. A channel counts as closed just if some of its width lies inside one of the description's ranges. The later rescue of an unsettled move is left out. | Reading the ranges, and what `check` lists. That after a restart a stranded mast is rescued on a newly closed channel, and a move that needs no rescue doesn't go back there. Everything about leaving a closed channel. |
-| 12. Nothing closed, nothing changed | | That the scenes which close nothing end as before, and that old records open. |
+| 9. Nothing begins on a busy link | No scan or move begins unless the link was found free, or urgent, after its turn came and the radios were asked. For a neighbor's shift, only free will do. Given the spans, a link counts as busy in every minute of its own, the top level's and those beyond it. | That the keeper is given every span in the description, each for the right link. Working out the local time, and when a link is urgent. That plans leave busy neighbors alone. |
+| 10. Hours only put work off | The hours are never looked at to finish, settle or rescue a move that has begun. Nor do they stop a scan once its first end has been scanned. | That a link is busy at no other time, and when a busy spell ends. That work which waited starts soon after, and is logged once. That a rescue comes as soon as with no hours. Everything about owed moves. |
+| 11. No move to a closed channel | No move or shift to a closed channel is planned or made. A channel counts as closed just if some of its width lies inside one of the ranges. This doesn't cover the rescue of a move from before a restart. And if a move off a closed channel fails, the radios go back there by themselves. | Reading the ranges, and what `check` lists. That after a restart a stranded mast is rescued on a newly closed channel, and a move that needs no rescue doesn't go back there. Everything about leaving a closed channel. |
+| 12. Nothing closed, nothing changed | Nothing. | That the tests which close nothing end as before, and that old records open. |
 
-A radio's *last word* is the latest status that it gave, unless that was in one of the keeper's own
-changes. Noting and recalling it is only tested.
+A keeper that never scanned or moved a link would pass the proofs. That it does is only tested. So
+are these, which several rules rely on: when a link counts as poor, which channel it gets, remembering
+last words, which URL is which radio's, the command line, and each call's path and JSON, including the
+channel and the reversal time that a radio is sent.
 
-A keeper that never scanned or moved a link would pass the proofs. That it does is tested, along
-with when a link counts as poor, which channel it gets, which URL is which radio's, the calls' paths
-and JSON, and the command line. The simulated radios check rules 1 to 3 at every retuning or
-confirmation, rule 7 at every scan, and rule 11 at every retuning but that rescue's. The scripts in
-test/ run the built program, also over https with `ca_file` and `RADIO_TOKEN`, and need python3 and
-openssl.
+The simulated radios check rules 1 to 3 at every retuning or confirmation, rule 7 at every scan, and
+rule 11 at every retuning except a rescue on a newly closed channel. The scripts in test/ run the
+built program, also over https with `ca_file` and `RADIO_TOKEN`, and need python3 and openssl.
 
 Checked at run time: the description, including that its links form a tree. The keeper also stops
-with a panic if it would finish a move that isn't open, or take a moving link's channel from a radio.
+with a panic if it would end a move that isn't under way, or take a radio's word for the channel of a
+link that it's moving.
 
 All of it assumes that the radios keep to PROTOCOL.md, and that the description is true. Rules 2, 3
 and 7 can miss a technician's work that the keeper doesn't hear of in time (see NOTES.md). Rules 9
