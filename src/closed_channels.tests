@@ -1,17 +1,8 @@
 // Keeping off closed channels, on the simulated radios.
 import server/scenarios { HostProcess, Peers, becomes_true, start_command, wait, write_file }
-import ./field { FakeLink, Field, link_on }
+import ./field { FakeLink, Field, chain, link_on }
 import ./scenes { history, with_keeper }
 import ./workday { hold_of, holds_logged, set_signals, skip_to, wait_until }
-
-//     town ── trunk ── market ── clinic
-fn chain() -> Map<Text, FakeLink> {
-  Map.of_pairs([
-    ("trunk", link_on("town", 5180)),
-    ("market", link_on("trunk", 5200)),
-    ("clinic", link_on("market", 5180)),
-  ])
-}
 
 with scenarios, Peers = Field { links: chain() }
 

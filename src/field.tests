@@ -18,6 +18,7 @@ pub data FakeRadio {
   scan_result: List<Int>? = none,  // what it reports in place of the link's noise
   scan_takes: Duration = 0s,
   scanning_until: MonotonicTime? = none,
+  retuned_at: MonotonicTime? = none,  // by an order or a reversal
 }
 
 // A link is named after its far mast. Every channel is 20 MHz wide.
@@ -30,6 +31,7 @@ pub data FakeLink {
   hidden_noise: Map<Int, Int> = Map(),  // interference that a scan misses
   loss_percent: Int = 0,                // of the calls that cross it
   drops_in_scans: Bool = false,
+  comes_back_after: Duration = 0s,  // once either end has changed channel
   busy_hours: List<Text> = [],  // in UTC
 }
 
@@ -44,6 +46,10 @@ fn FakeLink.scanned(self, mhz: Int) -> Int { @noise.get(mhz) else quiet_dbm }
 
 fn FakeLink.snr(self) -> Int? {
   if @drops_in_scans and (@near.is_scanning() or @far.is_scanning()) { return none }
+  if @near.was_retuned_within(@comes_back_after) or @far.was_retuned_within(@comes_back_after) {
+    return none
+  }
+
   snr = signal_dbm - (@hidden_noise.get(@near.mhz) else @scanned(@near.mhz))
   if @near.is_powered and @far.is_powered and @near.mhz == @far.mhz and snr > 0 {
     snr
@@ -60,6 +66,7 @@ pub shared type Field {
   pub scans_amid_changes: Int = 0,  // how often a scan and a change on one chain have overlapped
   pub most_changing_at_once: Int = 0,
   pub closed: List<(Int, Int)> = [],  // the ranges that no radio may be tuned into
+  pub fails_at_once: Bool = false,  // a call that gets no answer doesn't wait for its time limit
   pub luck: random.Rng = random.new(1),
 }
 
@@ -75,6 +82,15 @@ pub fn valley_links() -> Map<Text, FakeLink> {
 }
 
 pub fn valley() -> Field { Field { links: valley_links() } }
+
+//     town ── trunk ── market ── clinic
+pub fn chain() -> Map<Text, FakeLink> {
+  Map.of_pairs([
+    ("trunk", link_on("town", 5180)),
+    ("market", link_on("trunk", 5200)),
+    ("clinic", link_on("market", 5180)),
+  ])
+}
 
 // Returns the network.json for these links.
 pub fn describe(links: Map<Text, FakeLink>, policy: Str) -> Text {
@@ -105,12 +121,12 @@ pub Field is Peers {
     is_far = end == "far"
     radio = copy @links[name].end(is_far)
     mast = if is_far { name } else { @links[name].near_mast }
-    if not @reaches(mast) or not radio.is_powered or radio.ignores.has(call) { return silence() }
-    if @loses_call_to(mast) { return silence() }
+    if not @reaches(mast) or not radio.is_powered or radio.ignores.has(call) { return @silence() }
+    if @loses_call_to(mast) { return @silence() }
 
     if call == radio.misses_once {
       @links[name].end(is_far).misses_once = ""
-      return silence()
+      return @silence()
     }
 
     response = match call {
@@ -127,11 +143,13 @@ pub Field is Peers {
     if is_order and response.status == 200 { @events.push("{name} {end} {call}") }
 
     // A scan is answered once the link is back.
-    if call == "scan" or @reaches(mast) { response } else { silence() }
+    if call == "scan" or @reaches(mast) { response } else { @silence() }
   }
 }
 
-fn silence() -> FakeResponse { FakeResponse { status: 0, delay_ms: 10_000 } }
+fn Field.silence(self) -> FakeResponse {
+  FakeResponse { status: 0, delay_ms: if @fails_at_once { 0 } else { 10_000 } }
+}
 
 pub fn FakeLink.end(self, is_far: Bool) -> edit FakeRadio {
   if is_far { @far } else { @near }
@@ -150,8 +168,17 @@ fn Field.loses_call_to(edit self, mast: Str) -> Bool {
 fn FakeRadio.run_timer(edit self) {
   if @armed is some((_, due)) and Clock.monotonic() >= due {
     @armed = none
-    @mhz = @saved
+    @retune(@saved, due)
   }
+}
+
+fn FakeRadio.retune(edit self, mhz: Int, at: MonotonicTime) {
+  if mhz != @mhz { @retuned_at = at }
+  @mhz = mhz
+}
+
+fn FakeRadio.was_retuned_within(self, time: Duration) -> Bool {
+  @retuned_at is some(at) and Clock.monotonic() - at < time
 }
 
 fn Field.run_timers(edit self) {
@@ -281,7 +308,7 @@ fn Field.tune(edit self, name: Str, is_far: Bool, request: PeerRequest) -> FakeR
     }
   }
 
-  @links[name].end(is_far).mhz = mhz
+  @links[name].end(is_far).retune(mhz, Clock.monotonic())
   FakeResponse {}
 }
 
