@@ -9,6 +9,7 @@ pub data FakeRadio {
   saved: Int,
   armed: (Text, MonotonicTime)? = none,
   used_changes: List<Text> = [],
+  reverses_at: MonotonicTime? = none,  // in the keeper's latest change, unless that was confirmed
   confirmed: Text = "",
   answered_on: Int = 0,              // the channel of its latest status since either end was armed
   told_of_technician: Bool = false,  // in its latest status
@@ -32,7 +33,7 @@ pub data FakeLink {
   loss_percent: Int = 0,                // of the calls that cross it
   drops_in_scans: Bool = false,
   comes_back_after: Duration = 0s,  // once either end has changed channel
-  busy_hours: List<Text> = [],  // in UTC
+  busy_hours: List<Text> = [],      // in UTC
 }
 
 pub fn link_on(near_mast: Str, mhz: Int) -> FakeLink {
@@ -66,7 +67,7 @@ pub shared type Field {
   pub scans_amid_changes: Int = 0,  // how often a scan and a change on one chain have overlapped
   pub most_changing_at_once: Int = 0,
   pub closed: List<(Int, Int)> = [],  // the ranges that no radio may be tuned into
-  pub fails_at_once: Bool = false,  // a call that gets no answer doesn't wait for its time limit
+  pub fails_at_once: Bool = false,    // a call that gets no answer doesn't wait for its time limit
   pub luck: random.Rng = random.new(1),
 }
 
@@ -271,6 +272,17 @@ fn refusal() -> FakeResponse { FakeResponse { status: 409 } }
 
 fn FakeRadio.is_armed_for(self, change: Str) -> Bool { @armed is some((id, _)) and id == change }
 
+// A move arms the far end first, and a rescue never does.
+fn FakeLink.is_rescue(self, change: Str) -> Bool { not @far.used_changes.has(change) }
+
+fn FakeLink.far_end_kept_its_change(self) -> Bool { @far.used_changes.last() == @far.confirmed }
+
+fn FakeLink.has_rested_for(self, time: Duration) -> Bool {
+  [@near.reverses_at, @far.reverses_at].all(
+    reversal => reversal is not some(at) or Clock.monotonic() - at >= time
+  )
+}
+
 fn FakeLink.is_changing(self) -> Bool { @near.armed is not none or @far.armed is not none }
 
 pub fn Field.leads_to(self, name: Str, other: Str) -> Bool {
@@ -280,10 +292,17 @@ pub fn Field.leads_to(self, name: Str, other: Str) -> Bool {
 
 fn Field.arm(edit self, name: Str, is_far: Bool, request: PeerRequest) -> FakeResponse {
   change = request.text_at("change")
+  time = 1s * request.int_at("seconds")
+  ends = copy @links[name]
   edit radio = @links[name].end(is_far)
   if radio.is_armed_for(change) { return FakeResponse {} }
   if radio.armed is not none or radio.used_changes.has(change) { return refusal() }
-  radio.armed = (change, Clock.monotonic() + 1s * request.int_at("seconds"))
+  if not is_far and ends.is_rescue(change) and not ends.far_end_kept_its_change() {
+    expect ends.has_rested_for(time)  // Rule 13
+  }
+
+  radio.armed = (change, Clock.monotonic() + time)
+  radio.reverses_at = Clock.monotonic() + time
   radio.used_changes.push(change)
   @links[name].near.answered_on = 0
   @links[name].far.answered_on = 0
@@ -323,6 +342,7 @@ fn Field.confirm(edit self, name: Str, is_far: Bool, request: PeerRequest) -> Fa
   expect is_far or far_saved == radio.mhz       // Rule 5
   radio.saved = radio.mhz
   radio.armed = none
+  radio.reverses_at = none
   radio.confirmed = change
   FakeResponse {}
 }

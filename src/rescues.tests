@@ -45,3 +45,49 @@ test "a slow link keeps a good channel, after one rescue if its near end wasn't 
     expect rescues(keeper) == if is_lost { 1 } else { 0 }
   })
 }
+
+// Ways for a move to fail with no mast stranded.
+type Mishap = weak_channel | dead_channel | far_confirmation_lost | far_end_dark_for(u8)
+
+type Interruption = killed_after(u8) | stopped_after(u8)
+
+type Slowness = Int where 0 <= it <= 120
+
+data BadMove { slowness: Slowness, fails_at_once: Bool, mishap: Mishap, then: Interruption? }
+
+test "a link that's back within a reversal time always gets that time" (bad: BadMove) {
+  with_keeper(chain(), `{"poor_polls":2}`, () => {
+    Peers.fails_at_once = bad.fails_at_once
+    first = keeper_moving_trunk(1s * bad.slowness)
+    var keeper = first
+    Peers.links["trunk"].far.ignores = ["confirm"]
+    match bad.mishap {
+      :weak_channel => Peers.links["trunk"].hidden_noise[5220] = -65
+      :dead_channel => Peers.links["trunk"].hidden_noise[5220] = -50
+      :far_confirmation_lost => {}
+      :far_end_dark_for(time) => {
+        Peers.links["trunk"].far.is_powered = false
+        wait(2s * Int(time))
+        Peers.links["trunk"].far.is_powered = true
+      }
+    }
+
+    if bad.then is some(:killed_after(time)) {
+      wait(1s * Int(time))
+      keeper.signal(:kill)
+      wait(1s)
+      keeper = start_command("run")
+    }
+
+    if bad.then is some(:stopped_after(time)) {
+      wait(1s * Int(time))
+      keeper.signal(:term)
+      expect keeper.wait_for_exit(10m) == 0
+    } else {
+      expect becomes_true(10m, () => not history()[0].ends_with("not settled"))
+    }
+
+    expect history()[0] == "{the_move}: reversed"
+    if bad.mishap is not :far_end_dark_for(_) { expect rescues(first) + rescues(keeper) == 0 }
+  })
+}
