@@ -26,6 +26,8 @@
     channel was closed tunes a radio there, since rule 5 comes first.
 12. A description that closes nothing behaves as it did before `closed_mhz`, and old records
     still open.
+13. No rescue begins until the link has had a whole `reversal_seconds` on its old channel since the
+    latest reversal of the move or of a rescue, unless the far end is known to have saved the new one.
 
 ## Other rules
 - Radios speak PROTOCOL.md, with whole numbers only and no lock. So a technician who starts just
@@ -71,6 +73,10 @@
   gain `min_gain_db`, a neighbor mustn't lose anything, and a move `after busy hours` or
   `off a closed channel` isn't kept.
 - A rescue is kept at the first reading, of any strength, in which the far end has saved the channel.
+- A reversal counts as run out 1.25 reversal times after it was armed, or after a restart. The link's
+  time to come back starts then, and the rescue begins within a poll of its end.
+- A far end is known to have saved a channel once it has answered its confirmation or said so. That
+  ends at a restart, and when a rescue hears no signal there, since a technician may have put it back.
 - A rescue waits while a neighbor answers from an overlapping channel, so rule 2 comes before rule 5.
   That doesn't let the neighbor move in its busy hours.
 - A neighbor stays where it was shifted to, even if the move that it made room for fails.
@@ -86,6 +92,7 @@
 - A link doesn't move until each neighbor's near radio has answered since the keeper started.
 - No move starts while it can't be recorded. A rescue doesn't wait for the disk.
 - After a restart with an unsettled move, nothing is scanned or changed for 1.25 reversal times.
+  If the move is still open then, other work waits one more, and for any rescue that's then due.
   That goes by the present `reversal_seconds`, so don't shorten it while a move isn't settled.
 - The keeper doesn't start on a damaged record, on an unsettled move of a link that is no longer
   described, or while another keeper uses the same folder.

@@ -26,6 +26,9 @@ pub shared port Board = Knowledge {
   open_move,
   call_off,
   is_called_off,
+  note_reversal,
+  note_far_end,
+  is_rescue_due,
   finish,
 }
 
@@ -35,6 +38,8 @@ pub type Knowledge {
   healths: List<Health>,
   open_moves: Map<LinkId, Move> = Map(),
   called_off: Set<LinkId> = Set(),
+  reversed_at: Map<LinkId, MonotonicTime> = Map(),  // the latest reversal of an open move
+  saved_by_far_end: Set<LinkId> = Set(),            // as far as is known, in an open move
   held_until: Map<LinkId, LocalTime> = Map(),
 }
   // A link holds two channels just while it has an open move, and they're that move's.
@@ -68,6 +73,9 @@ pub fn Knowledge.add_poll(
   is_busy: Bool,
 ) {
   @healths[link].add_poll(reading, @policy, is_amid_work, is_busy)
+  if @open_move(link) is some(move) and reading.far is some(far) {
+    @note_far_end(link, has_saved: far.saved == move.to)
+  }
 }
 
 pub fn Knowledge.add_scan(edit self, link: LinkId, take noise: Map<Channel, Decibels>) {
@@ -164,6 +172,22 @@ pub fn Knowledge.call_off(edit self, link: LinkId) { @called_off.add(link) }
 
 pub fn Knowledge.is_called_off(self, link: LinkId) -> Bool { @called_off.has(link) }
 
+// Notes that the reversals of the link's open move, or of a rescue, had all run out by this time.
+pub fn Knowledge.note_reversal(edit self, link: LinkId, at: MonotonicTime) {
+  @reversed_at[link] = at
+}
+
+// Notes whether the far end is known to have saved the channel of the link's open move.
+pub fn Knowledge.note_far_end(edit self, link: LinkId, has_saved: Bool) {
+  if has_saved { @saved_by_far_end.add(link) } else { @saved_by_far_end.swap_remove(link) }
+}
+
+// A link may be slow to come back on its old channel, and a rescue makes it start again.
+pub fn Knowledge.is_rescue_due(self, link: LinkId, now: MonotonicTime) -> Bool {
+  reversed_at = @reversed_at.get(link) else return true
+  @saved_by_far_end.has(link) or now - reversed_at >= @policy.reverse_after
+}
+
 pub fn Knowledge.finish(edit self, link: LinkId, outcome: Outcome) {
   // A move that was kept frees its old channel, and any other frees the new one.
   claim (old self).open_move(link) is some(move)
@@ -175,5 +199,7 @@ pub fn Knowledge.finish(edit self, link: LinkId, outcome: Outcome) {
   @assignments.finish(link, was_kept: outcome is :kept)
   @open_moves.swap_remove(link)
   @called_off.swap_remove(link)
+  @reversed_at.swap_remove(link)
+  @saved_by_far_end.swap_remove(link)
   if outcome is :kept { @healths[link].end_debt() }
 }

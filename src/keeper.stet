@@ -72,7 +72,17 @@ fn recover(config: Config, records: Records) {
   interrupted = unsettled(config)
   if interrupted.is_empty() { return }
   _ = tasks.uncanceled(forever, () => tasks.sleep(config.policy.surely_reversed_after()))
-  tasks.map(interrupted, link => moves.settle_open_move(config, records, link))
+  reversed_at = Clock.monotonic()
+  for link in interrupted { Board.note_reversal(link.id, reversed_at) }
+
+  // Other work waits until a mast that may be stranded has had its first rescue.
+  tasks.map(interrupted, link => {
+    moves.settle_open_move(config, records, link)
+    if Board.open_move(link.id) is none { return }
+    if tasks.sleep(reversed_at + config.policy.reverse_after - Clock.monotonic()) is :woke {
+      moves.settle_open_move(config, records, link)
+    }
+  })
 }
 
 // Only a running keeper can rescue a mast. But one that has lost its power looks stranded too, and

@@ -12,7 +12,7 @@ import ./preflight
 import ./radio { Ends, Radio }
 import ./records { Move, Outcome, Records }
 import ./settlement
-import ./trial { Trial }
+import ./trial { Setback, Trial }
 import ./turns { Turn }
 
 // A step that's postponed has touched no radio, so it can be planned again soon.
@@ -168,7 +168,7 @@ fn carry_out(config: Config, records: Records, turn: Turn, move: Move) -> StepRe
   Log.line("link {link.name}: moving from {move.from} to {move.to}")
   attempt = Trial(config, turn, move.to)
   if attempt.move_link(move.needed_snr(config.policy)) is some(setback) {
-    Log.line("link {link.name}: {setback.message}")
+    note_setback(link, setback)
     if setback is :no_answer | :too_weak { Board.avoid(link.id, move.to, Clock.monotonic()) }
     settle(config, records, turn, move)
     return :not_kept
@@ -176,6 +176,17 @@ fn carry_out(config: Config, records: Records, turn: Turn, move: Move) -> StepRe
 
   close(records, turn, move, :kept)
   :kept
+}
+
+// A trial's reversals have just run out when it returns a setback.
+fn note_setback(link: Link, setback: Setback) {
+  Log.line("link {link.name}: {setback.message}")
+  Board.note_reversal(link.id, Clock.monotonic())
+
+  // Only a far end that has saved the channel lets a trial get as far as the near end's
+  // confirmation. But if it's missing there later, a technician may have put it back.
+  if setback is :near_unconfirmed { Board.note_far_end(link.id, has_saved: true) }
+  if setback is :far_end_missing { Board.note_far_end(link.id, has_saved: false) }
 }
 
 // Tries to end the link's move, if one was left open.
@@ -195,13 +206,14 @@ fn settle(config: Config, records: Records, turn: Turn, move: Move) {
   ends = config.radios[turn.link.id]
   var verdict = settlement.judge(move, ends.read_patiently())
   if verdict is :follow_far_end and not Board.is_called_off(turn.link.id) {
+    if not Board.is_rescue_due(turn.link.id, Clock.monotonic()) { return }
     if preflight.before_rescue(config, turn.link, move.to) is some(objection) {
       return Log.line("link {turn.link.name}: can't look for the far end yet, since {objection}")
     }
 
     Log.line("link {turn.link.name}: looking for the far end on {move.to}")
     if Trial(config, turn, move.to).follow_far_end() is some(setback) {
-      Log.line("link {turn.link.name}: {setback.message}")
+      note_setback(turn.link, setback)
     }
 
     verdict = settlement.judge(move, ends.read_patiently())

@@ -91,3 +91,36 @@ test "a link that's back within a reversal time always gets that time" (bad: Bad
     if bad.mishap is not :far_end_dark_for(_) { expect rescues(first) + rescues(keeper) == 0 }
   })
 }
+
+test "a far end that a technician puts back isn't taken to have the new channel for ever" {
+  with_keeper(chain(), `{}`, () => {
+    Peers.fails_at_once = true
+    Peers.links["trunk"].near.ignores = ["confirm"]
+    keeper = keeper_moving_trunk(comes_back_after: 65s)
+    expect becomes_true(2m, () => Peers.events.has("trunk far confirm"))
+    Peers.links["trunk"].far.mhz = 5180
+    Peers.links["trunk"].far.saved = 5180
+    wait(10m)
+    expect rescues(keeper) == 1 and history() == ["{the_move}: reversed"]
+  })
+}
+
+test "a stranded mast is rescued though nobody heard it save the channel, even in a stop" {
+  with_keeper(chain(), `{}`, () => {
+    Peers.fails_at_once = each(true, false)
+    Peers.links["trunk"].near.ignores = ["confirm"]
+    first = keeper_moving_trunk(comes_back_after: each(0s, 65s))
+    expect becomes_true(2m, () => Peers.events.has("trunk far confirm"))
+    first.signal(:kill)
+    wait(2m)
+
+    Peers.links["trunk"].near.ignores = []
+    keeper = start_command("run")
+    wait(each(1s, 200s))
+    is_stopped = each(false, true)
+    if is_stopped { keeper.signal(:term) }
+    wait(7m)
+    expect rescues(keeper) == 1 and history() == ["{the_move}: kept"]
+    expect (keeper.exit_code() == 0) == is_stopped
+  })
+}

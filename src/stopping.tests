@@ -45,7 +45,7 @@ test "a stop that can't settle a move says so, starts no other, and leaves it to
 
     Peers.links["market"].near.ignores = []
     _ = start_command("run")
-    expect becomes_true(5m, () => Peers.channel_of("market") == 5240)
+    expect becomes_true(7m, () => Peers.channel_of("market") == 5240)
   })
 }
 
@@ -58,7 +58,7 @@ test "a stop just after a restart still waits out the interrupted move, and sett
     keeper = start_command("run")
     wait(1s)
     keeper.signal(:term)
-    wait(145s)
+    wait(145s + 2m)  // The link is then given a reversal time to come back.
     expect Peers.events.last() == "market far confirm"
 
     expect keeper.wait_for_exit(2m) == 0

@@ -38,7 +38,9 @@ pub table Setback  | message: LogLine {
   no_answer        | "the ends didn't both answer on the new channel"
   too_weak         | "the new channel wasn't good enough"
   far_end_not_kept | "the far end didn't say that it has kept the new channel"
-  not_confirmed    | "a confirmation wasn't answered"
+  far_end_missing  | "the far end wasn't heard on the new channel"
+  far_unconfirmed  | "a confirmation wasn't answered"
+  near_unconfirmed | "a confirmation wasn't answered"
 }
 
 // Whether an order goes to this trial's radios, and is part of its change.
@@ -175,18 +177,22 @@ fn Trial.test(self, needed_snr: Int) {
 fn Trial.find_far_end(self) {
   claim if succeeds { @both_ends_answered() and @far_end_has_saved() }
 
+  var is_missing = false
   while @pause_within(@policy.test_within()) {
     reading = @ends.read()
     if reading.snr_on(@to) is not none and reading.far?.saved == @to { return }
+    if reading.near is some(near) { is_missing = near.channel == @to and near.snr_db is none }
   }
 
-  fail Setback.far_end_not_kept
+  fail if is_missing { Setback.far_end_missing } else { Setback.far_end_not_kept }
 }
 
 // It's worth trying for as long as the timer may be running.
 fn Trial.confirm(self, end: End) {
   while not @ends.confirm(end, @id) {
-    if not @pause_within(@policy.reverse_after) { fail Setback.not_confirmed }
+    if not @pause_within(@policy.reverse_after) {
+      fail if end is :far { Setback.far_unconfirmed } else { Setback.near_unconfirmed }
+    }
   }
 }
 
