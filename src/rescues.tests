@@ -124,3 +124,29 @@ test "a stranded mast is rescued though nobody heard it save the channel, even i
     expect (keeper.exit_code() == 0) == is_stopped
   })
 }
+
+const every_call: List<Text> = ["status", "scan", "arm", "tune", "confirm"]
+
+fn retunings() -> Int { Peers.events.count(event => event.ends_with("tune")) }
+
+test "a link whose far radio only stops answering is left working, and its move stays open" {
+  with_keeper(chain(), `{}`, () => {
+    is_retuned = each(false, true)
+    if not is_retuned { Peers.links["trunk"].far.ignores = ["arm"] }
+    set_signals("trunk", [13, 30, 30, 30, 30])
+    keeper = start_command("run")
+    expect becomes_true(7m, () => keeper.stderr().contains("link trunk: moving"))
+    if is_retuned {
+      expect becomes_true(1m, () => Peers.events.has("trunk far tune"))
+    }
+
+    Peers.links["trunk"].far.ignores = every_call
+    wait(2h, jumps: 300)
+    expect retunings() == if is_retuned { 2 } else { 0 }
+    expect history() == ["{the_move}: not settled"]
+
+    Peers.links["trunk"].far.ignores = []
+    wait(1m)
+    expect history()[0] == "{the_move}: reversed"
+  })
+}
