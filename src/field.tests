@@ -13,6 +13,7 @@ pub data FakeRadio {
   confirmed: Text = "",
   answered_on: Int = 0,              // the channel of its latest status since either end was armed
   told_of_technician: Bool = false,  // in its latest status
+  told_of_signal: Bool = false,      // in its latest status
   is_powered: Bool = true,
   ignores: List<Text> = [],  // the calls that never reach it
   misses_once: Text = "",
@@ -225,6 +226,7 @@ fn Field.status(edit self, name: Str, is_far: Bool) -> FakeResponse {
   edit radio = @links[name].end(is_far)
   radio.answered_on = radio.mhz
   radio.told_of_technician = radio.is_armed_for("by hand")
+  radio.told_of_signal = snr_db is not none
   body = StatusBody {
     channel: Band { mhz: radio.mhz, width: 20 },
     saved: Band { mhz: radio.saved, width: 20 },
@@ -315,6 +317,10 @@ fn Field.tune(edit self, name: Str, is_far: Bool, request: PeerRequest) -> FakeR
   if not @links[name].end(is_far).is_armed_for(request.text_at("change")) { return refusal() }
   mhz = request.int_at("channel.mhz")
   for (low, high) in @closed { expect mhz + 10 <= low or mhz - 10 >= high }  // Rule 11
+  near = copy @links[name].near
+  if @links[name].is_rescue(request.text_at("change")) and near.mhz != mhz {
+    expect not near.told_of_signal  // Rule 14
+  }
 
   masts: List<Text> = [name, @links[name].near_mast]
   for other, link in @links {

@@ -150,3 +150,32 @@ test "a link whose far radio only stops answering is left working, and its move 
     expect history()[0] == "{the_move}: reversed"
   })
 }
+
+type Call = status | arm | tune
+
+// A far end is dark from its retuning on. It comes back at about the time of its first rescue, to
+// carry traffic but answer nobody.
+data Comeback { after: Seconds, fails_at_once: Bool, near_end_misses: Call?, is_stopped: Bool }
+
+type Seconds = Int where 265 <= it <= 345
+
+test "no rescue takes down a link once it has been heard to work" (comeback: Comeback) {
+  with_keeper(chain(), `{"poor_polls":2,"poll_seconds":4}`, () => {
+    Peers.fails_at_once = comeback.fails_at_once
+    keeper = keeper_moving_trunk()
+    Peers.links["trunk"].far.is_powered = false
+    Peers.links["trunk"].far.ignores = every_call
+    if comeback.is_stopped { keeper.signal(:term) }
+    wait(265s)
+    if comeback.near_end_misses is some(call) { Peers.links["trunk"].near.misses_once = call.name }
+    wait(1s * (comeback.after - 265))
+    Peers.links["trunk"].far.is_powered = true
+
+    // A rescue may have begun just before.
+    wait(10s)
+    begun = retunings()
+    wait(7m)
+    expect retunings() == begun and Peers.channel_of("trunk") == 5180
+    expect history() == ["{the_move}: not settled"]
+  })
+}
