@@ -28,6 +28,8 @@
     still open.
 13. No rescue begins until the link has had a whole `reversal_seconds` on its old channel since the
     latest reversal of the move or of a rescue, unless the far end is known to have saved the new one.
+14. A rescue never takes down a link that's known to work: none begins while the near end reports a
+    signal on the old channel.
 
 ## Other rules
 - Radios speak PROTOCOL.md, with whole numbers only and no lock. So a technician who starts just
@@ -81,8 +83,8 @@
   That doesn't let the neighbor move in its busy hours.
 - A neighbor stays where it was shifted to, even if the move that it made room for fails.
 - A failed test waits for the reversal, so the link may be down for `reversal_seconds`.
-- A move whose outcome is unknown is "not settled". Its link holds both channels, and the near end
-  keeps trying each until the far end answers.
+- A move whose outcome is unknown is "not settled". Its link holds both channels until the far end
+  answers. Meanwhile the near end keeps trying each, unless it hears a signal on the old one.
 - A move that ends on its old channel is "reversed", even if it never got as far as a retuning. One
   that someone else ends on a third channel is "overridden".
 - A channel that was set by hand is taken as it is. If it overlaps a neighbor's and the link is

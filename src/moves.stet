@@ -211,6 +211,7 @@ fn settle(config: Config, records: Records, turn: Turn, move: Move) {
       return Log.line("link {turn.link.name}: can't look for the far end yet, since {objection}")
     }
 
+    if ends.near.has_signal_off(move.to) { return }  // It came back during those questions.
     Log.line("link {turn.link.name}: looking for the far end on {move.to}")
     if Trial(config, turn, move.to).follow_far_end() is some(setback) {
       note_setback(turn.link, setback)

@@ -45,6 +45,20 @@ fn Radio.last_word(self) -> Status? {
   if is_own { none } else { word.status }
 }
 
+// Asks whether it hears the other end on any channel but this one. If it's silent, its latest
+// answer stands.
+pub fn Radio.has_signal_off(self, channel: Channel) -> Bool {
+  claim any Radio.status(asked) returned answer {
+    identical(asked, self)
+      and if answer is some(status) {
+        result == (status.channel != channel and status.snr_db is not none)
+      }
+  }
+
+  status = @status() else LastWords.recall(@name)?.status else return false
+  status.channel != channel and status.snr_db is not none
+}
+
 fn Radio.fell_silent(self, since: MonotonicTime) -> Bool {
   word = LastWords.recall(@name) else return false
   if word.heard_at < since { return false }

@@ -19,10 +19,16 @@ pub fn judge(move: Move, reading: Reading) -> Settlement {
       and (outcome is :overridden) == (far.saved != move.to and far.saved != move.from)
   }
 
+  // A link that works is left alone.
+  claim if reading.near?.snr_db is not none { result is not :follow_far_end }
+
   // A mast that may be stranded is always looked for.
   claim if reading.near is some(near) and reading.far is none {
     (result is :follow_far_end)
-      == (near.change is none and near.channel == move.from and near.saved == move.from)
+      == (near.change is none
+        and near.channel == move.from
+        and near.saved == move.from
+        and near.snr_db is none)
   }
 
   near = reading.near else return :undecided
@@ -31,6 +37,8 @@ pub fn judge(move: Move, reading: Reading) -> Settlement {
     if near.saved == move.to { return :ended(:kept) }
     return :ended(if near.saved == move.from { :reversed } else { :overridden })
   }
+
+  if near.snr_db is not none { return :undecided }
 
   // A silent far end may have kept the change while the near end reversed it.
   may_have_kept = reading.far is none or reading.far?.saved == move.to

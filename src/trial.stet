@@ -5,7 +5,7 @@ import uuid
 import ./channel { Channel }
 import ./config { Config }
 import ./policy { Policy }
-import ./radio { End, Ends, attempts, own_change_prefix }
+import ./radio { End, Ends, Radio, attempts, own_change_prefix }
 import ./status { Reading }
 import ./turns { Turn }
 
@@ -37,6 +37,7 @@ pub table Setback  | message: LogLine {
   far_end_stayed   | "the far end didn't leave the old channel"
   no_answer        | "the ends didn't both answer on the new channel"
   too_weak         | "the new channel wasn't good enough"
+  link_is_back     | "the link came back by itself"
   far_end_not_kept | "the far end didn't say that it has kept the new channel"
   far_end_missing  | "the far end wasn't heard on the new channel"
   far_unconfirmed  | "a confirmation wasn't answered"
@@ -62,6 +63,12 @@ spec fn Trial.both_ends_answered(self) -> Bool {
 
 spec fn Trial.far_end_has_saved(self) -> Bool {
   any Ends.read(ends) returned reading { identical(ends, @ends) and reading.far?.saved == @to }
+}
+
+spec fn Trial.found_no_signal(self) -> Bool {
+  any Radio.has_signal_off(asked, channel) returned false {
+    identical(asked, @ends.near) and channel == @to
+  }
 }
 
 spec fn Trial.has_confirmed(self, end: End) -> Bool {
@@ -113,6 +120,13 @@ pub fn Trial.follow_far_end(self) -> Setback? {
 
   claim before Ends.confirm(ends, _, change) { @owns(ends, change) and @both_ends_answered() }
 
+  // Just before each order to retune it, the near end is asked whether the link works.
+  claim before Ends.tune(_, _, _, _) {
+    @found_no_signal()
+      and (after Ends.arm returned _ { @found_no_signal() })
+      and after Ends.tune returned _ { @found_no_signal() }
+  }
+
   // The near end is never left on a channel that the far end's timer would take it away from.
   claim before Ends.confirm(_, _, _) { @far_end_has_saved() }
 
@@ -120,7 +134,7 @@ pub fn Trial.follow_far_end(self) -> Setback? {
   reversed_by = Clock.monotonic() + @policy.surely_reversed_after()
   {
     if not is_armed { fail Setback.not_armed }
-    @tune_near()
+    @tune_near_unless_link_works()
     @find_far_end()
     @confirm(:near)
   } catch setback {
@@ -154,6 +168,14 @@ fn Trial.tune_far(self) {
 // The test shows whether this worked, even if every reply is lost.
 fn Trial.tune_near(self) {
   for _ in 0..attempts {
+    if @ends.tune(:near, @id, @to) { return }
+  }
+}
+
+// Calls that are lost take time, in which the link may come back.
+fn Trial.tune_near_unless_link_works(self) {
+  for _ in 0..attempts {
+    if @ends.near.has_signal_off(@to) { fail Setback.link_is_back }
     if @ends.tune(:near, @id, @to) { return }
   }
 }
