@@ -1,6 +1,6 @@
 // Keeping off closed channels, on the simulated radios.
 import server/scenarios { HostProcess, Peers, becomes_true, start_command, wait, write_file }
-import ./field { FakeLink, Field, chain, link_on }
+import ./field { Dropouts, FakeLink, Field, chain, link_on }
 import ./scenes { history, with_keeper }
 import ./workday { hold_of, holds_logged, set_signals, skip_to, wait_until }
 
@@ -290,5 +290,19 @@ test "a poor link with nowhere to go still pauses between its tries" {
     expect keeper.stderr().count(no_way_off) == 2  // at the start, and once it has stayed poor
     wait(2m)
     expect keeper.stderr().count(no_way_off) == 3
+  })
+}
+
+test "a channel that keeps dropping out is left, whether or not the old one is closed" {
+  with_keeper(chain(), `{}`, () => {
+    Peers.fails_at_once = each(true, false)
+    is_closed = each(true, false)
+    set_signals("market", [30, if is_closed { 30 } else { 13 }, 30, 25, 25])
+    Peers.links["market"].dropouts[5220] = Dropouts { down: 50s, up: 15s }
+    _ = if is_closed { keeper_closing(5190, 5210) } else { start_command("run") }
+    wait(30m, jumps: 200)
+    reason = if is_closed { "off a closed channel" } else { "at 13 dB" }
+    expect history()
+      == ["market 5200/20 > 5220/20 {reason}: reversed", "market 5200/20 > 5240/20 {reason}: kept"]
   })
 }

@@ -31,11 +31,15 @@ pub data FakeLink {
   frequencies: List<Int> = [5180, 5200, 5220, 5240, 5260],
   noise: Map<Int, Int> = Map(),
   hidden_noise: Map<Int, Int> = Map(),  // interference that a scan misses
+  dropouts: Map<Int, Dropouts> = Map(),  // which a scan misses too
   loss_percent: Int = 0,                // of the calls that cross it
   drops_in_scans: Bool = false,
   comes_back_after: Duration = 0s,  // once either end has changed channel
   busy_hours: List<Text> = [],      // in UTC
 }
+
+// From the near end's retuning on, the link is down and then up, in turn.
+pub data Dropouts { down: Duration, up: Duration }
 
 pub fn link_on(near_mast: Str, mhz: Int) -> FakeLink {
   FakeLink { near_mast, near: FakeRadio { mhz, saved: mhz }, far: FakeRadio { mhz, saved: mhz } }
@@ -50,6 +54,10 @@ fn FakeLink.snr(self) -> Int? {
   if @drops_in_scans and (@near.is_scanning() or @far.is_scanning()) { return none }
   if @near.was_retuned_within(@comes_back_after) or @far.was_retuned_within(@comes_back_after) {
     return none
+  }
+
+  if @dropouts.get(@near.mhz) is some(Dropouts { down, up }) and @near.retuned_at is some(at) {
+    if (Clock.monotonic() - at).ms() % (down + up).ms() < down.ms() { return none }
   }
 
   snr = signal_dbm - (@hidden_noise.get(@near.mhz) else @scanned(@near.mhz))
