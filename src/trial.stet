@@ -6,7 +6,7 @@ import ./channel { Channel }
 import ./config { Config }
 import ./policy { Policy }
 import ./radio { End, Ends, Radio, attempts, own_change_prefix }
-import ./status { Reading }
+import ./status { Reading, Status }
 import ./turns { Turn }
 
 const samples_needed = 5
@@ -61,6 +61,24 @@ spec fn Trial.both_ends_answered(self) -> Bool {
   }
 }
 
+spec fn hears_nothing(answer: Status?) -> Bool { answer is some(status) and status.snr_db is none }
+
+spec fn hears_on(answer: Status?, channel: Channel) -> Bool {
+  answer is some(status) and status.channel == channel and status.snr_db is not none
+}
+
+// Once a reading has shown the link to be up, no radio has said that it hears nothing.
+spec fn Trial.heard_no_dropout(self) -> Bool {
+  after Ends.read(_) returned first {
+    (not hears_on(first.near, @to) and not hears_on(first.far, @to))
+      or hears_nothing(first.near)
+      or hears_nothing(first.far)
+      or every Ends.read(_) returned later {
+        not hears_nothing(later.near) and not hears_nothing(later.far)
+      }
+  }
+}
+
 spec fn Trial.far_end_has_saved(self) -> Bool {
   any Ends.read(ends) returned reading { identical(ends, @ends) and reading.far?.saved == @to }
 }
@@ -87,6 +105,7 @@ pub fn Trial.move_link(self, needed_snr: Int) -> Setback? {
 
   claim before Ends.tune(_, end, _, _) { end is :far or Ends.tune(end: :far) returned _ }
   claim before Ends.confirm(ends, _, change) { @owns(ends, change) and @both_ends_answered() }
+  claim before Ends.confirm(_, _, _) { @heard_no_dropout() }
 
   // If only one confirmation gets through, it has to be the far end's. The near end can then still
   // be reached, and told to follow.
@@ -181,7 +200,7 @@ fn Trial.tune_near_unless_link_works(self) {
 }
 
 fn Trial.test(self, needed_snr: Int) {
-  claim if succeeds { @both_ends_answered() }
+  claim if succeeds { @both_ends_answered() and @heard_no_dropout() }
 
   var samples = 0
   while @pause_within(@policy.test_within()) {
