@@ -30,6 +30,7 @@
     latest reversal of the move or of a rescue, unless the far end is known to have saved the new one.
 14. A rescue never takes down a link that's known to work: none begins while the near end reports a
     signal on the old channel.
+15. No move or shift is confirmed after its test heard the link drop out.
 
 ## Other rules
 - Radios speak PROTOCOL.md, with whole numbers only and no lock. So a technician who starts just
@@ -71,9 +72,10 @@
 - A link isn't scanned or changed while the keeper is working on any other link of its chain.
 - A neighbor is shifted only if no free channel would do as much: cure the link, or else help it.
 - A shifted neighbor goes to a free channel, and never shifts a third link or swaps places.
-- A move is kept if five readings on the new channel are all good. Short of good, a poor link has to
-  gain `min_gain_db`, a neighbor mustn't lose anything, and a move `after busy hours` or
-  `off a closed channel` isn't kept.
+- A test takes a link to have come up once a radio reports a signal on the new channel, and the other
+  doesn't deny it. It runs past its quarter of `reversal_seconds` if it still lacks five readings.
+- A test's readings all have to be good. Short of good, a poor link has to gain `min_gain_db`, a
+  neighbor mustn't lose anything, and a move `after busy hours` or `off a closed channel` isn't kept.
 - A rescue is kept at the first reading, of any strength, in which the far end has saved the channel.
 - A reversal counts as run out 1.25 reversal times after it was armed, or after a restart. The link's
   time to come back starts then, and the rescue begins within a poll of its end.

@@ -83,7 +83,7 @@ test "a mast is rescued though its channel has been closed since the move began,
     expect history() == ["market 5200/20 > 5220/20 at 5 dB: kept"]
 
     Peers.closed = [(5210, 5230)]
-    wait(2m)
+    wait(142s)
     expect history()[1..] == ["market 5220/20 > 5240/20 off a closed channel: kept"]
   })
 }
@@ -205,7 +205,7 @@ test "a link that a technician sets to a closed channel leaves it once that chan
     wait(5m)
     expect Peers.events.is_empty()
     for is_far in [true, false] { Peers.confirm_by_hand("clinic", is_far) }
-    wait(90s)
+    wait(112s)
     expect history() == ["clinic 5620/20 > 5180/20 off a closed channel: kept"]
   })
 }
@@ -235,7 +235,7 @@ test "when a whole network is on closed channels, every link gets off them" {
     Peers.links = field.valley_links()
     for _, edit link in Peers.links { link.frequencies += [5280] }
     _ = keeper_closing(5170, 5230, `{"poll_seconds":4}`)
-    simulate(only: [], () => wait(2m))
+    simulate(only: [], () => wait(186s))
     expect history().size == 4
     expect history().all(line => line.ends_with("off a closed channel: kept"))
     expect Peers.most_changing_at_once == 2
@@ -253,7 +253,7 @@ test "a link that's set to a closed channel doesn't wait out the pause after its
 
     mhz = if has_channel { 5620 } else { 5640 }
     Peers.links["clinic"] = link_on("market", mhz)
-    wait(90s)
+    wait(112s)
     expect history().size == if has_channel { 2 } else { 1 }
     expect history().last() == "clinic {mhz}/20 > 5180/20 off a closed channel: kept"
   })

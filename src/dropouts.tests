@@ -40,3 +40,47 @@ test "a channel is kept just if the link stays up there throughout its test" (fl
     expect was_kept() == (flapping.up is :lasting(_))
   })
 }
+
+test "a test lasts 30 s from when the link comes up, or until 90 s into the move" {
+  (down, up, is_kept) = each(
+    (1s, 29s, false),
+    (1s, 35s, true),
+    (41s, 29s, false),
+    (41s, 35s, true),
+    (71s, 17s, false),
+    (71s, 21s, true),
+    (83s, 1h, false),  // That leaves time for only four readings.
+  )
+  with_keeper(chain(), () => {
+    Peers.fails_at_once = true
+    Peers.links["market"].dropouts[5220] = Dropouts { down, up }
+    begin_test()
+    expect was_kept() == is_kept
+  })
+}
+
+test "a reading that's too weak fails a test, even after five good ones" {
+  with_keeper(chain(), () => {
+    begin_test()
+    wait(25s)
+    Peers.links["market"].noise[5220] = -65
+    expect not was_kept()
+  })
+}
+
+test "lost calls don't fail a test, and don't hide a dropout that the other end hears" {
+  with_keeper(chain(), () => {
+    (is_far, drops_out) = (each(true, false), each(true, false))
+    begin_test()
+    Peers.links["market"].end(is_far).ignores = ["status"]
+    wait(15s)
+    if drops_out { Peers.links["market"].noise[5220] = -50 }
+    wait(10s)
+    Peers.links["market"].noise[5220] = -90
+    wait(25s)
+    Peers.links["market"].end(is_far).ignores = []
+
+    // A far end can't be reached to tell of a dropout.
+    expect was_kept() == not (drops_out and is_far)
+  })
+}

@@ -30,9 +30,9 @@ pub data FakeLink {
   far: FakeRadio,
   frequencies: List<Int> = [5180, 5200, 5220, 5240, 5260],
   noise: Map<Int, Int> = Map(),
-  hidden_noise: Map<Int, Int> = Map(),  // interference that a scan misses
+  hidden_noise: Map<Int, Int> = Map(),   // interference that a scan misses
   dropouts: Map<Int, Dropouts> = Map(),  // which a scan misses too
-  loss_percent: Int = 0,                // of the calls that cross it
+  loss_percent: Int = 0,                 // of the calls that cross it
   drops_in_scans: Bool = false,
   comes_back_after: Duration = 0s,  // once either end has changed channel
   busy_hours: List<Text> = [],      // in UTC

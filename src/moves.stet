@@ -169,7 +169,10 @@ fn carry_out(config: Config, records: Records, turn: Turn, move: Move) -> StepRe
   attempt = Trial(config, turn, move.to)
   if attempt.move_link(move.needed_snr(config.policy)) is some(setback) {
     note_setback(link, setback)
-    if setback is :no_answer | :too_weak { Board.avoid(link.id, move.to, Clock.monotonic()) }
+    if setback is :no_answer | :too_weak | :dropped_out {
+      Board.avoid(link.id, move.to, Clock.monotonic())
+    }
+
     settle(config, records, turn, move)
     return :not_kept
   }

@@ -153,7 +153,7 @@ test "of two neighbors that go for the last free channel at once, just one gets 
     wait(15s)
     expect Peers.events.is_empty()
     expect simulate(only: [], () => becomes_true(1m, () => not Peers.events.is_empty()))
-    wait(30s)
+    wait(52s)
     expect history().size == 1 and history()[0].ends_with("> 5240/20 at 5 dB: kept")
   })
 }

@@ -39,6 +39,9 @@ pub fn Policy.call_timeout(self) -> Duration { @reverse_after / 24 }
 
 pub fn Policy.scan_timeout(self) -> Duration { @reverse_after / 2 }
 
+// How long a link has to stay up on a new channel, if `test_within` leaves time for that.
+pub fn Policy.test_for(self) -> Duration { @reverse_after / 4 }
+
 // A test that takes longer would leave too little time to confirm.
 pub fn Policy.test_within(self) -> Duration { @reverse_after / 4 * 3 }
 

@@ -155,7 +155,7 @@ test "a move that needs a neighbor's first scan is made soon after the change th
     expect Peers.events.is_empty()
 
     Peers.confirm_by_hand("clinic", is_far: false)
-    wait(3m)
+    wait(224s)
     expect Peers.channel_of(poor) == wanted
   })
 }

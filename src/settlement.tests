@@ -84,7 +84,7 @@ test "a keeper that is killed between the two confirmations rescues the mast whe
     Peers.links["market"].near.ignores = []
     Peers.jam("hill")
     _ = start_command("run")
-    wait(7m)
+    wait(442s)
     expect history() == ["{the_move}: kept", "hill 5180/20 > 5200/20 at 5 dB: kept"]
     expect run_command("status").exit_code == 0
   })

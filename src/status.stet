@@ -30,6 +30,15 @@ pub fn Reading.snr_on(self, channel: Channel) -> Decibels? {
   if @near?.channel == channel and @far?.channel == channel { @snr() } else { none }
 }
 
+pub fn Reading.has_answer_on(self, channel: Channel) -> Bool {
+  @near?.channel == channel or @far?.channel == channel
+}
+
+// Whether an end answered that it hears no signal. Silence doesn't count.
+pub fn Reading.lacks_signal(self) -> Bool {
+  (@near is some(near) and near.snr_db is none) or (@far is some(far) and far.snr_db is none)
+}
+
 pub fn Reading.is_changing(self) -> Bool {
   (@near is some(near) and near.is_changing()) or (@far is some(far) and far.is_changing())
 }

@@ -37,6 +37,7 @@ pub table Setback  | message: LogLine {
   far_end_stayed   | "the far end didn't leave the old channel"
   no_answer        | "the ends didn't both answer on the new channel"
   too_weak         | "the new channel wasn't good enough"
+  dropped_out      | "the link dropped out on the new channel"
   link_is_back     | "the link came back by itself"
   far_end_not_kept | "the far end didn't say that it has kept the new channel"
   far_end_missing  | "the far end wasn't heard on the new channel"
@@ -67,12 +68,16 @@ spec fn hears_on(answer: Status?, channel: Channel) -> Bool {
   answer is some(status) and status.channel == channel and status.snr_db is not none
 }
 
+spec fn Trial.shows_link_up(self, reading: Reading) -> Bool {
+  (hears_on(reading.near, @to) or hears_on(reading.far, @to))
+    and not hears_nothing(reading.near)
+    and not hears_nothing(reading.far)
+}
+
 // Once a reading has shown the link to be up, no radio has said that it hears nothing.
 spec fn Trial.heard_no_dropout(self) -> Bool {
   after Ends.read(_) returned first {
-    (not hears_on(first.near, @to) and not hears_on(first.far, @to))
-      or hears_nothing(first.near)
-      or hears_nothing(first.far)
+    not @shows_link_up(first)
       or every Ends.read(_) returned later {
         not hears_nothing(later.near) and not hears_nothing(later.far)
       }
@@ -202,15 +207,32 @@ fn Trial.tune_near_unless_link_works(self) {
 fn Trial.test(self, needed_snr: Int) {
   claim if succeeds { @both_ends_answered() and @heard_no_dropout() }
 
-  var samples = 0
+  var samples = 0, up_since: MonotonicTime? = none
   while @pause_within(@policy.test_within()) {
-    snr = @ends.read().snr_on(@to) else continue
-    if snr < needed_snr { fail Setback.too_weak }
-    samples += 1
-    if samples == samples_needed { return }
+    invariant samples >= 0 and (samples == 0 or @both_ends_answered())
+    invariant up_since is not none
+      or every Ends.read(_) returned earlier { not @shows_link_up(earlier) }
+    invariant @heard_no_dropout()
+
+    asked_at = Clock.monotonic()
+    reading = @ends.read()
+    if reading.lacks_signal() {
+      if up_since is not none { fail Setback.dropped_out }
+      continue
+    }
+
+    // One end's word shows that the link is up, but a sample takes both.
+    if up_since is none and reading.has_answer_on(@to) { up_since = Clock.monotonic() }
+    if reading.snr_on(@to) is some(snr) {
+      if snr < needed_snr { fail Setback.too_weak }
+      samples += 1
+    }
+
+    is_long_enough = up_since is some(since) and asked_at - since >= @policy.test_for()
+    if is_long_enough and samples >= samples_needed { return }
   }
 
-  fail Setback.no_answer
+  if samples < samples_needed { fail Setback.no_answer }
 }
 
 // One reading will do, since any signal is better than a stranded mast. But a far end that hasn't
