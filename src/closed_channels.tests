@@ -306,3 +306,14 @@ test "a channel that keeps dropping out is left, whether or not the old one is c
       == ["market 5200/20 > 5220/20 {reason}: reversed", "market 5200/20 > 5240/20 {reason}: kept"]
   })
 }
+
+test "a link leaves a closed channel though the others are noisier at its stronger end" {
+  with_keeper(() => {
+    Peers.links["trunk"].near.hears_dbm = -55
+    Peers.links["trunk"].far.hears_dbm = -63
+    for mhz in [5200, 5220, 5240, 5260] { Peers.links["trunk"].near.noise[mhz] = -75 }
+    _ = keeper_closing(5170, 5190)
+    wait(5m)
+    expect history().has("trunk 5180/20 > 5220/20 off a closed channel: kept")
+  })
+}

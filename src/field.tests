@@ -15,7 +15,9 @@ pub data FakeRadio {
   told_of_technician: Bool = false,  // in its latest status
   told_of_signal: Bool = false,      // in its latest status
   is_powered: Bool = true,
-  ignores: List<Text> = [],  // the calls that never reach it
+  hears_dbm: Int = signal_dbm,
+  noise: Map<Int, Int> = Map(),  // at this end alone, in place of the link's
+  ignores: List<Text> = [],      // the calls that never reach it
   misses_once: Text = "",
   scan_result: List<Int>? = none,  // what it reports in place of the link's noise
   scan_takes: Duration = 0s,
@@ -48,7 +50,17 @@ pub fn link_on(near_mast: Str, mhz: Int) -> FakeLink {
 const signal_dbm = -60
 const quiet_dbm = -90
 
-fn FakeLink.scanned(self, mhz: Int) -> Int { @noise.get(mhz) else quiet_dbm }
+fn FakeLink.scanned(self, is_far: Bool, mhz: Int) -> Int {
+  @end(is_far).noise.get(mhz) else @noise.get(mhz) else quiet_dbm
+}
+
+// What an end would report, if the link were up on this channel.
+fn FakeLink.snr_at(self, is_far: Bool, mhz: Int) -> Int {
+  @end(is_far).hears_dbm - (@hidden_noise.get(mhz) else @scanned(is_far, mhz))
+}
+
+// What the worse end would.
+pub fn FakeLink.snr_on(self, mhz: Int) -> Int { min(@snr_at(false, mhz), @snr_at(true, mhz)) }
 
 fn FakeLink.snr(self) -> Int? {
   if @drops_in_scans and (@near.is_scanning() or @far.is_scanning()) { return none }
@@ -60,7 +72,7 @@ fn FakeLink.snr(self) -> Int? {
     if (Clock.monotonic() - at).ms() % (down + up).ms() < down.ms() { return none }
   }
 
-  snr = signal_dbm - (@hidden_noise.get(@near.mhz) else @scanned(@near.mhz))
+  snr = @snr_on(@near.mhz)
   if @near.is_powered and @far.is_powered and @near.mhz == @far.mhz and snr > 0 {
     snr
   } else {
@@ -230,7 +242,7 @@ data Band { mhz: Int, width: Int }
 data StatusBody is Json { channel: Band, saved: Band, change: Text?, snr_db: Int? }
 
 fn Field.status(edit self, name: Str, is_far: Bool) -> FakeResponse {
-  snr_db = @links[name].snr()
+  snr_db = @links[name].snr().map(_ => @links[name].snr_at(is_far, @links[name].near.mhz))
   edit radio = @links[name].end(is_far)
   radio.answered_on = radio.mhz
   radio.told_of_technician = radio.is_armed_for("by hand")
@@ -258,7 +270,7 @@ fn Field.scan(edit self, name: Str, is_far: Bool, request: PeerRequest) -> FakeR
   @scans.push(name)
   noise = radio.scan_result else List.filled_by(
     request.int_at("channels.size"),
-    i => @links[name].scanned(request.int_at("channels.{i}.mhz")),
+    i => @links[name].scanned(is_far, request.int_at("channels.{i}.mhz")),
   )
   FakeResponse {
     body: json.object().put("noise_dbm", noise).finish(),
