@@ -7,7 +7,7 @@ import ./workday { hold_of, holds_logged, set_signals, skip_to, wait_until }
 with scenarios, Peers = Field { links: chain() }
 
 // Describes the links as they are, closes one range and starts a keeper.
-fn keeper_closing(low: Int, high: Int, policy: Str = `{}`) -> HostProcess {
+pub fn keeper_closing(low: Int, high: Int, policy: Str = `{}`) -> HostProcess {
   rest = field.describe(Peers.links, policy)[1..]
   write_file("network.json", "\{\"closed_mhz\":[\"{low}-{high}\"],{rest}")
   Peers.closed = [(low, high)]
