@@ -70,6 +70,9 @@
 - Channels whose edges only touch don't overlap. For a guard band, space the frequencies out.
 - A link that is wholly down isn't moved, since its far end can't be told.
 - A link isn't scanned or changed while the keeper is working on any other link of its chain.
+- A channel promises an end its signal-to-noise ratio at the latest measured poll, plus how much
+  quieter the channel is there. A link is promised the lower of its two, and "quietest" means the best
+  promise. Of equals, a move takes the one that's listed first.
 - A neighbor is shifted only if no free channel would do as much: cure the link, or else help it.
 - A shifted neighbor goes to a free channel, and never shifts a third link or swaps places.
 - A test takes a link to have come up once a radio reports a signal on the new channel, and the other

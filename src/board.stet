@@ -2,11 +2,11 @@
 import ./assignments { Assignment, Assignments }
 import ./channel { Channel }
 import ./closures { ClosedRange }
-import ./health { Health }
+import ./health { Health, Scan }
 import ./hours { LocalTime }
 import ./network { Link, LinkId }
 import ./planner { Outlook, Reason, Step }
-import ./policy { Decibels, Policy }
+import ./policy { Policy }
 import ./records { Move, Outcome }
 import ./status { Reading }
 
@@ -78,9 +78,7 @@ pub fn Knowledge.add_poll(
   }
 }
 
-pub fn Knowledge.add_scan(edit self, link: LinkId, take noise: Map<Channel, Decibels>) {
-  @healths[link].noise = noise
-}
+pub fn Knowledge.add_scan(edit self, link: LinkId, take scan: Scan) { @healths[link].scan = scan }
 
 pub fn Knowledge.avoid(edit self, link: LinkId, channel: Channel, now: MonotonicTime) {
   @healths[link].avoid(channel, until: now + @policy.avoid_for)

@@ -1,19 +1,21 @@
 // What the polls and scans of one link add up to. None of it is saved, since a restart can measure
 // it again.
 import ./channel { Channel }
-import ./planner { Outlook, Reason }
-import ./policy { Decibels, Policy }
-import ./status { Reading }
+import ./planner { Hearing, Noise, Outlook, Reason }
+import ./policy { Policy }
+import ./status { Reading, Signals }
 
 // A link that stays poor while it's busy is owed a move. That falls due at its first measured poll
 // in free time.
 pub type Debt = incurred | due
 
+pub data Scan { near: Noise, far: Noise }
+
 pub type Health {
   pub readonly latest: Reading = Reading { near: none, far: none },
-  pub noise: Map<Channel, Decibels> = Map(),
+  pub scan: Scan? = none,
   pub readonly debt: Debt? = none,
-  snr: Decibels? = none,
+  signals: Signals? = none,
   poor_polls: Int = 0,
   urgent_polls: Int = 0,
   missed_polls: Int = 0,
@@ -32,8 +34,9 @@ pub fn Health.add_poll(
   is_busy: Bool,
 ) {
   @latest = reading
-  if reading.snr() is some(snr) and not reading.is_changing() {
-    @snr = snr
+  if reading.signals() is some(signals) and not reading.is_changing() {
+    @signals = signals
+    snr = signals.worse()
     @poor_polls = if snr < policy.poor_below { @poor_polls + 1 } else { 0 }
     @urgent_polls = if snr < policy.urgent_below { @urgent_polls + 1 } else { 0 }
     @missed_polls = 0
@@ -45,7 +48,7 @@ pub fn Health.add_poll(
   }
 }
 
-pub fn Health.is_up(self) -> Bool { @snr is not none and @missed_polls == 0 }
+pub fn Health.is_up(self) -> Bool { @signals is not none and @missed_polls == 0 }
 
 pub fn Health.stays_poor(self, policy: Policy) -> Bool {
   @is_up() and @poor_polls >= policy.poor_polls
@@ -71,5 +74,10 @@ pub fn Health.avoid(edit self, channel: Channel, until: MonotonicTime) {
 pub fn Health.outlook(self, policy: Policy, now: MonotonicTime) -> Outlook? {
   if @missed_polls >= policy.poor_polls { return none }
   avoided = @avoided_until.keys().filter(channel => now < @avoided_until[channel])
-  Outlook { snr: try @snr, noise: @noise, avoided }
+  (signals, scan) = (try @signals, try @scan)
+  Outlook {
+    near: Hearing { snr: signals.near, noise: scan.near },
+    far: Hearing { snr: signals.far, noise: scan.far },
+    avoided,
+  }
 }

@@ -1,3 +1,4 @@
+import ./policy { Decibels }
 import ./samples { at }
 import ./status { Status }
 
@@ -7,6 +8,7 @@ const three_polls = Policy { poor_polls: 3 }
 fn after_polls(far_snrs: [Decibels?], policy: Policy = three_polls) -> Health {
   near = Status { channel: at(5180), saved: at(5180), snr_db: 30 }
   var health = Health()
+  health.scan = Scan { near: Map(), far: Map() }
   for snr_db in far_snrs {
     health.add_poll(
       Reading { near, far: Status { ..near, snr_db } },
@@ -39,7 +41,7 @@ test "a missed poll doesn't count either way, and a link that's down isn't moved
 }
 
 test "a link that has been gone for a while is left out of plans" {
-  expect after_polls([20, none, none]).outlook(three_polls, Clock.monotonic())?.snr == 20
+  expect after_polls([20, none, none]).outlook(three_polls, Clock.monotonic())?.snr() == 20
   expect after_polls([20, none, none, none]).outlook(three_polls, Clock.monotonic()) is none
 }
 

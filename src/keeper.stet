@@ -5,14 +5,13 @@ import io
 import semaphore { Semaphore }
 import tasks
 import ./board { Board, Knowledge }
-import ./channel { Channel }
 import ./closures { is_closed }
 import ./config { Config }
+import ./health { Scan }
 import ./holds
 import ./moves { StepResult }
 import ./network { Link, LinkId }
 import ./planner { Reason, Step }
-import ./policy { Decibels }
 import ./preflight { Objection, Sweeps }
 import ./radio { End, Radio }
 import ./records { Records }
@@ -255,7 +254,7 @@ fn learn_channel(config: Config, link: Link) -> Bool {
 
 type ScanEnding = made | failed | held | waiting(Objection)
 
-// Finds the noise on each channel, at whichever end is louder.
+// Finds the noise on each channel, at each end.
 fn scan(config: Config, link: Link) -> ScanEnding {
   claim before Radio.scan(scanned, _, _) {
     ends = config.radios[link.id]
@@ -296,7 +295,7 @@ fn scan(config: Config, link: Link) -> ScanEnding {
   if preflight.before_scan(config, link) is some(objection) { return :waiting(objection) }
   if holds.holds_work(config, link) { return :held }  // The turn and the answers took time.
 
-  var channels = copy link.channels, noise = Map<Channel, Decibels>()
+  var channels = copy link.channels, found = Scan { near: Map(), far: Map() }
   channels.push_unique(current)
 
   // The ends scan one after the other, since a near end that is scanning can't pass on a call.
@@ -308,16 +307,15 @@ fn scan(config: Config, link: Link) -> ScanEnding {
       return :failed
     }
 
-    for i, channel in channels {
-      noise[channel] = max(heard[i], noise.get(channel) else heard[i])
-    }
+    edit noise = if end is :far { found.far } else { found.near }
+    for i, channel in channels { noise[channel] = heard[i] }
   }
 
-  Board.add_scan(link.id, noise)
+  Board.add_scan(link.id, found)
   :made
 }
 
-fn is_scanned(link: LinkId) -> Bool { not Board.health(link).noise.is_empty() }
+fn is_scanned(link: LinkId) -> Bool { Board.health(link).scan is not none }
 
 fn is_busy(config: Config, link: LinkId) -> Bool { config.hours[link].is_busy(Clock.now()) }
 

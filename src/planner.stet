@@ -6,8 +6,21 @@ import ./closures { ClosedRange, is_closed }
 import ./network { Link, LinkId }
 import ./policy { Decibels, Policy }
 
-// What's known of a link that is up and has been scanned. `noise` is in dBm, at the louder end.
-pub data Outlook { snr: Decibels, noise: Map<Channel, Decibels>, avoided: List<Channel> = [] }
+// What a scan found on each channel, in dBm.
+pub type Noise = Map<Channel, Decibels>
+
+// What one end of a link hears.
+pub data Hearing { snr: Decibels, noise: Noise }
+
+// An end is promised what it has now, plus how much quieter the other channel is there.
+fn Hearing.promise(self, from: Channel, to: Channel) -> Int? {
+  @snr + (try @noise.get(from)) - (try @noise.get(to))
+}
+
+// What's known of a link that is up and has been scanned.
+pub data Outlook { near: Hearing, far: Hearing, avoided: List<Channel> = [] }
+
+pub fn Outlook.snr(self) -> Decibels { min(@near.snr, @far.snr) }
 
 pub data Step { link: LinkId, from: Channel, to: Channel }
 
@@ -22,7 +35,7 @@ pub spec fn keeps_off(steps: [Step], closed: [ClosedRange]) -> Bool {
 }
 
 // Returns the steps in order, with the poor link's own last. A plan that should cure the link beats
-// one that only helps it. After that the one with fewer steps wins, and then the quieter channel.
+// one that only helps it. After that the one with fewer steps wins, and then the best promise.
 pub fn plan(
   poor: LinkId,
   assignments: Assignments,
@@ -46,13 +59,13 @@ pub fn plan(
   // A scan doesn't show our own radios, so it can't tell what leaving one of them would gain.
   is_crowded = not situation.blockers(poor, from).is_empty()
   plans = situation.prospects(poor)
-    .filter(prospect => is_crowded or prospect.snr >= outlook.snr + policy.min_gain)
+    .filter(prospect => is_crowded or prospect.snr >= outlook.snr() + policy.min_gain)
     .filter_map(prospect => (prospect.snr, try (copy situation).clear_the_way(prospect.step)))
   (_, best) = try plans.min_by(((snr, steps)) => (snr < policy.poor_below, steps.size, -snr))
   best
 }
 
-// Returns the step to the quietest free channel that promises a good signal. It needs no gain,
+// Returns the step to the free channel with the best promise, if that's good. It needs no gain,
 // since the link is leaving a closed channel, or noise that has gone for the night.
 pub fn plan_without_gain(
   link: LinkId,
@@ -86,7 +99,7 @@ data Situation {
   policy: Policy,
 }
 
-// A step, and the signal-to-noise ratio that the link's scan promises after it.
+// A step, and the signal-to-noise ratio that the link's worse end is promised after it.
 data Prospect { step: Step, snr: Int }
 
 fn Situation.prospects(self, link: LinkId) -> List<Prospect> {
@@ -94,13 +107,12 @@ fn Situation.prospects(self, link: LinkId) -> List<Prospect> {
 
   :on(from) = @held[link] else return []
   outlook = @outlooks.get(link) else return []
-  noise_now = outlook.noise.get(from) else return []
   candidates = @links[link].channels.filter(
     to => to != from and not outlook.avoided.has(to) and not is_closed(to, @closed)
   )
   candidates.filter_map(to => {
-    noise = try outlook.noise.get(to)
-    Prospect { step: Step { link, from, to }, snr: outlook.snr + noise_now - noise }
+    snr = min(try outlook.near.promise(from, to), try outlook.far.promise(from, to))
+    Prospect { step: Step { link, from, to }, snr }
   })
 }
 
@@ -120,7 +132,7 @@ fn Situation.blockers(self, link: LinkId, channel: Channel) -> List<LinkId> {
 fn Situation.refuges(self, link: LinkId, wanted: Channel) -> List<Prospect> {
   outlook = @outlooks.get(link) else return []
   @prospects(link).filter(
-    prospect => prospect.snr >= min(outlook.snr, @policy.poor_below)
+    prospect => prospect.snr >= min(outlook.snr(), @policy.poor_below)
       and not prospect.step.to.overlaps(wanted)
       and @blockers(link, prospect.step.to).is_empty()
   )

@@ -3,6 +3,11 @@ import ./samples { at, band, clinic, hill, market, school, tree, valley_links }
 
 const quiet = [-90, -90, -90, -90, -90]
 
+// A link whose ends hear the same.
+fn alike(snr: Decibels, noise: Noise, avoided: [Channel] = []) -> Outlook {
+  Outlook { near: Hearing { snr, noise }, far: Hearing { snr, noise }, avoided }
+}
+
 // The links are on 5180, 5200, 5220 and 5180, and every signal arrives at -60 dBm. A scan has the
 // noise on 5180, 5200, 5220, 5240 and 5260.
 fn plan_for_hill(
@@ -20,7 +25,7 @@ fn plan_for_hill(
     var noise = Map<Channel, Decibels>()
     for i, channel in band { noise[channel] = scan[i] }
     all.observe(link, at(mhz))
-    outlooks[link] = Outlook { snr: -60 - noise[at(mhz)], noise, avoided }
+    outlooks[link] = alike(-60 - noise[at(mhz)], noise, avoided)
   }
 
   steps = try plan(hill, all, outlooks, [], Policy {})
@@ -53,7 +58,7 @@ test "a tie goes to the channel that's listed first, unless that one has failed"
 test "a link that was set on top of its neighbor moves away, though its scan is quiet" {
   var all = Assignments(valley_links())
   for link, mhz in [5180, 5180, 5220, 5240] { all.observe(link, at(mhz)) }
-  outlook = Outlook { snr: 5, noise: Map.of(band, channel => (channel, -90)) }
+  outlook = alike(5, Map.of(band, channel => (channel, -90)))
   expect plan(hill, all, Map.of_pairs([(hill, outlook)]), [], Policy {})
     == [Step { link: hill, from: at(5180), to: at(5200) }]
 }
@@ -67,8 +72,8 @@ test "two neighbors make room for a wide link, and the choosier one goes first" 
   var all = Assignments(links)
   for link, channel in [old_wide, at(5200), at(5220), at(5180)] { all.observe(link, channel) }
 
-  jammed = Outlook { snr: 5, noise: Map.of_pairs([(old_wide, -65), (new_wide, -90)]) }
-  good = Outlook { snr: 30, noise: Map.of(band, channel => (channel, -90)) }
+  jammed = alike(5, Map.of_pairs([(old_wide, -65), (new_wide, -90)]))
+  good = alike(30, Map.of(band, channel => (channel, -90)))
   outlooks = Map.of_pairs([(hill, jammed), (market, good), (school, good)])
   expect plan(hill, all, outlooks, [], Policy {}) == [
     Step { link: school, from: at(5220), to: at(5240) },
@@ -89,10 +94,8 @@ test "in crowded networks of mixed widths, each step of a plan is free when its 
     var all = Assignments(network.build("m0", spans)), outlooks = Map<LinkId, Outlook>()
     for link, span in spans {
       all.observe(link, span.channels[rng.below(12)])
-      outlooks[link] = Outlook {
-        snr: rng.below(25),
-        noise: Map.of(span.channels, channel => (channel, -95 + rng.below(30))),
-      }
+      outlooks[link] =
+        alike(rng.below(25), Map.of(span.channels, channel => (channel, -95 + rng.below(30))))
     }
 
     poor = rng.below(6)
@@ -118,7 +121,7 @@ test "after busy hours a link takes the quietest free, good channel, and shifts 
     (-85, -74, 5240, 0),
   )
   for i, dbm in [-90, -99, -99, on_5240, on_5260] { noise[band[i]] = dbm }
-  var outlooks = Map.of(valley_links(), link => (link.id, Outlook { snr: 30, noise }))
+  var outlooks = Map.of(valley_links(), link => (link.id, alike(30, noise)))
   outlooks[hill].avoided = [at(avoided)]
   expect (plan_without_gain(hill, all, outlooks, [], Policy {})?.to.mhz else 0) == mhz
 }

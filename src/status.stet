@@ -19,11 +19,18 @@ fn Status.overlaps(self, channel: Channel) -> Bool {
 // The answers of a link's two ends. A radio that didn't answer has none.
 pub data Reading { near: Status?, far: Status? }
 
-// A link is as good as its worse end. Returns none if it's down.
-pub fn Reading.snr(self) -> Decibels? {
-  (some(near), some(far)) = (@near, @far) else return none
-  min(try near.snr_db, try far.snr_db)
+// The signal-to-noise ratio at each end of a link that's up.
+pub data Signals { near: Decibels, far: Decibels }
+
+// A link is as good as its worse end.
+pub fn Signals.worse(self) -> Decibels { min(@near, @far) }
+
+// These two return none if the link is down.
+pub fn Reading.signals(self) -> Signals? {
+  Signals { near: try @near?.snr_db, far: try @far?.snr_db }
 }
+
+pub fn Reading.snr(self) -> Decibels? { @signals()?.worse() }
 
 // Returns none unless both ends answered on this channel.
 pub fn Reading.snr_on(self, channel: Channel) -> Decibels? {
