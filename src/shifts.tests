@@ -56,3 +56,45 @@ test "a neighbor is shifted from a channel that it was given by hand since its l
     expect history() == [market_shifted(5220, from: 5205), trunk_moved]
   })
 }
+
+table Quality | snr: Int {
+  dead        | 0
+  weak        | 12
+  fair        | 20
+  clear       | 30
+}
+
+// What 5220, 5240 and 5260 give the market at its routine scan and later, and what a free channel
+// gives the trunk.
+data Weather { then: [Quality; 3], now: [Quality; 3], trunk_has: Quality, scan_fails: Bool }
+
+fn set_market(qualities: [Quality; 3]) {
+  set_signals("market", [30, 30, qualities[0].snr, qualities[1].snr, qualities[2].snr])
+}
+
+test "a shift goes by the noise as it is now, and a neighbor is scanned only at need" (w: Weather) {
+  Peers.links["trunk"].frequencies.push(5500)
+  Peers.links["trunk"].noise[5500] = -60 - w.trunk_has.snr
+  with_keeper(copy Peers.links, () => {
+    set_market(w.then)
+    _ = start_command("run")
+    wait(2m)
+    set_market(w.now)
+    if w.scan_fails { Peers.links["market"].near.scan_result = [] }
+    Peers.scans = []
+    Peers.jam("trunk")
+    wait(3m)
+
+    best = w.now.find_max_by(quality => quality.snr) else panic("there are three")
+    needs_room = w.trunk_has is :dead | :weak
+    expect Peers.scans
+      == if needs_room { ["trunk", "trunk", "market", "market"] } else { ["trunk", "trunk"] }
+    if needs_room and not w.scan_fails and w.now[best] is :fair | :clear {
+      expect history() == [market_shifted(5220 + 20 * best), trunk_moved]
+    } else if w.trunk_has is :dead {
+      expect history().is_empty()
+    } else {
+      expect history() == ["trunk 5180/20 > 5500/20 at 5 dB: kept"]
+    }
+  })
+}
