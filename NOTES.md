@@ -20,7 +20,7 @@
    technician's change.
 8. A scan that waited is made once that change is over and the link is up, and free or urgent.
 9. No scan or move begins on a busy link, unless that link is itself urgent. A busy neighbor is
-   never shifted, even if it's urgent too.
+   never shifted, or scanned for a shift, even if it's urgent too.
 10. Busy hours only put work off, and never delay a rescue.
 11. No link is moved or shifted to a closed channel. Only the rescue of a move that began before its
     channel was closed tunes a radio there, since rule 5 comes first.
@@ -31,6 +31,7 @@
 14. A rescue never takes down a link that's known to work: none begins while the near end reports a
     signal on the old channel.
 15. No move or shift is confirmed after its test heard the link drop out.
+16. A neighbor is shifted only after a scan of it in the same try.
 
 ## Other rules
 - Radios speak PROTOCOL.md, with whole numbers only and no lock. So a technician who starts just
@@ -45,8 +46,15 @@
 - If a change is heard of while the far end scans, the near end isn't scanned, and the whole scan waits.
 - A link whose own polls show a change counts as not up. It logs `changing`, and tries no scan.
 - A spell of waiting lasts until the scan is made or fails, even if another link's change takes over.
-- A poor link that found no plan tries again once a neighbor has had its first scan, or one that was
-  busy is free, without waiting for `retry_seconds`.
+- A poor link that found no plan tries again once a neighbor has had its first scan or one that the
+  try couldn't make, or one that was busy is free, without waiting for `retry_seconds`.
+- A try scans neighbors one at a time, for the best plan first, and stops once it has a plan. One with
+  no free channel isn't scanned. One that no poll has measured for `poor_polls` polls counts as a scan
+  that has to wait.
+- A neighbor's scan that had to wait is made even if the poor link no longer needs it (rule 8). The
+  next try still scans that neighbor afresh. One that failed isn't repeated until the next try.
+- While a link of its chain is known to be changing, a poor link scans no neighbor, and logs `not
+  moving yet`. A move that's put off keeps the link's own scan, but never a neighbor's.
 - A range of days such as `mon-mon` is that one day.
 - A scan begins with the call to its far end, and a move when it's recorded. Each step of a plan is a
   move of its own, so a link that becomes busy during its neighbor's shift waits.
@@ -54,7 +62,7 @@
 - A shift that is held is logged under the busy neighbor's name.
 - An owed move waits for the link's first measured poll in free time, which says if it's still poor.
 - An owed move counts as tried if the shift that it needs fails. It finds no channel if a neighbor's
-  isn't known. A scan that fails, or a move that is only put off, leaves the debt.
+  isn't known. A failed scan of its own, or a move that is only put off, leaves the debt.
 - An owed move doesn't cut `retry_seconds` short. If an urgent move fails at 16:55, the owed one
   comes at 17:10.
 - A link that still stays poor on a new channel, while it's busy, is owed another move.

@@ -5,7 +5,7 @@ import ./closures { ClosedRange }
 import ./health { Health, Scan }
 import ./hours { LocalTime }
 import ./network { Link, LinkId }
-import ./planner { Outlook, Reason, Step }
+import ./planner { Outlook, Plan, Reason, Step }
 import ./policy { Policy }
 import ./records { Move, Outcome }
 import ./status { Reading }
@@ -16,6 +16,7 @@ pub shared port Board = Knowledge {
   health,
   add_poll,
   add_scan,
+  set_scan_waiting,
   avoid,
   end_debt,
   note_hold,
@@ -80,6 +81,11 @@ pub fn Knowledge.add_poll(
 
 pub fn Knowledge.add_scan(edit self, link: LinkId, take scan: Scan) { @healths[link].scan = scan }
 
+// A scan that's waiting is left to the link's own task, whoever first wanted it.
+pub fn Knowledge.set_scan_waiting(edit self, link: LinkId, is_waiting: Bool) {
+  @healths[link].is_scan_waiting = is_waiting
+}
+
 pub fn Knowledge.avoid(edit self, link: LinkId, channel: Channel, now: MonotonicTime) {
   @healths[link].avoid(channel, until: now + @policy.avoid_for)
 }
@@ -93,35 +99,38 @@ pub fn Knowledge.note_hold(edit self, link: LinkId, end: LocalTime) -> Bool {
   is_first
 }
 
-// `last_words` is indexed by LinkId. The `busy` neighbors get no outlook, so no plan shifts them.
+// `last_words` is indexed by LinkId. A plan shifts only neighbors that have an outlook, so that
+// goes just to those that aren't `left_alone`, and have been scanned since `try_began`.
 pub fn Knowledge.plan(
   self,
   poor: LinkId,
   reason: Reason,
-  busy: [LinkId],
+  left_alone: [LinkId],
+  try_began: MonotonicTime,
   last_words: [Reading],
   closed: [ClosedRange],
   now: MonotonicTime,
-) -> List<Step>? {
-  claim if result is some(steps) { planner.keeps_off(steps, closed) }
+) -> Plan? {
+  claim if result is some(:steps(steps)) { planner.keeps_off(steps, closed) }
 
   links = @assignments.links
-  var outlooks = Map<LinkId, Outlook>()
+  var outlooks = Map<LinkId, Outlook>(), unscanned = Map<LinkId, List<Channel>>()
   for link in links {
-    if link.id == poor or (link.is_neighbor_of(links[poor]) and not busy.has(link.id)) {
-      var outlook = @healths[link.id].outlook(@policy, now) else continue
-      outlook.avoided += link.channels.filter(
-        channel => @is_taken_by_hand(link, channel, last_words)
-      )
-      outlooks[link.id] = outlook
+    if link.id == poor or (link.is_neighbor_of(links[poor]) and not left_alone.has(link.id)) {
+      health = @healths[link.id]
+      taken = link.channels.filter(channel => @is_taken_by_hand(link, channel, last_words))
+      if link.id != poor and not health.is_scanned_since(try_began) {
+        unscanned[link.id] = health.avoided(now) + taken
+      } else if health.outlook(@policy, now) is some(outlook) {
+        outlooks[link.id] = Outlook { ..outlook, avoided: outlook.avoided + taken }
+      }
     }
   }
 
   match reason {
-    :poor => planner.plan(poor, @assignments, outlooks, closed, @policy)
-    :after_busy_hours | :closed_channel => [
-      try planner.plan_without_gain(poor, @assignments, outlooks, closed, @policy),
-    ]
+    :poor => planner.plan(poor, @assignments, outlooks, unscanned, closed, @policy)
+    :after_busy_hours | :closed_channel =>
+      :steps([try planner.plan_without_gain(poor, @assignments, outlooks, closed, @policy)])
   }
 }
 

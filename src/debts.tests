@@ -146,14 +146,13 @@ test "a shift for a neighbor ends the debt" {
     _ = poor_day()
     recover()
     Peers.links["trunk"].far.ignores = ["scan"]  // This keeps the owed move from coming first.
-    set_signals("school", [30, 5, 5, 5, 5])
-    wait(6m)
     skip_to("17:00:00")
-    wait(5m)
+    wait(2m)
     Peers.links["trunk"].far.ignores = []
+    set_signals("school", [30, 5, 5, 5, 5])
     wait(1h, jumps: 200)
     expect history().filter(line => line.starts_with("trunk"))
-      == ["trunk 5180/20 > 5220/20 to make room for school: kept"]
+      == ["trunk 5180/20 > 5240/20 to make room for school: kept"]
   })
 }
 

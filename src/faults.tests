@@ -51,7 +51,7 @@ test "whatever fails, no mast stays stranded and the record is true" {
   with_keeper(crowded_chain(), impatient, () => {
     keeper = start_command("run")
     wait(85s)
-    simulate(() => wait(80s))
+    simulate(() => wait(124s))
     expect_recovery(keeper)
   })
 }
@@ -73,7 +73,7 @@ test "the keeper may be killed at any point of two moves" {
   set_time_limit(120s)
   with_keeper(crowded_chain(), impatient, () => {
     keeper = start_command("run")
-    wait(88s + 2s * each(0..25))
+    wait(88s + 2s * each(0..47))
     keeper.signal(:kill)
     wait(1s)
     expect_recovery(keeper)

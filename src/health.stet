@@ -9,11 +9,12 @@ import ./status { Reading, Signals }
 // in free time.
 pub type Debt = incurred | due
 
-pub data Scan { near: Noise, far: Noise }
+pub data Scan { made_at: MonotonicTime, near: Noise, far: Noise }
 
 pub type Health {
   pub readonly latest: Reading = Reading { near: none, far: none },
   pub scan: Scan? = none,
+  pub is_scan_waiting: Bool = false,
   pub readonly debt: Debt? = none,
   signals: Signals? = none,
   poor_polls: Int = 0,
@@ -70,14 +71,26 @@ pub fn Health.avoid(edit self, channel: Channel, until: MonotonicTime) {
   @avoided_until[channel] = until
 }
 
-// Returns none for a link that has been gone for a while, so that no plan depends on it.
+pub fn Health.avoided(self, now: MonotonicTime) -> List<Channel> {
+  @avoided_until.keys().filter(channel => now < @avoided_until[channel])
+}
+
+pub fn Health.is_scanned_since(self, time: MonotonicTime) -> Bool {
+  @scan is some(scan) and scan.made_at >= time
+}
+
+// Whether no poll has measured the link for a while.
+pub fn Health.is_gone(self, policy: Policy) -> Bool {
+  @signals is none or @missed_polls >= policy.poor_polls
+}
+
+// Returns none for a link that is gone, so that no plan depends on it.
 pub fn Health.outlook(self, policy: Policy, now: MonotonicTime) -> Outlook? {
-  if @missed_polls >= policy.poor_polls { return none }
-  avoided = @avoided_until.keys().filter(channel => now < @avoided_until[channel])
+  if @is_gone(policy) { return none }
   (signals, scan) = (try @signals, try @scan)
   Outlook {
     near: Hearing { snr: signals.near, noise: scan.near },
     far: Hearing { snr: signals.far, noise: scan.far },
-    avoided,
+    avoided: @avoided(now),
   }
 }

@@ -8,7 +8,7 @@ const three_polls = Policy { poor_polls: 3 }
 fn after_polls(far_snrs: [Decibels?], policy: Policy = three_polls) -> Health {
   near = Status { channel: at(5180), saved: at(5180), snr_db: 30 }
   var health = Health()
-  health.scan = Scan { near: Map(), far: Map() }
+  health.scan = Scan { made_at: Clock.monotonic(), near: Map(), far: Map() }
   for snr_db in far_snrs {
     health.add_poll(
       Reading { near, far: Status { ..near, snr_db } },

@@ -4,14 +4,18 @@ import ./board { Board }
 import ./config { Config }
 import ./network { Link }
 
-pub spec fn was_free(link: Link) -> Bool { holds_if_busy(link: link) returned false }
+spec fn was_free(link: Link) -> Bool { holds_if_busy(link: link) returned false }
 
 spec fn was_urgent(config: Config, link: Link) -> Bool {
   any Board.health(id) returned health { id == link.id and health.is_urgent(config.policy) }
 }
 
-pub spec fn allows_work(config: Config, link: Link) -> Bool {
+spec fn allows_work(config: Config, link: Link) -> Bool {
   was_free(link) or was_urgent(config, link)
+}
+
+pub spec fn allows_step(config: Config, link: Link, is_shift: Bool) -> Bool {
+  if is_shift { was_free(link) } else { allows_work(config, link) }
 }
 
 // Whether a scan that's due, or a move for the link's own sake, has to wait.
@@ -21,9 +25,10 @@ pub fn holds_work(config: Config, link: Link) -> Bool {
   not Board.health(link.id).is_urgent(config.policy) and holds_if_busy(config, link)
 }
 
-// Whether a step of a plan has to wait. Nothing is urgent enough to shift a busy neighbor.
+// Whether a scan or a step of a plan has to wait. Nothing is urgent enough to shift a busy
+// neighbor, or to scan it for that.
 pub fn holds_step(config: Config, link: Link, is_shift: Bool) -> Bool {
-  claim result == not (if is_shift { was_free(link) } else { allows_work(config, link) })
+  claim result == not allows_step(config, link, is_shift)
 
   if is_shift { holds_if_busy(config, link) } else { holds_work(config, link) }
 }

@@ -11,7 +11,7 @@ import ./health { Scan }
 import ./holds
 import ./moves { StepResult }
 import ./network { Link, LinkId }
-import ./planner { Reason, Step }
+import ./planner { Noise, Reason, Step }
 import ./preflight { Objection, Sweeps }
 import ./radio { End, Radio }
 import ./records { Records }
@@ -128,14 +128,14 @@ fn poll(config: Config, link: Link) {
 
 fn look_after(config: Config, records: Records, link: Link) {
   policy = config.policy
-  var scan_due = Clock.monotonic(), is_scan_waiting = false
+  var scan_due = Clock.monotonic()
 
-  // A move that's postponed keeps its scan, unless it's held or comes to have other reasons.
+  // A move that's postponed keeps the link's own scan, unless it's held or comes to have other
+  // reasons.
   var postponed = List<Reason>()
 
-  // The first plan waits until the neighbors have had time for their first scans. A technician may
-  // hold one up for longer, so a link that finds no plan tries again when such a scan is made, and
-  // also when a busy neighbor is free.
+  // The first plan waits until the neighbors have had time to be heard and scanned. A link that
+  // finds no plan tries again as soon as one of the chances that it awaits has come.
   first_plan_at = Clock.monotonic() + policy.poll_every * 3
   var move_allowed = first_plan_at, awaited = List<Chance>()
   while tasks.sleep(policy.poll_every) is :woke {
@@ -155,25 +155,16 @@ fn look_after(config: Config, records: Records, link: Link) {
 
     if awaited.any(chance => chance.has_come(config)) { move_allowed = Clock.monotonic() }
     wanted = if Clock.monotonic() >= move_allowed { reasons_to_move(config, link) } else { [] }
-    if is_scan_waiting
+    if health.is_scan_waiting
         or Clock.monotonic() >= scan_due
         or (not wanted.is_empty() and wanted != postponed) {
-      ending = scan(config, link)
+      ending = scan_or_wait(config, link, is_for_shift: false)
       if ending is :held {
         postponed = []
         continue
       }
 
-      if ending is :waiting(objection) {
-        if not is_scan_waiting {
-          Log.line("link {link.name}: not scanning yet, since {objection}")
-        }
-
-        is_scan_waiting = true
-        continue
-      }
-
-      is_scan_waiting = false
+      if ending is :waiting(_) { continue }
       if ending is :failed {
         scan_due = Clock.monotonic() + policy.retry_after
         move_allowed = scan_due
@@ -196,10 +187,16 @@ fn look_after(config: Config, records: Records, link: Link) {
     }
 
     busy = neighbors(config, link).filter(other => is_busy(config, other))
-    plan = first_plan(config, link, wanted, busy)
-    awaited = if plan is none { chances(config, link, wanted, busy) } else { [] }
-    if plan is some((reason, steps))
-        and take_steps(config, records, link, reason, steps) is :postponed {
+    var round = Round { began: Clock.monotonic(), busy }
+    planning = first_plan(config, link, wanted, edit round)
+    awaited = if planning is :no_plan { chances(config, link, wanted, round) } else { [] }
+    is_postponed = match planning {
+      :planned(reason, steps) => take_steps(config, records, link, reason, steps) is :postponed
+      :no_plan => false
+      :postponed => true
+    }
+
+    if is_postponed {
       postponed = wanted
       continue
     }
@@ -254,8 +251,19 @@ fn learn_channel(config: Config, link: Link) -> Bool {
 
 type ScanEnding = made | failed | held | waiting(Objection)
 
+// The log tells of each spell of waiting once.
+fn scan_or_wait(config: Config, link: Link, is_for_shift: Bool) -> ScanEnding {
+  ending = scan(config, link, is_for_shift)
+  if ending is :waiting(objection) and not Board.health(link.id).is_scan_waiting {
+    Log.line("link {link.name}: not scanning yet, since {objection}")
+  }
+
+  if ending is not :held { Board.set_scan_waiting(link.id, ending is :waiting(_)) }
+  ending
+}
+
 // Finds the noise on each channel, at each end.
-fn scan(config: Config, link: Link) -> ScanEnding {
+fn scan(config: Config, link: Link, is_for_shift: Bool) -> ScanEnding {
   claim before Radio.scan(scanned, _, _) {
     ends = config.radios[link.id]
     (identical(scanned, ends.far) or identical(scanned, ends.near))
@@ -271,10 +279,10 @@ fn scan(config: Config, link: Link) -> ScanEnding {
       and (after Radio.scan returned _ { preflight.last_words_allow_scan(config, link) })
   }
 
-  // The link was found free, or urgent, after the waits for its turn and for the radios' answers.
+  // The hours allowed the scan after the waits for its turn and for the radios' answers.
   claim before Radio.scan(_, _, _) {
-    (after turns.wait_for(_) returned _ { holds.allows_work(config, link) })
-      and after Radio.status returned _ { holds.allows_work(config, link) }
+    (after turns.wait_for(_) returned _ { holds.allows_step(config, link, is_for_shift) })
+      and after Radio.status returned _ { holds.allows_step(config, link, is_for_shift) }
   }
 
   // A scan that has begun isn't held.
@@ -287,15 +295,15 @@ fn scan(config: Config, link: Link) -> ScanEnding {
   // Neither silence nor a change elsewhere makes it wait.
   claim if result is :waiting(objection) { preflight.holds_up_scan(config, link, objection) }
 
-  if holds.holds_work(config, link) { return :held }
+  if holds.holds_step(config, link, is_for_shift) { return :held }
   if preflight.recalled_change(config, link) is some(objection) { return :waiting(objection) }
 
   _turn = turns.wait_for(link) else return :failed
   :on(current) = Board.assignment(link.id) else return :failed
   if preflight.before_scan(config, link) is some(objection) { return :waiting(objection) }
-  if holds.holds_work(config, link) { return :held }  // The turn and the answers took time.
+  if holds.holds_step(config, link, is_for_shift) { return :held }  // All that took time.
 
-  var channels = copy link.channels, found = Scan { near: Map(), far: Map() }
+  var channels = copy link.channels, near = Noise(), far = Noise()
   channels.push_unique(current)
 
   // The ends scan one after the other, since a near end that is scanning can't pass on a call.
@@ -307,15 +315,13 @@ fn scan(config: Config, link: Link) -> ScanEnding {
       return :failed
     }
 
-    edit noise = if end is :far { found.far } else { found.near }
+    edit noise = if end is :far { far } else { near }
     for i, channel in channels { noise[channel] = heard[i] }
   }
 
-  Board.add_scan(link.id, found)
+  Board.add_scan(link.id, Scan { made_at: Clock.monotonic(), near, far })
   :made
 }
-
-fn is_scanned(link: LinkId) -> Bool { Board.health(link).scan is not none }
 
 fn is_busy(config: Config, link: LinkId) -> Bool { config.hours[link].is_busy(Clock.now()) }
 
@@ -323,14 +329,20 @@ fn neighbors(config: Config, link: Link) -> List<LinkId> {
   config.links.filter(other => other.is_neighbor_of(link)).map(other => other.id)
 }
 
+// One try at a plan. It leaves alone the neighbors that are busy, and those whose scan failed or
+// has to wait.
+data Round { began: MonotonicTime, busy: List<LinkId>, unscanned: List<LinkId> = [] }
+
+fn Round.left_alone(self) -> List<LinkId> { @busy + @unscanned }
+
 // What could give a plan to a link that found none.
 type Chance =
-  | first_scan(LinkId)    // a neighbor can then be shifted
-  | free_time(LinkId)     // and so can one that was busy
-  | first_answer(LinkId)  // a neighbor's channel is then known
-  | poor_spell(LinkId)    // the link itself may then make an ordinary move
+  | scan(LinkId, since: MonotonicTime)  // a neighbor can then be shifted
+  | free_time(LinkId)                   // and so can one that was busy
+  | first_answer(LinkId)                // a neighbor's channel is then known
+  | poor_spell(LinkId)                  // the link itself may then make an ordinary move
 
-fn chances(config: Config, link: Link, reasons: [Reason], busy: [LinkId]) -> List<Chance> {
+fn chances(config: Config, link: Link, reasons: [Reason], round: Round) -> List<Chance> {
   var found = List<Chance>()
   if reasons.has(:closed_channel) {
     unknown = neighbors(config, link).filter(other => Board.assignment(other) is :unknown)
@@ -338,37 +350,36 @@ fn chances(config: Config, link: Link, reasons: [Reason], busy: [LinkId]) -> Lis
     if not reasons.has(:poor) { return found + [Chance.poor_spell(link.id)] }
   }
 
-  unscanned = neighbors(config, link).filter(other => not is_scanned(other))
+  unscanned = neighbors(config, link)
+    .filter(other => round.unscanned.has(other) or Board.health(other).scan is none)
   found
-    + unscanned.map(other => Chance.first_scan(other))
-    + busy.map(other => Chance.free_time(other))
+    + unscanned.map(other => Chance.scan(other, round.began))
+    + round.busy.map(other => Chance.free_time(other))
 }
 
 fn Chance.has_come(self, config: Config) -> Bool {
   match self {
-    :first_scan(neighbor) => is_scanned(neighbor)
+    :scan(neighbor, since) => Board.health(neighbor).is_scanned_since(since)
     :free_time(neighbor) => not is_busy(config, neighbor)
     :first_answer(neighbor) => Board.assignment(neighbor) is not :unknown
     :poor_spell(link) => Board.health(link).stays_poor(config.policy)
   }
 }
 
-// Returns the first of the reasons for which there's a plan, and that plan.
-fn first_plan(
-  config: Config,
-  link: Link,
-  reasons: [Reason],
-  busy: [LinkId],
-) -> (Reason, List<Step>)? {
+type Planning = planned(Reason, List<Step>) | no_plan | postponed
+
+// Makes a plan for the first of the reasons that has one.
+fn first_plan(config: Config, link: Link, reasons: [Reason], edit round: Round) -> Planning {
   for reason in reasons {
-    if plan_move(config, link, reason, busy) is some(steps) { return (reason, steps) }
+    planning = plan_move(config, link, reason, edit round)
+    if planning is not :no_plan { return planning }
   }
 
-  none
+  :no_plan
 }
 
-// Plans a move that leaves the link's busy neighbors alone, or logs why it can't.
-fn plan_move(config: Config, link: Link, reason: Reason, busy: [LinkId]) -> List<Step>? {
+// Plans a move, and scans the neighbors that it has to know about. It logs why if there's no plan.
+fn plan_move(config: Config, link: Link, reason: Reason, edit round: Round) -> Planning {
   (need, lack): (LogLine, LogLine) = match reason {
     :poor => ("stays poor", "no quieter channel")
     :after_busy_hours => ("is owed a move", "no other good channel")
@@ -378,17 +389,49 @@ fn plan_move(config: Config, link: Link, reason: Reason, busy: [LinkId]) -> List
   for other in config.links {
     if other.is_neighbor_of(link) and Board.assignment(other.id) is :unknown {
       Log.line("link {link.name}: {need}, but the channel of its neighbor {other.name} isn't known")
-      return none
+      return :no_plan
     }
   }
 
-  last_words = config.radios.map(ends => ends.last_words())
-  steps = Board.plan(link.id, reason, busy, last_words, config.closed, Clock.monotonic()) else {
-    Log.line("link {link.name}: {need}, and {lack} can be had")
-    return none
+  loop {
+    left_alone = round.left_alone()
+    last_words = config.radios.map(ends => ends.last_words())
+    now = Clock.monotonic()
+    plan = Board.plan(
+      link.id, reason, left_alone, round.began, last_words, config.closed, now,
+    ) else {
+      Log.line("link {link.name}: {need}, and {lack} can be had")
+      return :no_plan
+    }
+
+    neighbor = match plan {
+      :steps(steps) => return :planned(reason, steps)
+      :scan_first(id) => config.links[id]
+    }
+
+    // A move that's held up is planned again at every poll, and mustn't cost a scan each time.
+    if preflight.recalled_change_on_chain(config, link) is some(objection) {
+      Log.line("link {link.name}: not moving yet, since {objection}")
+      return :postponed
+    }
+
+    scan_neighbor(config, neighbor, edit round)
+    if tasks.is_canceled() or holds.holds_work(config, link) { return :postponed }
+  }
+}
+
+// Scans a neighbor, or else has this round leave it alone.
+fn scan_neighbor(config: Config, neighbor: Link, edit round: Round) {
+  if Board.health(neighbor.id).is_gone(config.policy) {
+    Board.set_scan_waiting(neighbor.id, true)
+    return round.unscanned.push(neighbor.id)
   }
 
-  steps
+  match scan_or_wait(config, neighbor, is_for_shift: true) {
+    :made => {}
+    :held => round.busy.push(neighbor.id)
+    :failed | :waiting(_) => round.unscanned.push(neighbor.id)
+  }
 }
 
 // Takes the steps of a link's plan until one isn't kept.

@@ -66,10 +66,6 @@ spec fn is_recorded(link: LinkId, outcome: Outcome) -> Bool {
   any Records.save(_, turn, move) returned _ { turn.link.id == link and move.outcome == outcome }
 }
 
-spec fn hours_allow(config: Config, link: Link, is_shift: Bool) -> Bool {
-  if is_shift { holds.was_free(link) } else { holds.allows_work(config, link) }
-}
-
 // `reason` is the whole plan's. `makes_room_for` names the poor link, if this step only shifts its
 // neighbor.
 pub fn take_step(
@@ -104,9 +100,9 @@ pub fn take_step(
   claim before Board.begin(id, move) {
     link = config.links[id]
     is_shift = move.makes_room_for is not none
-    (after turns.wait_for(_) returned _ { hours_allow(config, link, is_shift) })
-      and (after preflight.before_move returned _ { hours_allow(config, link, is_shift) })
-      and after Radio.status returned _ { hours_allow(config, link, is_shift) }
+    (after turns.wait_for(_) returned _ { holds.allows_step(config, link, is_shift) })
+      and (after preflight.before_move returned _ { holds.allows_step(config, link, is_shift) })
+      and after Radio.status returned _ { holds.allows_step(config, link, is_shift) }
   }
 
   claim before Trial.follow_far_end(attempt) {

@@ -34,16 +34,22 @@ pub spec fn keeps_off(steps: [Step], closed: [ClosedRange]) -> Bool {
   every step in steps { not is_closed(step.to, closed) }
 }
 
-// Returns the steps in order, with the poor link's own last. A plan that should cure the link beats
-// one that only helps it. After that the one with fewer steps wins, and then the best promise.
+pub type Plan =
+  | steps(List<Step>)   // in order, with the poor link's own last
+  | scan_first(LinkId)  // the best plan may be to shift this neighbor
+
+// A plan that should cure the link beats one that only helps it. After that the one with fewer
+// steps wins, and then the best promise. `unscanned` has the neighbors that would have an outlook
+// after a scan, each with the channels that it avoids.
 pub fn plan(
   poor: LinkId,
   assignments: Assignments,
   outlooks: Map<LinkId, Outlook>,
+  unscanned: Map<LinkId, List<Channel>>,
   closed: [ClosedRange],
   policy: Policy,
-) -> List<Step>? {
-  claim if result is some(steps) { keeps_off(steps, closed) }
+) -> Plan? {
+  claim if result is some(:steps(steps)) { keeps_off(steps, closed) }
 
   situation = Situation {
     links: assignments.links,
@@ -58,11 +64,17 @@ pub fn plan(
 
   // A scan doesn't show our own radios, so it can't tell what leaving one of them would gain.
   is_crowded = not situation.blockers(poor, from).is_empty()
-  plans = situation.prospects(poor)
+  goals = situation.prospects(poor)
     .filter(prospect => is_crowded or prospect.snr >= outlook.snr() + policy.min_gain)
-    .filter_map(prospect => (prospect.snr, try (copy situation).clear_the_way(prospect.step)))
-  (_, best) = try plans.min_by(((snr, steps)) => (snr < policy.poor_below, steps.size, -snr))
-  best
+    .sorted_by(
+      goal => (goal.snr < policy.poor_below, situation.blockers(poor, goal.step.to).size, -goal.snr)
+    )
+  for Prospect { step, .. } in goals {
+    if situation.worth_scanning(step, unscanned) is some(neighbor) { return :scan_first(neighbor) }
+    if (copy situation).clear_the_way(step) is some(steps) { return :steps(steps) }
+  }
+
+  none
 }
 
 // Returns the step to the free channel with the best promise, if that's good. It needs no gain,
@@ -107,13 +119,17 @@ fn Situation.prospects(self, link: LinkId) -> List<Prospect> {
 
   :on(from) = @held[link] else return []
   outlook = @outlooks.get(link) else return []
-  candidates = @links[link].channels.filter(
-    to => to != from and not outlook.avoided.has(to) and not is_closed(to, @closed)
-  )
-  candidates.filter_map(to => {
+  @candidates(link, outlook.avoided).filter_map(to => {
     snr = min(try outlook.near.promise(from, to), try outlook.far.promise(from, to))
     Prospect { step: Step { link, from, to }, snr }
   })
+}
+
+fn Situation.candidates(self, link: LinkId, avoided: [Channel]) -> List<Channel> {
+  :on(from) = @held[link] else return []
+  @links[link].channels.filter(
+    to => to != from and not avoided.has(to) and not is_closed(to, @closed)
+  )
 }
 
 fn Situation.blockers(self, link: LinkId, channel: Channel) -> List<LinkId> {
@@ -136,6 +152,25 @@ fn Situation.refuges(self, link: LinkId, wanted: Channel) -> List<Prospect> {
       and not prospect.step.to.overlaps(wanted)
       and @blockers(link, prospect.step.to).is_empty()
   )
+}
+
+// Returns an unscanned neighbor that's in the way of `goal`. A scan cuts off villages, so that's
+// only if each one in the way would have somewhere to go, noise aside.
+fn Situation.worth_scanning(self, goal: Step, unscanned: Map<LinkId, List<Channel>>) -> LinkId? {
+  leaving = @blockers(goal.link, goal.to)
+  for link in leaving {
+    avoided: [Channel] = if unscanned.has(link) {
+      unscanned[link]
+    } else {
+      (try @outlooks.get(link)).avoided
+    }
+
+    has_room = @candidates(link, avoided)
+      .any(to => not to.overlaps(goal.to) and @blockers(link, to).all(other => leaving.has(other)))
+    if not has_room { return none }
+  }
+
+  leaving.first_where(link => unscanned.has(link))
 }
 
 // Returns a shift for each neighbor that's in the way of `goal`, and then `goal` itself. The

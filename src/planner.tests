@@ -8,6 +8,14 @@ fn alike(snr: Decibels, noise: Noise, avoided: [Channel] = []) -> Outlook {
   Outlook { near: Hearing { snr, noise }, far: Hearing { snr, noise }, avoided }
 }
 
+// Plans with no neighbor left to scan.
+fn steps_for(poor: LinkId, all: Assignments, outlooks: Map<LinkId, Outlook>) -> List<Step>? {
+  match try plan(poor, all, outlooks, Map(), [], Policy {}) {
+    :steps(steps) => steps
+    :scan_first(_) => panic("there's nobody to scan")
+  }
+}
+
 // The links are on 5180, 5200, 5220 and 5180, and every signal arrives at -60 dBm. A scan has the
 // noise on 5180, 5200, 5220, 5240 and 5260.
 fn plan_for_hill(
@@ -28,7 +36,7 @@ fn plan_for_hill(
     outlooks[link] = alike(-60 - noise[at(mhz)], noise, avoided)
   }
 
-  steps = try plan(hill, all, outlooks, [], Policy {})
+  steps = try steps_for(hill, all, outlooks)
   steps.map(step => (step.link, step.to.mhz))
 }
 
@@ -59,7 +67,7 @@ test "a link that was set on top of its neighbor moves away, though its scan is 
   var all = Assignments(valley_links())
   for link, mhz in [5180, 5180, 5220, 5240] { all.observe(link, at(mhz)) }
   outlook = alike(5, Map.of(band, channel => (channel, -90)))
-  expect plan(hill, all, Map.of_pairs([(hill, outlook)]), [], Policy {})
+  expect steps_for(hill, all, Map.of_pairs([(hill, outlook)]))
     == [Step { link: hill, from: at(5180), to: at(5200) }]
 }
 
@@ -75,7 +83,7 @@ test "two neighbors make room for a wide link, and the choosier one goes first" 
   jammed = alike(5, Map.of_pairs([(old_wide, -65), (new_wide, -90)]))
   good = alike(30, Map.of(band, channel => (channel, -90)))
   outlooks = Map.of_pairs([(hill, jammed), (market, good), (school, good)])
-  expect plan(hill, all, outlooks, [], Policy {}) == [
+  expect steps_for(hill, all, outlooks) == [
     Step { link: school, from: at(5220), to: at(5240) },
     Step { link: market, from: at(5200), to: at(5260) },
     Step { link: hill, from: old_wide, to: new_wide },
@@ -99,7 +107,7 @@ test "in crowded networks of mixed widths, each step of a plan is free when its 
     }
 
     poor = rng.below(6)
-    steps = plan(poor, all, outlooks, [], Policy {}) else continue
+    steps = steps_for(poor, all, outlooks) else continue
     longest = max(longest, steps.size)
     expect steps.last()?.link == poor
     for step in steps {

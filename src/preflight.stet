@@ -199,6 +199,14 @@ pub fn recalled_change(config: Config, link: Link) -> Objection? {
   none
 }
 
+// A change that would hold up any move of this link, going by the radios' last words.
+pub fn recalled_change_on_chain(config: Config, link: Link) -> Objection? {
+  changing = try config.links.first_where(
+    other => other.shares_chain_with(link) and config.radios[other.id].last_words().is_changing()
+  )
+  :changing(changing.name)
+}
+
 data Answer { link: Link, reading: Reading }
 
 // If many branches asked at once, their calls would crowd out those of the moves under way.

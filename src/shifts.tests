@@ -1,7 +1,7 @@
 // When a neighbor is scanned and shifted, on the simulated radios.
 import server/scenarios { HostProcess, Peers, becomes_true, start_command, wait }
 import ./field { FakeLink, Field, link_on }
-import ./scenes { history, with_keeper }
+import ./scenes { history, set_clock, with_keeper }
 import ./workday { set_signals }
 
 // The trunk's only other channel is the market's.
@@ -96,5 +96,122 @@ test "a shift goes by the noise as it is now, and a neighbor is scanned only at 
     } else {
       expect history() == ["trunk 5180/20 > 5500/20 at 5 dB: kept"]
     }
+  })
+}
+
+fn scans_of(name: Str) -> Int { Peers.scans.count(scanned => scanned == name).ceil_div(2) }
+
+// Returns a keeper that has made its routine scans, and forgets those.
+fn settled_keeper() -> HostProcess {
+  keeper = start_command("run")
+  wait(2m)
+  Peers.scans = []
+  keeper
+}
+
+// The school leaves from the trunk's far mast, and can use only the channels that are listed.
+fn add_school(frequencies: List<Int>) {
+  Peers.links["school"] = FakeLink { ..link_on("trunk", 5220), frequencies }
+}
+
+const school_moved = "school 5220/20 > 5200/20 at 5 dB: kept"
+
+test "a neighbor that has nowhere to go, or is busy, isn't scanned" {
+  add_school([5220, 5200])
+  if each(true, false) {
+    Peers.links["market"].frequencies = [5180, 5200, 5220]
+  } else {
+    Peers.links["market"].busy_hours = ["mon-fri 08:00-17:00"]
+  }
+
+  with_keeper(copy Peers.links, () => {
+    set_clock("2027-01-08T10:00:00Z")
+    _ = settled_keeper()
+    Peers.jam("school")
+    wait(20m, jumps: 200)
+    expect Peers.scans == ["school", "school", "school", "school"] and history().is_empty()
+  })
+}
+
+test "a neighbor's scan that has to wait is made later, and the link then tries again" {
+  add_school([5220, 5200])
+  with_keeper(copy Peers.links, `{"poor_polls":2,"retry_seconds":86400}`, () => {
+    keeper = settled_keeper()
+    changing = each("clinic", "market")
+    Peers.arm_by_hand(changing, 1h)
+    wait(each(0s, 2m))
+    Peers.jam("school")
+    wait(10m)
+    expect Peers.scans == ["school", "school"] and history().is_empty()
+    if changing == "clinic" {
+      expect keeper.stderr().count("link market: not scanning yet") == 1
+    }
+
+    Peers.confirm_by_hand(changing)
+    wait(3m)
+    expect history() == ["market 5200/20 > 5240/20 to make room for school: kept", school_moved]
+  })
+}
+
+test "a link whose neighbor's scan failed tries again once that neighbor has been scanned" {
+  with_keeper(tight_chain(), `{"poor_polls":2,"retry_seconds":86400,"scan_seconds":600}`, () => {
+    _ = settled_keeper()
+    Peers.links["market"].far.misses_once = "scan"
+    Peers.jam("trunk")
+    wait(8m)
+    expect history().is_empty()
+    wait(4m)
+    expect history() == [market_shifted(5220), trunk_moved]
+  })
+}
+
+test "if one neighbor's scan has to wait, another is shifted" {
+  add_school([5220, 5200, 5240])
+  Peers.links["farm"] = link_on("trunk", 5240)
+  with_keeper(copy Peers.links, () => {
+    _ = settled_keeper()
+    Peers.arm_by_hand("clinic", 1h)
+    wait(1m)
+    Peers.links["clinic"].far.is_powered = false
+    Peers.jam("school")
+    wait(3m)
+    expect history() == [
+      "farm 5240/20 > 5260/20 to make room for school: kept",
+      "school 5220/20 > 5240/20 at 5 dB: kept",
+    ]
+  })
+}
+
+test "a shift that's held up isn't scanned for over and over, but is once more before it's made" {
+  add_school([5220, 5200])
+  with_keeper(copy Peers.links, () => {
+    keeper = settled_keeper()
+    Peers.links["market"].far.scan_takes = 10s
+    Peers.jam("school")
+    expect becomes_true(2m, () => Peers.scans.has("market"))
+    Peers.arm_by_hand("trunk", 1h)
+    wait(10m)
+    expect scans_of("market") == 1 and history().is_empty()
+    expect keeper.stderr()
+      .contains("link school: not moving yet, since link trunk is in the middle")
+
+    set_signals("market", [30, 30, 30, 0, 30])
+    Peers.confirm_by_hand("trunk")
+    wait(3m)
+    expect scans_of("market") == 2
+    expect history() == ["market 5200/20 > 5260/20 to make room for school: kept", school_moved]
+  })
+}
+
+test "two poor links that scan one neighbor at once both get a channel" {
+  add_school([5220, 5200])
+  Peers.links["clinic"].frequencies = [5180, 5200]
+  with_keeper(copy Peers.links, `{"poor_polls":2,"poll_seconds":10}`, () => {
+    _ = settled_keeper()
+    Peers.drop_in_scans("market", 20s)
+    for name in ["school", "clinic"] { Peers.jam(name) }
+    simulate(only: [], () => wait(5m))
+    expect Peers.channel_of("school") == 5200 and Peers.channel_of("clinic") == 5200
+    expect history().size == 3 and Peers.scans_amid_changes == 0
   })
 }
