@@ -215,3 +215,16 @@ test "two poor links that scan one neighbor at once both get a channel" {
     expect history().size == 3 and Peers.scans_amid_changes == 0
   })
 }
+
+test "no neighbor is shifted for a link that recovers while the shift waits for a dark mast" {
+  with_keeper(tight_chain(), `{}`, () => {
+    Peers.links["clinic"].far.is_powered = false
+    _ = start_command("run")
+    wait(5m)
+    set_signals("trunk", [9, 30, 30, 30, 30])
+    wait(6m)
+    set_signals("trunk", [30, 30, 30, 30, 30])
+    wait(10m)
+    expect history().is_empty()
+  })
+}
