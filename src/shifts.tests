@@ -228,3 +228,31 @@ test "no neighbor is shifted for a link that recovers while the shift waits for 
     expect history().is_empty()
   })
 }
+
+// The trunk recovers some seconds after its try began, by itself or by a technician's hand.
+data Recovery { after: u8, is_by_hand: Bool, has_dark_mast: Bool, has_slow_scans: Bool }
+
+test "a shift begins only for a link that still needs it, and is then finished" (r: Recovery) {
+  with_keeper(tight_chain(), () => {
+    Peers.links["clinic"].far.is_powered = not r.has_dark_mast
+    _ = settled_keeper()
+    if r.has_slow_scans {
+      for name in ["trunk", "market"] { Peers.drop_in_scans(name, 20s) }
+    }
+
+    Peers.jam("trunk")
+    expect becomes_true(2m, () => Peers.scans.has("trunk"))
+    has_begun = becomes_true(1s * Int(r.after) + 1ms, () => Peers.events.has("market far arm"))
+    if r.is_by_hand {
+      Peers.links["trunk"] = link_on("town", 5500)
+    } else {
+      Peers.links["trunk"].noise = Map()
+    }
+
+    // Beside a dark mast, the radios' answers are 15 s old by the time that all are in.
+    wait(if r.has_dark_mast { 16s } else { 100ms })
+    is_too_late = has_begun or Peers.events.has("market far arm")
+    wait(5m)
+    expect history() == if is_too_late { [market_shifted(5220)] } else { [] }
+  })
+}
