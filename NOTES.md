@@ -31,7 +31,8 @@
 14. A rescue never takes down a link that's known to work: none begins while the near end reports a
     signal on the old channel.
 15. No move or shift is confirmed after its test heard the link drop out.
-16. A neighbor is shifted only after a scan of it in the same try.
+16. A neighbor is shifted only after a scan of it in the same try, and only for a link that still
+    needs it: no shift begins if that link's latest measured poll is good. One that has begun is finished.
 
 ## Other rules
 - Radios speak PROTOCOL.md, with whole numbers only and no lock. So a technician who starts just
@@ -82,6 +83,7 @@
   quieter the channel is there. A link is promised the lower of its two, and "quietest" means the best
   promise. Of equals, a move takes the one that's listed first.
 - A neighbor is shifted only if no free channel would do as much: cure the link, or else help it.
+- No shift begins if the poor link's radios have said, since its latest poll, that it's good.
 - A shifted neighbor goes to a free channel, and never shifts a third link or swaps places.
 - A test takes a link to have come up once a radio reports a signal on the new channel, and the other
   doesn't deny it. It runs past its quarter of `reversal_seconds` if it still lacks five readings.

@@ -51,6 +51,11 @@ pub fn Health.add_poll(
 
 pub fn Health.is_up(self) -> Bool { @signals is not none and @missed_polls == 0 }
 
+// Whether the latest measured poll was good.
+pub fn Health.is_good(self, policy: Policy) -> Bool {
+  @signals is some(signals) and signals.worse() >= policy.poor_below
+}
+
 pub fn Health.stays_poor(self, policy: Policy) -> Bool {
   @is_up() and @poor_polls >= policy.poor_polls
 }

@@ -409,6 +409,8 @@ fn plan_move(config: Config, link: Link, reason: Reason, edit round: Round) -> P
       :scan_first(id) => config.links[id]
     }
 
+    if moves.has_recovered(config, link) { return :postponed }
+
     // A move that's held up is planned again at every poll, and mustn't cost a scan each time.
     if preflight.recalled_change_on_chain(config, link) is some(objection) {
       Log.line("link {link.name}: not moving yet, since {objection}")
@@ -416,7 +418,9 @@ fn plan_move(config: Config, link: Link, reason: Reason, edit round: Round) -> P
     }
 
     scan_neighbor(config, neighbor, edit round)
-    if tasks.is_canceled() or holds.holds_work(config, link) { return :postponed }
+    if tasks.is_canceled() or moves.has_recovered(config, link) or holds.holds_work(config, link) {
+      return :postponed
+    }
   }
 }
 
@@ -444,13 +448,13 @@ fn take_steps(
 ) -> StepResult {
   proved require planner.keeps_off(steps, config.closed)
 
-  // Another link's step is always taken as a shift, which that link's urgency doesn't excuse.
+  // Another link's step is always taken as a shift for this one, which no urgency excuses.
   claim before moves.take_step(_, _, step, _, makes_room_for) {
-    step.link == link.id or makes_room_for is not none
+    step.link == link.id or makes_room_for == link
   }
 
   for step in steps {
-    makes_room_for: Text? = if step.link == link.id { none } else { link.name }
+    makes_room_for: Link? = if step.link == link.id { none } else { link }
     ending = moves.take_step(config, records, step, reason, makes_room_for)
     if ending is not :kept { return ending }
   }

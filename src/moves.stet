@@ -66,14 +66,26 @@ spec fn is_recorded(link: LinkId, outcome: Outcome) -> Bool {
   any Records.save(_, turn, move) returned _ { turn.link.id == link and move.outcome == outcome }
 }
 
-// `reason` is the whole plan's. `makes_room_for` names the poor link, if this step only shifts its
+spec fn was_still_poor(config: Config, link: Link) -> Bool {
+  any Board.health(id) returned health { id == link.id and not health.is_good(config.policy) }
+}
+
+// A scan may have cut off the link's polls, so what its radios have said since counts too.
+pub fn has_recovered(config: Config, link: Link) -> Bool {
+  claim result or was_still_poor(config, link)
+
+  Board.health(link.id).is_good(config.policy)
+    or config.radios[link.id].last_words().condition(config.policy.poor_below) is :good
+}
+
+// `reason` is the whole plan's. `makes_room_for` is the poor link, if this step only shifts its
 // neighbor.
 pub fn take_step(
   config: Config,
   records: Records,
   step: Step,
   reason: Reason,
-  makes_room_for: Text?,
+  makes_room_for: Link?,
 ) -> StepResult {
   proved require not is_closed(step.to, config.closed)
 
@@ -105,6 +117,15 @@ pub fn take_step(
       and after Radio.status returned _ { holds.allows_step(config, link, is_shift) }
   }
 
+  // After those same waits, the latest measured poll of the link that a shift is for wasn't good.
+  claim before Board.begin(_, _) {
+    if makes_room_for is some(poor) {
+      (after turns.wait_for(_) returned _ { was_still_poor(config, poor) })
+        and (after preflight.before_move returned _ { was_still_poor(config, poor) })
+        and after Radio.status returned _ { was_still_poor(config, poor) }
+    }
+  }
+
   claim before Trial.follow_far_end(attempt) {
     may_rescue(config, config.links[step.link], attempt)
   }
@@ -128,8 +149,13 @@ pub fn take_step(
   // The link may have gone down, been changed, recovered or become busy since the plan was made.
   reading = config.radios[step.link].read_patiently()
   snr_before = reading.snr_on(step.from) else return :postponed
-  has_recovered = reason is :poor and not is_shift and snr_before >= config.policy.poor_below
-  if reading.is_changing() or has_recovered { return :postponed }
+  is_needless = if makes_room_for is some(poor) {
+    has_recovered(config, poor)
+  } else {
+    reason is :poor and snr_before >= config.policy.poor_below
+  }
+
+  if reading.is_changing() or is_needless { return :postponed }
   if holds.holds_step(config, turn.link, is_shift) { return :postponed }
 
   id = "{uuid.v4(Random.bytes(16))}"
@@ -138,7 +164,7 @@ pub fn take_step(
     began: Clock.now(),
     from: step.from,
     to: step.to,
-    makes_room_for,
+    makes_room_for: makes_room_for?.name,
     is_after_busy_hours: reason is :after_busy_hours,
     is_off_closed_channel: reason is :closed_channel,
     snr_before,
