@@ -2,7 +2,8 @@
 import server/scenarios { HostProcess, Peers, becomes_true, start_command, wait }
 import ./field { FakeLink, Field, link_on }
 import ./samples
-import ./scenes { with_keeper }
+import ./scenes { history, with_keeper }
+import ./workday { set_signals }
 
 //     town ─┬─ trunk ── market ── clinic
 //           └─ school
@@ -251,5 +252,32 @@ test "a change holds up just the scans that could cut it off, until it's over" (
     Peers.confirm_by_hand(busy, visit.is_far)
     wait(70s)
     expect scanned() == names
+  })
+}
+
+type PutOff = by_technician | by_recovering
+
+test "whatever put off a link's move, its next poor spell is planned from a new scan" {
+  with_keeper(two_branches(), `{}`, () => {
+    cause = each(PutOff.all)
+    if cause is :by_technician {
+      Peers.arm_by_hand("trunk", 10m)
+    } else {
+      Peers.links["clinic"].far.is_powered = false
+    }
+
+    keeper = start_command("run")
+    set_signals("market", [9, 9, 30, 25, 25])
+    wait(if cause is :by_technician { 8m } else { 7m })
+    expect Peers.scans.count(name => name == "market") == 4
+    set_signals("market", [30, 30, 30, 25, 25])
+    wait(2h, jumps: 300)
+    expect history().is_empty()
+
+    Peers.links["clinic"].far.is_powered = true
+    set_signals("market", [5, 5, 0, 25, 25])
+    wait(7m)
+    expect history() == ["market 5200/20 > 5240/20 at 5 dB: kept"]
+    expect not keeper.stderr().contains("no quieter channel")
   })
 }
