@@ -55,7 +55,8 @@
 - A neighbor's scan that had to wait is made even if the poor link no longer needs it (rule 8). The
   next try still scans that neighbor afresh. One that failed isn't repeated until the next try.
 - While a link of its chain is known to be changing, a poor link scans no neighbor, and logs `not
-  moving yet`. A move that's put off keeps the link's own scan, but never a neighbor's.
+  moving yet`. A move that's put off keeps the link's own scan until the link recovers, but never a
+  neighbor's.
 - A range of days such as `mon-mon` is that one day.
 - A scan begins with the call to its far end, and a move when it's recorded. Each step of a plan is a
   move of its own, so a link that becomes busy during its neighbor's shift waits.

@@ -130,8 +130,7 @@ fn look_after(config: Config, records: Records, link: Link) {
   policy = config.policy
   var scan_due = Clock.monotonic()
 
-  // A move that's postponed keeps the link's own scan, unless it's held or comes to have other
-  // reasons.
+  // A move that's postponed keeps the link's own scan, unless it's held or its reasons change.
   var postponed = List<Reason>()
 
   // The first plan waits until the neighbors have had time to be heard and scanned. A link that
@@ -175,7 +174,10 @@ fn look_after(config: Config, records: Records, link: Link) {
       scan_due = Clock.monotonic() + policy.scan_every
     }
 
-    if wanted.is_empty() { continue }
+    if wanted.is_empty() {
+      postponed = []
+      continue
+    }
 
     // The scan took time, in which a link that's owed a move, or was on a closed channel, may have
     // recovered or been shifted.
