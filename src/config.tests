@@ -100,3 +100,44 @@ test "two URLs are refused just if they spell one place" (a: Place, b: Place, wa
     expect run_command("check") == if other == a { refusal_of(second) } else { accepted }
   })
 }
+
+fn expect_no_http_url(mast: Str) {
+  for command in ["check", "history", "hours", "status", "run"] {
+    stderr = "keeper: a radio on {mast} has no http or https URL\n"
+    expect run_command(command) == CommandResult { exit_code: 2, stderr }
+  }
+}
+
+test "every command refuses a WebSocket URL" {
+  (mast, urls): (Str, [Str; 4]) = each(
+    (
+      "hill",
+      [
+        "http://10.0.0.1/radio", "ws://10.0.0.1/radio", "http://10.0.0.3/radio",
+        "http://10.0.0.4/radio",
+      ],
+    ),
+    (
+      "market",
+      [
+        "https://10.0.0.1/radio", "https://10.0.0.2/radio", "https://10.0.0.3/radio",
+        "wss://10.0.0.4/radio",
+      ],
+    ),
+    (
+      "town",
+      [
+        "ws://10.0.0.1:8080/radio", "http://10.0.0.2/radio", "http://10.0.0.3/radio",
+        "http://10.0.0.4/radio",
+      ],
+    ),
+  )
+  with_radios(urls, () => expect_no_http_url(mast))
+}
+
+test "ws and wss may be a host or a path" {
+  urls: [Str; 4] = [
+    "http://ws/radio", "HTTPS://10.0.0.2/wss", "HTTP://10.0.0.3/ws", "https://wss/radio",
+  ]
+  with_radios(urls, () => { expect run_command("check") == accepted })
+}
