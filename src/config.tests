@@ -141,3 +141,31 @@ test "ws and wss may be a host or a path" {
   ]
   with_radios(urls, () => { expect run_command("check") == accepted })
 }
+
+table Scheme | word: Str {
+  http       | "http"
+  https      | "https"
+  ws         | "ws"
+  wss        | "wss"
+  ftp        | "ftp"
+  file       | "file"
+  longer     | "httpss"
+  joined     | "http+unix"
+}
+
+test "a URL is accepted just if its scheme is http or https, in any case" (capitals: [Bool; 9]) {
+  scheme = each(Scheme.all)
+  var url = ""
+  for i, byte in scheme.word.bytes {
+    url.push_char(Char(if capitals[i] { byte.upper_ascii() } else { byte }))
+  }
+
+  url.add("://10.0.0.4/radio")
+  with_radios(["http://10.0.0.1", "http://10.0.0.2", "http://10.0.0.3", url], () => {
+    if scheme is :http | :https {
+      expect run_command("check") == accepted
+    } else {
+      expect_no_http_url("market")
+    }
+  })
+}
