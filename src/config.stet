@@ -94,8 +94,11 @@ fn ConfigFile.radios(self) -> List<Ends> {
   })
 }
 
+// `parse_url` alone would take ws and wss too, as other spellings of http and https.
 fn EndEntry.address(self) -> Url {
-  settings.parse_url(@url) else fail error.other("a radio on {@mast} has no http or https URL")
+  is_http = @url.text().lower_ascii().cut(':').0 is "http" | "https"
+  if is_http and settings.parse_url(@url) is some(url) { return url }
+  fail error.other("a radio on {@mast} has no http or https URL")
 }
 
 // A line that was copied and not edited would have the keeper retune the wrong radio.
