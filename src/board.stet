@@ -99,6 +99,18 @@ pub fn Knowledge.note_hold(edit self, link: LinkId, end: LocalTime) -> Bool {
   is_first
 }
 
+spec fn Knowledge.may_shift(
+  self,
+  link: LinkId,
+  left_alone: [LinkId],
+  since: MonotonicTime,
+) -> Bool {
+  not left_alone.has(link)
+    and @healths.get(link) is some(health)
+    and health.scan is some(scan)
+    and scan.made_at >= since
+}
+
 // `last_words` is indexed by LinkId. A plan shifts only neighbors that have an outlook, so that
 // goes just to those that aren't `left_alone`, and have been scanned since `try_began`.
 pub fn Knowledge.plan(
@@ -112,10 +124,17 @@ pub fn Knowledge.plan(
   now: MonotonicTime,
 ) -> Plan? {
   claim if result is some(:steps(steps)) { planner.keeps_off(steps, closed) }
+  claim if result is some(:steps(steps)) {
+    every step in steps {
+      step.link == poor or @may_shift(step.link, left_alone, try_began)
+    }
+  }
 
   links = @assignments.links
   var outlooks = Map<LinkId, Outlook>(), unscanned = Map<LinkId, List<Channel>>()
   for link in links {
+    invariant every id, _ in outlooks { id == poor or @may_shift(id, left_alone, try_began) }
+
     if link.id == poor or (link.is_neighbor_of(links[poor]) and not left_alone.has(link.id)) {
       health = @healths[link.id]
       taken = link.channels.filter(channel => @is_taken_by_hand(link, channel, last_words))

@@ -50,6 +50,9 @@ pub fn plan(
   policy: Policy,
 ) -> Plan? {
   claim if result is some(:steps(steps)) { keeps_off(steps, closed) }
+  claim if result is some(:steps(steps)) {
+    every step in steps { outlooks.has(step.link) }
+  }
 
   situation = Situation {
     links: assignments.links,
@@ -86,7 +89,7 @@ pub fn plan_without_gain(
   closed: [ClosedRange],
   policy: Policy,
 ) -> Step? {
-  claim if result is some(step) { not is_closed(step.to, closed) }
+  claim if result is some(step) { not is_closed(step.to, closed) and step.link == link }
 
   situation = Situation {
     links: assignments.links,
@@ -116,6 +119,7 @@ data Prospect { step: Step, snr: Int }
 
 fn Situation.prospects(self, link: LinkId) -> List<Prospect> {
   claim every prospect in result { not is_closed(prospect.step.to, @closed) }
+  claim every prospect in result { prospect.step.link == link and @outlooks.has(link) }
 
   :on(from) = @held[link] else return []
   outlook = @outlooks.get(link) else return []
@@ -177,7 +181,10 @@ fn Situation.worth_scanning(self, goal: Step, unscanned: Map<LinkId, List<Channe
 // neighbor with the fewest places to go chooses first.
 fn Situation.clear_the_way(take self, goal: Step) -> List<Step>? {
   claim if result is some(steps) {
-    every step in steps { step == goal or not is_closed(step.to, (old self).closed) }
+    every step in steps {
+      step == goal
+        or (not is_closed(step.to, (old self).closed) and (old self).outlooks.has(step.link))
+    }
   }
 
   blockers = @blockers(goal.link, goal.to).sorted_by(link => @refuges(link, goal.to).size)
