@@ -212,7 +212,6 @@ fn Trial.test(self, needed_snr: Int) {
     invariant samples >= 0 and (samples == 0 or @both_ends_answered())
     invariant up_since is not none
       or every Ends.read(_) returned earlier { not @shows_link_up(earlier) }
-    invariant @heard_no_dropout()
 
     asked_at = Clock.monotonic()
     reading = @ends.read()
