@@ -1,11 +1,7 @@
 # Notes
 
 ## Open questions
-- May a rescue use a closed channel? If the keeper restarts with an unsettled move to a channel that
-  has since been closed, the far end may be there already, and can be reached nowhere else. "`run`
-  tunes no radio to a closed channel" would then strand the mast, against rule 5. So for now the
-  rescue goes ahead, and the link then leaves the channel. A far end that has only lost its power
-  looks the same, so the near end keeps trying the closed channel until the far end answers.
+None.
 
 ## Rules that must always hold
 1. A change becomes permanent only after both ends answer on the new channel.
@@ -32,7 +28,8 @@
     signal on the old channel.
 15. No move or shift is confirmed after its test heard the link drop out.
 16. A neighbor is shifted only after a scan of it in the same try, and only for a link that still
-    needs it: no shift begins if that link's latest measured poll is good. One that has begun is finished.
+    needs it: no shift begins if that link's latest measured poll is good. One that has begun
+    is finished.
 
 ## Other rules
 - Radios speak PROTOCOL.md, with whole numbers only and no lock. So a technician who starts just
@@ -52,8 +49,8 @@
 - A try scans neighbors one at a time, for the best plan first, and stops once it has a plan. One with
   no free channel isn't scanned. One that no poll has measured for `poor_polls` polls counts as a scan
   that has to wait.
-- A neighbor's scan that had to wait is made even if the poor link no longer needs it (rule 8). The
-  next try still scans that neighbor afresh. One that failed isn't repeated until the next try.
+- A neighbor's scan that had to wait becomes its own, so rule 8 has it made even if the poor link no
+  longer needs it. The next try still scans afresh. One that failed isn't repeated until the next try.
 - While a link of its chain is known to be changing, a poor link scans no neighbor, and logs `not
   moving yet`. A move that's put off keeps the link's own scan until the link recovers, but never a
   neighbor's.

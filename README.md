@@ -6,7 +6,22 @@ The keeper polls every link, and now and then scans for quieter channels. When a
 plans a move, shifting a neighbor first if it has to. It arms both radios' timed reversals, retunes
 the far end and then the near one, tests the link, confirms the change and records how it ended.
 Separate branches move at the same time. If the far end kept a change that the near end reversed,
-the keeper takes the near end after it, even after a crash.
+the keeper takes the near end after it, even after a crash. That's a *rescue*.
+
+A channel *promises* each end its present signal-to-noise ratio, plus how much quieter the channel is
+there. A link is promised the lower of its two, and the *quietest* channel is the one with the best
+promise. A neighbor is scanned afresh before it's shifted, and only if no free channel would do as
+much. If that scan fails or has to wait, the plan does without that neighbor. No shift begins for a
+link that has recovered.
+
+A test lasts a quarter of `reversal_seconds` from when the link comes up, but ends three quarters of
+that time into the move at the latest. It needs five readings, all good enough. It fails if a radio
+says that it hears no signal once the link has come up, and lost calls don't count against it.
+
+A rescue takes the link down, so none begins while the near end hears a signal on the old channel. The
+move then stays `not settled` until the far radio answers. A rescue also waits until the link has had
+a whole `reversal_seconds` to come back since the latest reversal, unless the far end is known to have
+saved the new channel.
 
 A scan may drop its link, so it waits while one of the link's radios, or one beyond it, is in the
 middle of a technician's change. The log says `not scanning yet` once, and the scan is tried again
@@ -21,7 +36,7 @@ ones have.
     python3 demo/radios.py demo/network.json 15 hill &    # pretend radios, with hill jammed
     sleep 1
     tmp/main --network demo/network.json status
-    timeout 8 tmp/main --network demo/network.json run
+    timeout 10 tmp/main --network demo/network.json run
     tmp/main --network demo/network.json history
 
 The history has a time, and then:
@@ -50,9 +65,9 @@ Start from [demo/network.json](demo/network.json). `home` is the keeper's own ma
 have to form a tree from there. A link's `near` end is the one toward home. It may be moved to any
 of its `frequencies` that isn't closed, with its `width`, all in MHz.
 
-Every command refuses two radios with the same URL, ignoring letter case, the scheme's own port (80
-for http, 443 for https), and the path's doubled and final slashes. Any other difference makes two
-radios, so two names for one host aren't noticed.
+Every command refuses a URL that isn't http or https. It also refuses two radios with the same URL,
+ignoring letter case, the scheme's own port (80 for http, 443 for https), and the path's doubled and
+final slashes. Any other difference makes two radios, so two names for one host aren't noticed.
 
 If `RADIO_TOKEN` is set, it's sent to every radio as a bearer token, which takes https. `ca_file`
 names a PEM file, for radios whose certificates are your own. `policy` may set any of these:
@@ -64,7 +79,7 @@ names a PEM file, for radios whose certificates are your own. `policy` may set a
 | `poor_below_db` | 15 | A poll is poor if either end's signal-to-noise ratio is lower |
 | `urgent_below_db` | 6 | A link that stays poor is urgent if its latest `poor_polls` measured polls were all lower |
 | `poor_polls` | 10 | How many poor polls, with no good one between, lead to a move |
-| `min_gain_db` | 6 | How much quieter the new channel has to be |
+| `min_gain_db` | 6 | How much more than its present signal a poor link has to be promised |
 | `reversal_seconds` | 120 | How long a radio waits for a confirmation. Other time limits follow it |
 | `retry_seconds` | 900 | The pause after a link has tried to move, or a scan has failed |
 | `avoid_seconds` | 21600 | How long a link avoids a channel that failed its test |
@@ -118,12 +133,34 @@ channel is *closed* if any of its width lies inside a range. Edges that only tou
 There's one exception. If the keeper starts with a move that isn't settled, and that move's channel
 has since been closed, a rescue still looks for the far end there, since the mast could otherwise
 stay stranded. The link then leaves as any other would. To avoid this, stop the keeper with a signal
-and see that it exits with 0 before you start it with the new range.
+and see that it exits with 0 before you start it with the new range. That can't be done while the far
+radio is dead, and each rescue then goes to the closed channel.
+
+## Limits
+
+**A link may take up to 65 s to come back after a retuning,** at the default `reversal_seconds`, and
+that scales with the setting. It's 80 s if calls to a radio that's cut off fail at once. A slower
+link fails every test, but is left to come back if it takes no more than `reversal_seconds`. One that's
+slower still may be kept down by rescues, so set `reversal_seconds` to at least twice what your
+slowest link takes.
+
+- Dropouts that come after a test, or between two of its readings, are missed. A link that keeps
+  dropping out isn't moved for that, if its signal is good whenever it's up.
+- A move that's put off keeps its link's scan while the link stays poor, until the next routine one.
+- A link stays on a closed channel while a neighbor's near radio hasn't answered since the start, its
+  own scans fail, or its other channels are avoided or held by neighbors. Another link may take its
+  only way off. `status` doesn't say that a channel is closed, and nor does the log while scans fail.
+- An owed move doesn't remember which channels were poor by day, so a link may swap between two of
+  them all week. Since it shifts nobody, a link that needs a shift only by day may never get one.
+- A channel that the far radio refuses to tune to isn't avoided, so it's tried again and again.
+- A channel is avoided even if its test failed because of an outage nearer home.
+- A move waits only once for a mast that has just gone dark, and so may begin during a technician's
+  longer change there, if no poll heard of it.
+- If the data folder is removed and made again while the keeper runs, a second keeper can start on it.
 
 ## How sure it is
 
-The rules are numbered as in [NOTES.md](NOTES.md), and [REVIEWS.md](REVIEWS.md) has the known bugs.
-The table uses these words:
+The rules are numbered as in [NOTES.md](NOTES.md). The table uses these words:
 
 - A link's *chain* is the links that lead to it and those beyond it. Its *neighbors* share a mast
   with it.
@@ -135,27 +172,32 @@ The table uses these words:
 
 | Rule | Proved | Only tested |
 |-|-|-|
-| 1. Both ends answer | No confirmation is sent, in a move or a rescue, until both of that link's radios have answered on the new channel. | That a move has five readings that are good enough. Readings in which the link is down don't count against it. |
+| 1. Both ends answer | No confirmation is sent, in a move or a rescue, until both of that link's radios have answered on the new channel. | That a move has five readings that are good enough, and how long its test lasts. |
 | 2. No overlap | A link is retuned only to a channel that it has reserved, and holds its old one until the move is settled. It can't reserve one that overlaps a channel which the keeper has down for a neighbor. The neighbors' radios are asked first, and none answers that it's on an overlapping channel, or would go back to one. A move heeds their last words too, but a rescue doesn't. | That the keeper catches up with a technician's changes, and with its own records after a restart. |
 | 3. Nothing beyond is changing | A link is moved or rescued only in its turn, while no other link of its chain has one. The radios of the chain's other links are asked within that turn, and none answers that it's changing. A move heeds their last words too. If a radio is silent, a move waits once and asks again, and may then go ahead. A rescue doesn't wait. | That this wait, and a turn, last until the reversals have run out, also after a restart. That a scan keeps its turn to its end. |
 | 4. Armed, far end first | In a move, no radio is retuned until both have said that they're armed. The far end's order is sent first, though it may be lost. A rescue retunes only the near end, once that is armed. Nothing else arms, retunes or confirms a radio. | That a move fits in the time before its reversal. |
-| 5. No stranded mast | The near end is confirmed only after the far end has confirmed, or in a rescue has said that it has saved the new channel. A near end that is back on the old channel, with a silent far end, is judged to need a rescue, even if the link still works. | That the rescue comes and works, under lost and late calls, kills, power cuts and a failing disk. That a stop settles every move or exits with 1. |
+| 5. No stranded mast | The near end is confirmed only after the far end has confirmed, or in a rescue has said that it has saved the new channel. A near end that is back on the old channel, with no signal and a silent far end, is judged to need a rescue. | That the rescue comes and works, under lost and late calls, kills, power cuts and a failing disk. That a stop settles every move or exits with 1. |
 | 6. A true record | A move is saved before it's tried. Its outcome is saved only if both ends confirmed it, or both showed that outcome, with no change under way, after the last order to them. Only then is a channel freed: the old one if the move was kept, and otherwise the new one. Each save lists the move once, and keeps the other moves that were read from the file. | That every move gets an outcome in the end, and that the files read back, also after a power cut. A move's reason, and all that `history` prints. |
 | 7. No scan amid a change | No radio is scanned until its link's radios and all those beyond have been asked, within the link's turn, and none answers that it's changing. Their last words are heeded too, before each end's scan. | That a technician's confirmation then gets through. |
 | 8. A scan that waited is made | A scan waits for a change only if a radio of its link, or one beyond, tells of a change in its answer or its last word. It takes no turn if a last word already tells of one. | That it's tried again and made, and logged once. That it holds up no poll, move or rescue of another link. |
-| 9. Nothing begins on a busy link | No scan or move begins unless the link was found free, or urgent, after its turn came and the radios were asked. For a neighbor's shift, only free will do. Given the spans, a link counts as busy in every minute of its own, the top level's and those beyond it. | That the keeper is given every span in the description, each for the right link. Working out the local time, and when a link is urgent. That plans leave busy neighbors alone. |
+| 9. Nothing begins on a busy link | No scan or move begins unless the link was found free, or urgent, after its turn came and the radios were asked. For a neighbor's shift, or a scan that's made for one, only free will do. Given the spans, a link counts as busy in every minute of its own, the top level's and those beyond it. | That the keeper is given every span in the description, each for the right link. Working out the local time, and when a link is urgent. That plans leave busy neighbors alone, and that a neighbor's scan is marked as being for a shift. |
 | 10. Hours only put work off | The hours are never looked at to finish, settle or rescue a move that has begun. Nor do they stop a scan once its first end has been scanned. | That a link is busy at no other time, and when a busy spell ends. That work which waited starts soon after, and is logged once. That a rescue comes as soon as with no hours. Everything about owed moves. |
 | 11. No move to a closed channel | No move or shift to a closed channel is planned or made. A channel counts as closed just if some of its width lies inside one of the ranges. This doesn't cover the rescue of a move from before a restart. And if a move off a closed channel fails, the radios go back there by themselves. | Reading the ranges, and what `check` lists. That after a restart a stranded mast is rescued on a newly closed channel, and a move that needs no rescue doesn't go back there. Everything about leaving a closed channel. |
 | 12. Nothing closed, nothing changed | Nothing. | That the tests which close nothing end as before, and that old records open. |
+| 13. Time to come back | Nothing. | That a rescue waits, also after a restart and in a stop, and that it doesn't for a far end that's known to have saved the channel. |
+| 14. No rescue of a working link | A reading in which the near end hears a signal is never judged to need a rescue. The near end is asked again before each of a rescue's orders to retune it, and none is sent if it answers that it has a signal on another channel. | That its latest answer stands if it's silent then. |
+| 15. No dropout in a test | No move or shift is confirmed if, after one of its test's readings showed the link to be up, a radio said in a later one that it hears nothing. | That the channel is then avoided, and that lost calls don't fail a test. |
+| 16. Fresh and needed shifts | A plan shifts only neighbors whose scans are dated from the start of its try on. No shift begins unless the poor link's latest measured poll was found not to be good, after the shift's turn came and the radios were asked. | Dating scans and tries, and keeping the latest poll. Which neighbors are scanned, and that a link tries again after a scan that failed or waited. |
 
 A keeper that never scanned or moved a link would pass the proofs. That it does is only tested. So
 are these, which several rules rely on: when a link counts as poor, which channel it gets, remembering
 last words, which URL is which radio's, the command line, and each call's path and JSON, including the
 channel and the reversal time that a radio is sent.
 
-The simulated radios check rules 1 to 3 at every retuning or confirmation, rule 7 at every scan, and
-rule 11 at every retuning except a rescue on a newly closed channel. The scripts in test/ run the
-built program, also over https with `ca_file` and `RADIO_TOKEN`, and need python3 and openssl.
+The simulated radios check rules 1 to 3 at every retuning or confirmation, rule 7 at every scan, rules
+13 and 14 at every rescue, and rule 11 at every retuning except a rescue on a newly closed channel.
+The scripts in test/ run the built program, also over https with `ca_file` and `RADIO_TOKEN`, and need
+python3 and openssl.
 
 Checked at run time: the description, including that its links form a tree. The keeper also stops
 with a panic if it would end a move that isn't under way, or take a radio's word for the channel of a

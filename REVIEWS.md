@@ -1,5 +1,8 @@
 # Reviews
 
+These describe the commits that they name. Bugs 1 to 9 have since been fixed, and the owner has settled
+every question as the program stood. README.md has the limits that remain.
+
 ## 2027-01-08, at 9926643
 
 Four bugs, and no panic, lost record, overlap, or move to a closed channel.
