@@ -2,7 +2,7 @@
 // keeps no turn, and its task stays free for a rescue.
 import ./board { Board }
 import ./config { Config }
-import ./network { Link }
+import ./network { Link, LinkId }
 
 spec fn was_free(link: Link) -> Bool { holds_if_busy(link: link) returned false }
 
@@ -17,6 +17,8 @@ spec fn allows_work(config: Config, link: Link) -> Bool {
 pub spec fn allows_step(config: Config, link: Link, is_shift: Bool) -> Bool {
   if is_shift { was_free(link) } else { allows_work(config, link) }
 }
+
+pub fn is_busy(config: Config, link: LinkId) -> Bool { config.hours[link].is_busy(Clock.now()) }
 
 // Whether a scan that's due, or a move for the link's own sake, has to wait.
 pub fn holds_work(config: Config, link: Link) -> Bool {

@@ -11,9 +11,11 @@ import ./config { Config, ConfigFile }
 import ./keeper
 import ./last_words { LastWords, Memory }
 import ./moves
+import ./polls
 import ./radio { Ends, Radio }
 import ./records { Records }
 import ./report
+import ./scans
 import ./trial { Trial }
 
 // The functions that hold the claims about a change are the only ways to make or record one.
@@ -28,10 +30,10 @@ claim never uses Records.save except [moves.take_step, moves.settle_open_move]
 claim never uses Knowledge.finish except [moves.take_step, moves.settle_open_move]
 claim never uses Knowledge.call_off except [moves.take_step]
 claim never uses files except [files.read, io.make_folders, io.lock, Records.save]
-claim never uses Radio.scan except [keeper.scan]
+claim never uses Radio.scan except [scans.scan]
 
 // These two give a link a channel without looking at its neighbors.
-claim never uses Assignments.observe except [keeper.learn_channel]
+claim never uses Assignments.observe except [polls.learn_channel]
 claim never uses Assignments.resume except [keeper.resume_open_moves]
 
 // Moves a network's radio links away from interference.

@@ -1,0 +1,148 @@
+// A link's try at moving: it makes a plan, scans the neighbors that this needs and takes the steps.
+import tasks
+import ./board { Board }
+import ./config { Config }
+import ./holds { is_busy }
+import ./moves { StepResult }
+import ./network { Link, LinkId }
+import ./planner { Reason, Step }
+import ./preflight
+import ./records { Records }
+import ./scans { scan_or_wait }
+
+pub fn neighbors(config: Config, link: Link) -> List<LinkId> {
+  config.links.filter(other => other.is_neighbor_of(link)).map(other => other.id)
+}
+
+// One try at a plan. It leaves alone the neighbors that are busy, and those whose scan failed or
+// has to wait.
+pub data Round { began: MonotonicTime, busy: List<LinkId>, unscanned: List<LinkId> = [] }
+
+fn Round.left_alone(self) -> List<LinkId> { @busy + @unscanned }
+
+// What could give a plan to a link that found none.
+pub type Chance =
+  | scan(LinkId, since: MonotonicTime)  // a neighbor can then be shifted
+  | free_time(LinkId)                   // and so can one that was busy
+  | first_answer(LinkId)                // a neighbor's channel is then known
+  | poor_spell(LinkId)                  // the link itself may then make an ordinary move
+
+pub fn chances(config: Config, link: Link, reasons: [Reason], round: Round) -> List<Chance> {
+  var found = List<Chance>()
+  if reasons.has(:closed_channel) {
+    unknown = neighbors(config, link).filter(other => Board.assignment(other) is :unknown)
+    found = unknown.map(other => Chance.first_answer(other))
+    if not reasons.has(:poor) { return found + [Chance.poor_spell(link.id)] }
+  }
+
+  unscanned = neighbors(config, link)
+    .filter(other => round.unscanned.has(other) or Board.health(other).scan is none)
+  found
+    + unscanned.map(other => Chance.scan(other, round.began))
+    + round.busy.map(other => Chance.free_time(other))
+}
+
+pub fn Chance.has_come(self, config: Config) -> Bool {
+  match self {
+    :scan(neighbor, since) => Board.health(neighbor).is_scanned_since(since)
+    :free_time(neighbor) => not is_busy(config, neighbor)
+    :first_answer(neighbor) => Board.assignment(neighbor) is not :unknown
+    :poor_spell(link) => Board.health(link).stays_poor(config.policy)
+  }
+}
+
+pub type Planning = planned(Reason, List<Step>) | no_plan | postponed
+
+// Makes a plan for the first of the reasons that has one.
+pub fn first_plan(config: Config, link: Link, reasons: [Reason], edit round: Round) -> Planning {
+  for reason in reasons {
+    planning = plan_move(config, link, reason, edit round)
+    if planning is not :no_plan { return planning }
+  }
+
+  :no_plan
+}
+
+// Plans a move, and scans the neighbors that it has to know about. It logs why if there's no plan.
+fn plan_move(config: Config, link: Link, reason: Reason, edit round: Round) -> Planning {
+  (need, lack): (LogLine, LogLine) = match reason {
+    :poor => ("stays poor", "no quieter channel")
+    :after_busy_hours => ("is owed a move", "no other good channel")
+    :closed_channel => ("is on a closed channel", "no other good channel")
+  }
+
+  for other in config.links {
+    if other.is_neighbor_of(link) and Board.assignment(other.id) is :unknown {
+      Log.line("link {link.name}: {need}, but the channel of its neighbor {other.name} isn't known")
+      return :no_plan
+    }
+  }
+
+  loop {
+    left_alone = round.left_alone()
+    last_words = config.radios.map(ends => ends.last_words())
+    now = Clock.monotonic()
+    plan = Board.plan(
+      link.id, reason, left_alone, round.began, last_words, config.closed, now,
+    ) else {
+      Log.line("link {link.name}: {need}, and {lack} can be had")
+      return :no_plan
+    }
+
+    neighbor = match plan {
+      :steps(steps) => return :planned(reason, steps)
+      :scan_first(id) => config.links[id]
+    }
+
+    if moves.has_recovered(config, link) { return :postponed }
+
+    // A move that's held up is planned again at every poll, and mustn't cost a scan each time.
+    if preflight.recalled_change_on_chain(config, link) is some(objection) {
+      Log.line("link {link.name}: not moving yet, since {objection}")
+      return :postponed
+    }
+
+    scan_neighbor(config, neighbor, edit round)
+    if tasks.is_canceled() or moves.has_recovered(config, link) or holds.holds_work(config, link) {
+      return :postponed
+    }
+  }
+}
+
+// Scans a neighbor, or else has this round leave it alone.
+fn scan_neighbor(config: Config, neighbor: Link, edit round: Round) {
+  if Board.health(neighbor.id).is_gone(config.policy) {
+    Board.set_scan_waiting(neighbor.id, true)
+    return round.unscanned.push(neighbor.id)
+  }
+
+  match scan_or_wait(config, neighbor, is_for_shift: true) {
+    :made => {}
+    :held => round.busy.push(neighbor.id)
+    :failed | :waiting(_) => round.unscanned.push(neighbor.id)
+  }
+}
+
+// Takes the steps of a link's plan until one isn't kept.
+pub fn take_steps(
+  config: Config,
+  records: Records,
+  link: Link,
+  reason: Reason,
+  steps: [Step],
+) -> StepResult {
+  proved require planner.keeps_off(steps, config.closed)
+
+  // Another link's step is always taken as a shift for this one, which no urgency excuses.
+  claim before moves.take_step(_, _, step, _, makes_room_for) {
+    step.link == link.id or makes_room_for == link
+  }
+
+  for step in steps {
+    makes_room_for: Link? = if step.link == link.id { none } else { link }
+    ending = moves.take_step(config, records, step, reason, makes_room_for)
+    if ending is not :kept { return ending }
+  }
+
+  :kept
+}
