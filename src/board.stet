@@ -115,7 +115,7 @@ spec fn Knowledge.may_shift(
 // goes just to those that aren't `left_alone`, and have been scanned since `try_began`.
 pub fn Knowledge.plan(
   self,
-  poor: LinkId,
+  mover: LinkId,
   reason: Reason,
   left_alone: [LinkId],
   try_began: MonotonicTime,
@@ -126,20 +126,20 @@ pub fn Knowledge.plan(
   claim if result is some(:steps(steps)) { planner.keeps_off(steps, closed) }
   claim if result is some(:steps(steps)) {
     every step in steps {
-      step.link == poor or @may_shift(step.link, left_alone, try_began)
+      step.link == mover or @may_shift(step.link, left_alone, try_began)
     }
   }
 
   links = @assignments.links
-  var outlooks = Map<LinkId, Outlook>(), unscanned = Map<LinkId, List<Channel>>()
+  var outlooks = Map<LinkId, Outlook>(), scannable = Map<LinkId, List<Channel>>()
   for link in links {
-    invariant every id, _ in outlooks { id == poor or @may_shift(id, left_alone, try_began) }
+    invariant every id, _ in outlooks { id == mover or @may_shift(id, left_alone, try_began) }
 
-    if link.id == poor or (link.is_neighbor_of(links[poor]) and not left_alone.has(link.id)) {
+    if link.id == mover or (link.is_neighbor_of(links[mover]) and not left_alone.has(link.id)) {
       health = @healths[link.id]
       taken = link.channels.filter(channel => @is_taken_by_hand(link, channel, last_words))
-      if link.id != poor and not health.is_scanned_since(try_began) {
-        unscanned[link.id] = health.avoided(now) + taken
+      if link.id != mover and not health.is_scanned_since(try_began) {
+        scannable[link.id] = health.avoided(now) + taken
       } else if health.outlook(@policy, now) is some(outlook) {
         outlooks[link.id] = Outlook { ..outlook, avoided: outlook.avoided + taken }
       }
@@ -147,9 +147,9 @@ pub fn Knowledge.plan(
   }
 
   match reason {
-    :poor => planner.plan(poor, @assignments, outlooks, unscanned, closed, @policy)
+    :poor => planner.plan(mover, @assignments, outlooks, scannable, closed, @policy)
     :after_busy_hours | :closed_channel =>
-      :steps([try planner.plan_without_gain(poor, @assignments, outlooks, closed, @policy)])
+      :steps([try planner.plan_without_gain(mover, @assignments, outlooks, closed, @policy)])
   }
 }
 

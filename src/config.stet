@@ -7,7 +7,7 @@ import web
 import ./channel { Channel, Megahertz }
 import ./closures { ClosedRange }
 import ./hours { BusySpan, Hours, UtcOffset }
-import ./network { Link, Span }
+import ./network { Link, UnplacedLink }
 import ./policy { Policy }
 import ./radio { Ends, Radio }
 
@@ -56,7 +56,7 @@ pub fn Config.from_file(file: ConfigFile) -> Config {
 
   if file.links.is_empty() { fail error.other("there are no links") }
   file.refuse_repeated_urls()
-  links = network.build(file.home, file.links.map(link => link.span()))
+  links = network.build(file.home, file.links.map(link => link.unplaced()))
   Config {
     links,
     radios: file.radios(),
@@ -79,9 +79,9 @@ fn ConfigFile.hours_of(self, links: [Link]) -> List<Hours> {
   all
 }
 
-fn LinkEntry.span(self) -> Span {
+fn LinkEntry.unplaced(self) -> UnplacedLink {
   channels = @frequencies.map(mhz => Channel { mhz, width: @width })
-  Span { name: @name, near_mast: @near.mast, far_mast: @far.mast, channels }
+  UnplacedLink { name: @name, near_mast: @near.mast, far_mast: @far.mast, channels }
 }
 
 fn ConfigFile.radios(self) -> List<Ends> {

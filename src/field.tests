@@ -284,7 +284,7 @@ fn Field.has_scan_amid_change(self) -> Bool {
   @links.any(
     (name, link) => (link.near.is_scanning() or link.far.is_scanning())
       and @links.any(
-        (other, busy) => busy.is_changing()
+        (other, other_link) => other_link.is_changing()
           and (other == name or @leads_to(name, other) or @leads_to(other, name))
       )
   )

@@ -10,29 +10,29 @@ spec fn was_urgent(config: Config, link: Link) -> Bool {
   any Board.health(id) returned health { id == link.id and health.is_urgent(config.policy) }
 }
 
-spec fn allows_work(config: Config, link: Link) -> Bool {
+spec fn allows_own_work(config: Config, link: Link) -> Bool {
   was_free(link) or was_urgent(config, link)
 }
 
-pub spec fn allows_step(config: Config, link: Link, is_shift: Bool) -> Bool {
-  if is_shift { was_free(link) } else { allows_work(config, link) }
+pub spec fn allows_work(config: Config, link: Link, is_shift: Bool) -> Bool {
+  if is_shift { was_free(link) } else { allows_own_work(config, link) }
 }
 
 pub fn is_busy(config: Config, link: LinkId) -> Bool { config.hours[link].is_busy(Clock.now()) }
 
-// Whether a scan that's due, or a move for the link's own sake, has to wait.
-pub fn holds_work(config: Config, link: Link) -> Bool {
-  claim result == not allows_work(config, link)
+// Whether a scan or a move for the link's own sake has to wait.
+pub fn holds_own_work(config: Config, link: Link) -> Bool {
+  claim result == not allows_own_work(config, link)
 
   not Board.health(link.id).is_urgent(config.policy) and holds_if_busy(config, link)
 }
 
-// Whether a scan or a step of a plan has to wait. Nothing is urgent enough to shift a busy
-// neighbor, or to scan it for that.
-pub fn holds_step(config: Config, link: Link, is_shift: Bool) -> Bool {
-  claim result == not allows_step(config, link, is_shift)
+// Whether a scan or a move has to wait. Nothing is urgent enough to shift a busy neighbor, or to
+// scan it for that.
+pub fn holds_work(config: Config, link: Link, is_shift: Bool) -> Bool {
+  claim result == not allows_work(config, link, is_shift)
 
-  if is_shift { holds_if_busy(config, link) } else { holds_work(config, link) }
+  if is_shift { holds_if_busy(config, link) } else { holds_own_work(config, link) }
 }
 
 // The log tells of a hold once in each busy spell.

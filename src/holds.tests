@@ -266,14 +266,14 @@ fn work_begun(names: [Text]) -> List<(Int, Int)> {
 
 test "nothing begins on a busy link, and every poor link is cured in the end" (morning: Morning) {
   Peers.links = Map()
-  for i, span in samples.tree(morning.parents) {
-    near_mast = if span.near_mast == "m0" { "town" } else { span.near_mast }
+  for i, given in samples.tree(morning.parents) {
+    near_mast = if given.near_mast == "m0" { "town" } else { given.near_mast }
     var link = link_on(near_mast, 5180 + 20 * i)
     link.frequencies = [5180 + 20 * i, 5500 + 20 * i]
     if i == morning.busy { link.busy_hours = ["fri 08:00-17:00"] }
     if morning.is_poor[i] { link.noise[link.near.mhz] = -69 }
     if morning.has_slow_scans { link.far.scan_takes = 20s }
-    Peers.links[span.far_mast] = link
+    Peers.links[given.far_mast] = link
   }
 
   names = Peers.links.keys()

@@ -92,7 +92,7 @@ fn keep_settling(config: Config, records: Records, link: Link) {
   loop {
     moves.settle_open_move(config, records, link)
     if Board.open_move(link.id) is none { return }
-    if tasks.sleep(config.policy.pause_between_rescues()) is not :woke { return }
+    if tasks.sleep(config.policy.pause_between_rescues_at_stop()) is not :woke { return }
   }
 }
 

@@ -21,11 +21,11 @@ import ./trial { Trial }
 // The functions that hold the claims about a change are the only ways to make or record one.
 claim never uses Http.send except [Radio.status, Radio.trouble, Radio.scan, Ends.order]
 claim never uses Ends.order except [Ends.arm, Ends.tune, Ends.confirm]
-claim never uses Ends.arm except [Trial.move_link, Trial.follow_far_end]
-claim never uses Ends.tune except [Trial.move_link, Trial.follow_far_end]
-claim never uses Ends.confirm except [Trial.move_link, Trial.follow_far_end]
+claim never uses Ends.arm except [Trial.move_link, Trial.rescue]
+claim never uses Ends.tune except [Trial.move_link, Trial.rescue]
+claim never uses Ends.confirm except [Trial.move_link, Trial.rescue]
 claim never uses Trial.move_link except [moves.take_step]
-claim never uses Trial.follow_far_end except [moves.take_step, moves.settle_open_move]
+claim never uses Trial.rescue except [moves.take_step, moves.settle_open_move]
 claim never uses Records.save except [moves.take_step, moves.settle_open_move]
 claim never uses Knowledge.finish except [moves.take_step, moves.settle_open_move]
 claim never uses Knowledge.call_off except [moves.take_step]

@@ -112,9 +112,9 @@ pub fn take_step(
   claim before Board.begin(id, move) {
     link = config.links[id]
     is_shift = move.makes_room_for is not none
-    (after turns.wait_for(_) returned _ { holds.allows_step(config, link, is_shift) })
-      and (after preflight.before_move returned _ { holds.allows_step(config, link, is_shift) })
-      and after Radio.status returned _ { holds.allows_step(config, link, is_shift) }
+    (after turns.wait_for(_) returned _ { holds.allows_work(config, link, is_shift) })
+      and (after preflight.before_move returned _ { holds.allows_work(config, link, is_shift) })
+      and after Radio.status returned _ { holds.allows_work(config, link, is_shift) }
   }
 
   // After those same waits, the latest measured poll of the link that a shift is for wasn't good.
@@ -126,9 +126,7 @@ pub fn take_step(
     }
   }
 
-  claim before Trial.follow_far_end(attempt) {
-    may_rescue(config, config.links[step.link], attempt)
-  }
+  claim before Trial.rescue(attempt) { may_rescue(config, config.links[step.link], attempt) }
 
   claim before Records.save(_, turn, move) { is_true_record(config, turn.link, move) }
   claim before Board.finish(id, outcome) { is_recorded(id, outcome) }
@@ -140,7 +138,7 @@ pub fn take_step(
   is_shift = makes_room_for is not none
   turn = turns.wait_for(config.links[step.link]) else return :postponed
   if not Board.can_take(step) { return :postponed }  // A neighbor got there first.
-  if holds.holds_step(config, turn.link, is_shift) { return :postponed }
+  if holds.holds_work(config, turn.link, is_shift) { return :postponed }
   if preflight.before_move(config, turn.link, step.to) is some(objection) {
     Log.line("link {turn.link.name}: not moving yet, since {objection}")
     return :postponed
@@ -156,7 +154,7 @@ pub fn take_step(
   }
 
   if reading.is_changing() or is_needless { return :postponed }
-  if holds.holds_step(config, turn.link, is_shift) { return :postponed }
+  if holds.holds_work(config, turn.link, is_shift) { return :postponed }
 
   id = "{uuid.v4(Random.bytes(16))}"
   move = Move {
@@ -216,7 +214,7 @@ fn note_setback(link: Link, setback: Setback) {
 
 // Tries to end the link's move, if one was left open.
 pub fn settle_open_move(config: Config, records: Records, link: Link) {
-  claim before Trial.follow_far_end(attempt) { may_rescue(config, link, attempt) }
+  claim before Trial.rescue(attempt) { may_rescue(config, link, attempt) }
   claim before Records.save(_, turn, move) { is_true_record(config, turn.link, move) }
   claim before Board.finish(id, outcome) { is_recorded(id, outcome) }
   claim never uses Hours.local_minute  // Every question about the hours goes through this.
@@ -230,7 +228,7 @@ pub fn settle_open_move(config: Config, records: Records, link: Link) {
 fn settle(config: Config, records: Records, turn: Turn, move: Move) {
   ends = config.radios[turn.link.id]
   var verdict = settlement.judge(move, ends.read_patiently())
-  if verdict is :follow_far_end and not Board.is_called_off(turn.link.id) {
+  if verdict is :needs_rescue and not Board.is_called_off(turn.link.id) {
     if not Board.is_rescue_due(turn.link.id, Clock.monotonic()) { return }
     if preflight.before_rescue(config, turn.link, move.to) is some(objection) {
       return Log.line("link {turn.link.name}: can't look for the far end yet, since {objection}")
@@ -238,9 +236,7 @@ fn settle(config: Config, records: Records, turn: Turn, move: Move) {
 
     if ends.near.has_signal_off(move.to) { return }  // It came back during those questions.
     Log.line("link {turn.link.name}: looking for the far end on {move.to}")
-    if Trial(config, turn, move.to).follow_far_end() is some(setback) {
-      note_setback(turn.link, setback)
-    }
+    if Trial(config, turn, move.to).rescue() is some(setback) { note_setback(turn.link, setback) }
 
     verdict = settlement.judge(move, ends.read_patiently())
   }

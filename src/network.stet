@@ -6,7 +6,7 @@ pub type LinkId = Size
 
 // A link as the operator describes it. `near_mast` is the one on the keeper's side, and `channels`
 // are those that the link may be moved to.
-pub data Span { name: Text, near_mast: Text, far_mast: Text, channels: List<Channel> }
+pub data UnplacedLink { name: Text, near_mast: Text, far_mast: Text, channels: List<Channel> }
 
 // A link and its place in the tree.
 pub data Link {
@@ -64,93 +64,103 @@ pub proof fn nothing_beyond_is_missed(links: [Link], chain: [LinkId]) {
   if chain.size > 2 { nothing_beyond_is_missed(links, chain[..chain.size - 1]) }
 }
 
-// Places each span in the tree whose root is the mast `home`. The spans may come in any order.
-pub fn build(home: Str, spans: [Span]) -> List<Link> {
-  claim if succeeds { result.size == spans.size and are_placed(result) }
+// Places each link in the tree whose root is the mast `home`. They may come in any order.
+pub fn build(home: Str, unplaced: [UnplacedLink]) -> List<Link> {
+  claim if succeeds { result.size == unplaced.size and are_placed(result) }
   claim if succeeds {
-    every id, link in result { is_link_for(link, id, home, spans) }
+    every id, link in result { is_link_for(link, id, home, unplaced) }
   }
 
   var names = Set<Text>(), way_in = Map<Text, LinkId>()
-  for id, span in spans {
+  for id, given in unplaced {
     invariant every i in 0..id {
-      spans[i].far_mast != home and way_in.get(spans[i].far_mast) == i
+      unplaced[i].far_mast != home and way_in.get(unplaced[i].far_mast) == i
     }
 
-    if not names.add(span.name) { fail NotATree.repeated_name(span.name) }
-    if span.far_mast == home or way_in.has(span.far_mast) { fail NotATree.second_way_in(span.name) }
-    way_in[span.far_mast] = id
+    if not names.add(given.name) { fail NotATree.repeated_name(given.name) }
+    if given.far_mast == home or way_in.has(given.far_mast) {
+      fail NotATree.second_way_in(given.name)
+    }
+
+    way_in[given.far_mast] = id
   }
 
   var links = List<Link>()
-  for id, span in spans {
-    Span { name, near_mast, far_mast, channels } = span
-    upstream = route(home, near_mast, spans, way_in) else fail NotATree.cut_off(name)
+  for id, given in unplaced {
+    UnplacedLink { name, near_mast, far_mast, channels } = given
+    upstream = route(home, near_mast, unplaced, way_in) else fail NotATree.cut_off(name)
     links.push(Link { id, name, near_mast, far_mast, channels, upstream })
   }
 
   // With one way into each mast, any two routes to it are the same.
-  prove has_one_way_in(home, spans)
-  proof ways_agree(links, home, spans)
+  prove has_one_way_in(home, unplaced)
+  proof ways_agree(links, home, unplaced)
   links
 }
 
-fn route(home: Str, mast: Str, spans: [Span], way_in: Map<Text, LinkId>) -> List<LinkId>? {
-  proved require lists_ways_in(way_in, spans)
-  claim if result is some(way) { leads(way, home, mast, spans) }
+fn route(
+  home: Str,
+  mast: Str,
+  unplaced: [UnplacedLink],
+  way_in: Map<Text, LinkId>,
+) -> List<LinkId>? {
+  proved require lists_ways_in(way_in, unplaced)
+  claim if result is some(way) { leads(way, home, mast, unplaced) }
 
   var hops = List<LinkId>(), at: Str = mast
   while at != home {
-    invariant leads(hops.reversed(), at, mast, spans)
+    invariant leads(hops.reversed(), at, mast, unplaced)
 
-    if hops.size == spans.size { return none }  // The links go round in a ring.
+    if hops.size == unplaced.size { return none }  // The links go round in a ring.
     hop = try way_in.get(at)
     hops.push(hop)
-    at = spans[hop].near_mast
+    at = unplaced[hop].near_mast
   }
 
   hops.reversed()
 }
 
-spec fn is_link_for(link: Link, id: Int, home: Str, spans: [Span]) -> Bool {
-  spans.get(id) is some(span)
+spec fn is_link_for(link: Link, id: Int, home: Str, unplaced: [UnplacedLink]) -> Bool {
+  unplaced.get(id) is some(given)
     and link.id == id
-    and link.near_mast == span.near_mast
-    and link.far_mast == span.far_mast
-    and leads(link.upstream, home, link.near_mast, spans)
+    and link.near_mast == given.near_mast
+    and link.far_mast == given.far_mast
+    and leads(link.upstream, home, link.near_mast, unplaced)
 }
 
 // Whether `way` goes outward from one mast to the other, with no gap.
-spec fn leads(way: [LinkId], from: Str, to: Str, spans: [Span]) -> Bool {
+spec fn leads(way: [LinkId], from: Str, to: Str, unplaced: [UnplacedLink]) -> Bool {
   if way.is_empty() { return from == to }
-  (every hop in way { hop < spans.size })
-    and spans[way[0]].near_mast == from
-    and spans[way[way.size - 1]].far_mast == to
-    and every i in 1..way.size { spans[way[i - 1]].far_mast == spans[way[i]].near_mast }
+  (every hop in way { hop < unplaced.size })
+    and unplaced[way[0]].near_mast == from
+    and unplaced[way[way.size - 1]].far_mast == to
+    and every i in 1..way.size { unplaced[way[i - 1]].far_mast == unplaced[way[i]].near_mast }
 }
 
-spec fn lists_ways_in(way_in: Map<Text, LinkId>, spans: [Span]) -> Bool {
-  every mast, id in way_in { id < spans.size and spans[id].far_mast == mast }
+spec fn lists_ways_in(way_in: Map<Text, LinkId>, unplaced: [UnplacedLink]) -> Bool {
+  every mast, id in way_in { id < unplaced.size and unplaced[id].far_mast == mast }
 }
 
-spec fn has_one_way_in(home: Str, spans: [Span]) -> Bool {
-  every i, a in spans {
-    a.far_mast != home and every j, b in spans { i == j or a.far_mast != b.far_mast }
+spec fn has_one_way_in(home: Str, unplaced: [UnplacedLink]) -> Bool {
+  every i, a in unplaced {
+    a.far_mast != home and every j, b in unplaced { i == j or a.far_mast != b.far_mast }
   }
 }
 
-proof fn way_is_unique(a: [LinkId], b: [LinkId], home: Str, mast: Str, spans: [Span]) {
-  require has_one_way_in(home, spans), leads(a, home, mast, spans), leads(b, home, mast, spans)
+proof fn way_is_unique(a: [LinkId], b: [LinkId], home: Str, mast: Str, unplaced: [UnplacedLink]) {
+  require has_one_way_in(home, unplaced),
+    leads(a, home, mast, unplaced),
+    leads(b, home, mast, unplaced)
   claim a == b
 
   if a.last() is some(hop) and not b.is_empty() {
-    way_is_unique(a[..a.size - 1], b[..b.size - 1], home, spans[hop].near_mast, spans)
+    way_is_unique(a[..a.size - 1], b[..b.size - 1], home, unplaced[hop].near_mast, unplaced)
   }
 }
 
-proof fn ways_agree(links: [Link], home: Str, spans: [Span]) {
-  require has_one_way_in(home, spans),
-    every id, link in links { is_link_for(link, id, home, spans) }
+proof fn ways_agree(links: [Link], home: Str, unplaced: [UnplacedLink]) {
+  require has_one_way_in(home, unplaced),
+    every id, link in links { is_link_for(link, id, home, unplaced) }
   claim are_placed(links)
 
   prove every link in links {
@@ -158,6 +168,6 @@ proof fn ways_agree(links: [Link], home: Str, spans: [Span]) {
       if nearer.far_mast == link.near_mast { link.upstream == nearer.upstream + [nearer.id] }
     }
   } by {
-    way_is_unique(link.upstream, nearer.upstream + [nearer.id], home, link.near_mast, spans)
+    way_is_unique(link.upstream, nearer.upstream + [nearer.id], home, link.near_mast, unplaced)
   }
 }

@@ -1,5 +1,5 @@
 import random
-import ./samples { clinic, hill, market, school, span, tree, valley_links }
+import ./samples { clinic, hill, market, school, unplaced, tree, valley_links }
 
 test "neighbors share a mast, and a chain is one way out from the keeper" {
   links = valley_links()
@@ -11,16 +11,14 @@ test "neighbors share a mast, and a chain is one way out from the keeper" {
 }
 
 test "a network that isn't a tree is refused" {
-  expect build("a", [span("a", "b"), Span { ..span("b", "c"), name: "b" }]) fails :repeated_name(
-    "b"
-  )
-  expect build("a", [span("a", "b"), Span { ..span("a", "b"), name: "x" }]) fails :second_way_in(
-    "x"
-  )
-  expect build("a", [span("a", "b"), span("b", "a")]) fails :second_way_in("a")
-  expect build("a", [span("b", "c")]) fails :cut_off("c")
-  expect build("a", [span("b", "b")]) fails :cut_off("b")
-  expect build("a", [span("b", "c"), span("c", "b")]) fails :cut_off("c")
+  first = unplaced("a", "b")
+  namesake = UnplacedLink { ..unplaced("b", "c"), name: "b" }
+  expect build("a", [first, namesake]) fails :repeated_name("b")
+  expect build("a", [first, UnplacedLink { ..first, name: "x" }]) fails :second_way_in("x")
+  expect build("a", [unplaced("a", "b"), unplaced("b", "a")]) fails :second_way_in("a")
+  expect build("a", [unplaced("b", "c")]) fails :cut_off("c")
+  expect build("a", [unplaced("b", "b")]) fails :cut_off("b")
+  expect build("a", [unplaced("b", "c"), unplaced("c", "b")]) fails :cut_off("c")
 }
 
 fn masts_reached_without(links: [Link], broken: LinkId) -> Set<Text> {
@@ -38,9 +36,9 @@ fn masts_reached_without(links: [Link], broken: LinkId) -> Set<Text> {
 type Parents = List<u8> where it.size <= 12
 
 test "a link is beyond another just if breaking that one cuts it off" (parents: Parents, seed: u8) {
-  var spans = tree(parents), rng = random.new(seed)
-  rng.shuffle(edit spans)
-  links = build("m0", spans)
+  var shuffled = tree(parents), rng = random.new(seed)
+  rng.shuffle(edit shuffled)
+  links = build("m0", shuffled)
   for broken in links {
     reached = masts_reached_without(links, broken.id)
     for link in links {

@@ -39,13 +39,13 @@ pub type Plan =
   | scan_first(LinkId)  // the best plan may be to shift this neighbor
 
 // A plan that should cure the link beats one that only helps it. After that the one with fewer
-// steps wins, and then the best promise. `unscanned` has the neighbors that would have an outlook
+// steps wins, and then the best promise. `scannable` has the neighbors that would have an outlook
 // after a scan, each with the channels that it avoids.
 pub fn plan(
   poor: LinkId,
   assignments: Assignments,
   outlooks: Map<LinkId, Outlook>,
-  unscanned: Map<LinkId, List<Channel>>,
+  scannable: Map<LinkId, List<Channel>>,
   closed: [ClosedRange],
   policy: Policy,
 ) -> Plan? {
@@ -73,7 +73,7 @@ pub fn plan(
       goal => (goal.snr < policy.poor_below, situation.blockers(poor, goal.step.to).size, -goal.snr)
     )
   for Prospect { step, .. } in goals {
-    if situation.worth_scanning(step, unscanned) is some(neighbor) { return :scan_first(neighbor) }
+    if situation.worth_scanning(step, scannable) is some(neighbor) { return :scan_first(neighbor) }
     if (copy situation).clear_the_way(step) is some(steps) { return :steps(steps) }
   }
 
@@ -158,13 +158,13 @@ fn Situation.refuges(self, link: LinkId, wanted: Channel) -> List<Prospect> {
   )
 }
 
-// Returns an unscanned neighbor that's in the way of `goal`. A scan cuts off villages, so that's
+// Returns a scannable neighbor that's in the way of `goal`. A scan cuts off villages, so that's
 // only if each one in the way would have somewhere to go, noise aside.
-fn Situation.worth_scanning(self, goal: Step, unscanned: Map<LinkId, List<Channel>>) -> LinkId? {
+fn Situation.worth_scanning(self, goal: Step, scannable: Map<LinkId, List<Channel>>) -> LinkId? {
   leaving = @blockers(goal.link, goal.to)
   for link in leaving {
-    avoided: [Channel] = if unscanned.has(link) {
-      unscanned[link]
+    avoided: [Channel] = if scannable.has(link) {
+      scannable[link]
     } else {
       (try @outlooks.get(link)).avoided
     }
@@ -174,7 +174,7 @@ fn Situation.worth_scanning(self, goal: Step, unscanned: Map<LinkId, List<Channe
     if not has_room { return none }
   }
 
-  leaving.first_where(link => unscanned.has(link))
+  leaving.first_where(link => scannable.has(link))
 }
 
 // Returns a shift for each neighbor that's in the way of `goal`, and then `goal` itself. The

@@ -93,17 +93,17 @@ test "two neighbors make room for a wide link, and the choosier one goes first" 
 test "in crowded networks of mixed widths, each step of a plan is free when its time comes" {
   var rng = random.new(1), longest = 0
   for _ in 0..3000 {
-    var spans = tree(List.filled_by(6, _ => u8(rng.below(256))))
-    for edit span in spans {
+    var unplaced = tree(List.filled_by(6, _ => u8(rng.below(256))))
+    for edit given in unplaced {
       width = 10 << rng.below(3)
-      span.channels = List.filled_by(12, i => Channel { mhz: 5180 + 10 * i, width })
+      given.channels = List.filled_by(12, i => Channel { mhz: 5180 + 10 * i, width })
     }
 
-    var all = Assignments(network.build("m0", spans)), outlooks = Map<LinkId, Outlook>()
-    for link, span in spans {
-      all.observe(link, span.channels[rng.below(12)])
+    var all = Assignments(network.build("m0", unplaced)), outlooks = Map<LinkId, Outlook>()
+    for link, given in unplaced {
+      all.observe(link, given.channels[rng.below(12)])
       outlooks[link] =
-        alike(rng.below(25), Map.of(span.channels, channel => (channel, -95 + rng.below(30))))
+        alike(rng.below(25), Map.of(given.channels, channel => (channel, -95 + rng.below(30))))
     }
 
     poor = rng.below(6)

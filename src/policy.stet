@@ -53,4 +53,4 @@ pub fn Policy.pause_between_calls(self) -> Duration { @reverse_after / 60 }
 // After a stop, this leaves time for several rescues, each of which may wait out its reversal.
 pub fn Policy.settle_at_stop_within(self) -> Duration { @reverse_after * 5 }
 
-pub fn Policy.pause_between_rescues(self) -> Duration { @reverse_after / 4 }
+pub fn Policy.pause_between_rescues_at_stop(self) -> Duration { @reverse_after / 4 }

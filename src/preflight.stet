@@ -181,8 +181,8 @@ pub fn before_scan(config: Config, link: Link) -> Objection? {
   claim if result is some(found) { holds_up_scan(config, link, found) }
 
   answers = ask(config, config.links.filter(other => other.depends_on(link)))
-  busy = try answers.first_where(answer => answer.reading.is_changing())
-  :changing(busy.link.name)
+  changing = try answers.first_where(answer => answer.reading.is_changing())
+  :changing(changing.link.name)
 }
 
 // A change that a scan of this link could cut off, going by the radios' last words.

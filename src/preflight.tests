@@ -7,15 +7,15 @@ with scenarios, Peers = field.valley()
 
 test "a link waits for a technician's change on its chain" {
   with_keeper(() => {
-    busy = each("hill", "market", "clinic")
+    changing = each("hill", "market", "clinic")
     keeper = start_command("run")
     wait(1m)
     Peers.jam("market")
     wait(20s)
-    Peers.arm_by_hand(busy, 3m)
+    Peers.arm_by_hand(changing, 3m)
     wait(170s)
     expect Peers.events.is_empty()
-    expect keeper.stderr().contains("link {busy}: changing")
+    expect keeper.stderr().contains("link {changing}: changing")
 
     wait(2m)
     expect Peers.channel_of("market") == 5240

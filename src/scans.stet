@@ -41,8 +41,8 @@ fn scan(config: Config, link: Link, is_for_shift: Bool) -> ScanEnding {
 
   // The hours allowed the scan after the waits for its turn and for the radios' answers.
   claim before Radio.scan(_, _, _) {
-    (after turns.wait_for(_) returned _ { holds.allows_step(config, link, is_for_shift) })
-      and after Radio.status returned _ { holds.allows_step(config, link, is_for_shift) }
+    (after turns.wait_for(_) returned _ { holds.allows_work(config, link, is_for_shift) })
+      and after Radio.status returned _ { holds.allows_work(config, link, is_for_shift) }
   }
 
   // A scan that has begun isn't held.
@@ -55,13 +55,13 @@ fn scan(config: Config, link: Link, is_for_shift: Bool) -> ScanEnding {
   // Neither silence nor a change elsewhere makes it wait.
   claim if result is :waiting(objection) { preflight.holds_up_scan(config, link, objection) }
 
-  if holds.holds_step(config, link, is_for_shift) { return :held }
+  if holds.holds_work(config, link, is_for_shift) { return :held }
   if preflight.recalled_change(config, link) is some(objection) { return :waiting(objection) }
 
   _turn = turns.wait_for(link) else return :failed
   :on(current) = Board.assignment(link.id) else return :failed
   if preflight.before_scan(config, link) is some(objection) { return :waiting(objection) }
-  if holds.holds_step(config, link, is_for_shift) { return :held }  // All that took time.
+  if holds.holds_work(config, link, is_for_shift) { return :held }  // All that took time.
 
   var channels = copy link.channels, near = Noise(), far = Noise()
   channels.push_unique(current)

@@ -231,25 +231,26 @@ data Visit { parents: [u8; 5], link: LinkNumber, is_far: Bool, delay: u8, falls_
 
 test "a change holds up just the scans that could cut it off, until it's over" (visit: Visit) {
   Peers.links = Map()
-  for i, span in samples.tree(visit.parents) {
-    near_mast = if span.near_mast == "m0" { "town" } else { span.near_mast }
-    Peers.links[span.far_mast] = link_on(near_mast, 5180 + 20 * i)
+  for i, given in samples.tree(visit.parents) {
+    near_mast = if given.near_mast == "m0" { "town" } else { given.near_mast }
+    Peers.links[given.far_mast] = link_on(near_mast, 5180 + 20 * i)
   }
 
   names = Peers.links.keys()
-  busy = names[visit.link]
+  changing = names[visit.link]
   with_keeper(copy Peers.links, `{"scan_seconds":100}`, () => {
     _ = start_command("run")
     wait(500ms * Int(visit.delay) + 250ms)
-    Peers.arm_by_hand(busy, 1h, visit.is_far)
+    Peers.arm_by_hand(changing, 1h, visit.is_far)
     Peers.scans = []
     wait(31s)
-    if visit.falls_silent { Peers.links[busy].end(visit.is_far).ignores = ["status"] }
+    if visit.falls_silent { Peers.links[changing].end(visit.is_far).ignores = ["status"] }
     wait(2m)
-    expect scanned() == names.filter(name => name != busy and not Peers.leads_to(name, busy))
+    expect scanned()
+      == names.filter(name => name != changing and not Peers.leads_to(name, changing))
 
-    Peers.links[busy].end(visit.is_far).ignores = []
-    Peers.confirm_by_hand(busy, visit.is_far)
+    Peers.links[changing].end(visit.is_far).ignores = []
+    Peers.confirm_by_hand(changing, visit.is_far)
     wait(70s)
     expect scanned() == names
   })

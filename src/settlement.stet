@@ -2,7 +2,7 @@
 import ./records { Move, Outcome }
 import ./status { Reading }
 
-pub type Settlement = ended(Outcome) | follow_far_end | undecided
+pub type Settlement = ended(Outcome) | needs_rescue | undecided
 
 pub fn judge(move: Move, reading: Reading) -> Settlement {
   // A move ends just when both ends are at rest on one channel, and its outcome says which.
@@ -20,11 +20,11 @@ pub fn judge(move: Move, reading: Reading) -> Settlement {
   }
 
   // A link that works is left alone.
-  claim if reading.near?.snr_db is not none { result is not :follow_far_end }
+  claim if reading.near?.snr_db is not none { result is not :needs_rescue }
 
   // A mast that may be stranded is always looked for.
   claim if reading.near is some(near) and reading.far is none {
-    (result is :follow_far_end)
+    (result is :needs_rescue)
       == (near.change is none
         and near.channel == move.from
         and near.saved == move.from
@@ -42,5 +42,5 @@ pub fn judge(move: Move, reading: Reading) -> Settlement {
 
   // A silent far end may have kept the change while the near end reversed it.
   may_have_kept = reading.far is none or reading.far?.saved == move.to
-  if near.saved == move.from and may_have_kept { :follow_far_end } else { :undecided }
+  if near.saved == move.from and may_have_kept { :needs_rescue } else { :undecided }
 }

@@ -136,7 +136,7 @@ pub fn Trial.move_link(self, needed_snr: Int) -> Setback? {
 
 // Takes the near end alone to the new channel, and keeps it there if the far end has saved it. Like
 // `move_link`, it waits for the timer before it returns a setback.
-pub fn Trial.follow_far_end(self) -> Setback? {
+pub fn Trial.rescue(self) -> Setback? {
   claim before Ends.arm(ends, end, change, _) { @owns(ends, change) and end is :near }
   claim before Ends.tune(ends, end, change, channel) {
     @owns(ends, change) and end is :near and channel == @to and @has_armed(:near)

@@ -16,9 +16,9 @@ pub fn neighbors(config: Config, link: Link) -> List<LinkId> {
 
 // One try at a plan. It leaves alone the neighbors that are busy, and those whose scan failed or
 // has to wait.
-pub data Round { began: MonotonicTime, busy: List<LinkId>, unscanned: List<LinkId> = [] }
+pub data Try { began: MonotonicTime, busy: List<LinkId>, unscannable: List<LinkId> = [] }
 
-fn Round.left_alone(self) -> List<LinkId> { @busy + @unscanned }
+fn Try.left_alone(self) -> List<LinkId> { @busy + @unscannable }
 
 // What could give a plan to a link that found none.
 pub type Chance =
@@ -27,7 +27,7 @@ pub type Chance =
   | first_answer(LinkId)                // a neighbor's channel is then known
   | poor_spell(LinkId)                  // the link itself may then make an ordinary move
 
-pub fn chances(config: Config, link: Link, reasons: [Reason], round: Round) -> List<Chance> {
+pub fn chances(config: Config, link: Link, reasons: [Reason], this_try: Try) -> List<Chance> {
   var found = List<Chance>()
   if reasons.has(:closed_channel) {
     unknown = neighbors(config, link).filter(other => Board.assignment(other) is :unknown)
@@ -35,11 +35,11 @@ pub fn chances(config: Config, link: Link, reasons: [Reason], round: Round) -> L
     if not reasons.has(:poor) { return found + [Chance.poor_spell(link.id)] }
   }
 
-  unscanned = neighbors(config, link)
-    .filter(other => round.unscanned.has(other) or Board.health(other).scan is none)
+  lacking_scan = neighbors(config, link)
+    .filter(other => this_try.unscannable.has(other) or Board.health(other).scan is none)
   found
-    + unscanned.map(other => Chance.scan(other, round.began))
-    + round.busy.map(other => Chance.free_time(other))
+    + lacking_scan.map(other => Chance.scan(other, this_try.began))
+    + this_try.busy.map(other => Chance.free_time(other))
 }
 
 pub fn Chance.has_come(self, config: Config) -> Bool {
@@ -54,9 +54,9 @@ pub fn Chance.has_come(self, config: Config) -> Bool {
 pub type Planning = planned(Reason, List<Step>) | no_plan | postponed
 
 // Makes a plan for the first of the reasons that has one.
-pub fn first_plan(config: Config, link: Link, reasons: [Reason], edit round: Round) -> Planning {
+pub fn first_plan(config: Config, link: Link, reasons: [Reason], edit this_try: Try) -> Planning {
   for reason in reasons {
-    planning = plan_move(config, link, reason, edit round)
+    planning = plan_move(config, link, reason, edit this_try)
     if planning is not :no_plan { return planning }
   }
 
@@ -64,7 +64,7 @@ pub fn first_plan(config: Config, link: Link, reasons: [Reason], edit round: Rou
 }
 
 // Plans a move, and scans the neighbors that it has to know about. It logs why if there's no plan.
-fn plan_move(config: Config, link: Link, reason: Reason, edit round: Round) -> Planning {
+fn plan_move(config: Config, link: Link, reason: Reason, edit this_try: Try) -> Planning {
   (need, lack): (LogLine, LogLine) = match reason {
     :poor => ("stays poor", "no quieter channel")
     :after_busy_hours => ("is owed a move", "no other good channel")
@@ -79,11 +79,11 @@ fn plan_move(config: Config, link: Link, reason: Reason, edit round: Round) -> P
   }
 
   loop {
-    left_alone = round.left_alone()
+    left_alone = this_try.left_alone()
     last_words = config.radios.map(ends => ends.last_words())
     now = Clock.monotonic()
     plan = Board.plan(
-      link.id, reason, left_alone, round.began, last_words, config.closed, now,
+      link.id, reason, left_alone, this_try.began, last_words, config.closed, now,
     ) else {
       Log.line("link {link.name}: {need}, and {lack} can be had")
       return :no_plan
@@ -102,24 +102,26 @@ fn plan_move(config: Config, link: Link, reason: Reason, edit round: Round) -> P
       return :postponed
     }
 
-    scan_neighbor(config, neighbor, edit round)
-    if tasks.is_canceled() or moves.has_recovered(config, link) or holds.holds_work(config, link) {
+    scan_neighbor(config, neighbor, edit this_try)
+    if tasks.is_canceled()
+        or moves.has_recovered(config, link)
+        or holds.holds_own_work(config, link) {
       return :postponed
     }
   }
 }
 
-// Scans a neighbor, or else has this round leave it alone.
-fn scan_neighbor(config: Config, neighbor: Link, edit round: Round) {
+// Scans a neighbor, or else has this try leave it alone.
+fn scan_neighbor(config: Config, neighbor: Link, edit this_try: Try) {
   if Board.health(neighbor.id).is_gone(config.policy) {
     Board.set_scan_waiting(neighbor.id, true)
-    return round.unscanned.push(neighbor.id)
+    return this_try.unscannable.push(neighbor.id)
   }
 
   match scan_or_wait(config, neighbor, is_for_shift: true) {
     :made => {}
-    :held => round.busy.push(neighbor.id)
-    :failed | :waiting(_) => round.unscanned.push(neighbor.id)
+    :held => this_try.busy.push(neighbor.id)
+    :failed | :waiting(_) => this_try.unscannable.push(neighbor.id)
   }
 }
 

@@ -51,8 +51,8 @@ fn Line.join(edit self, link: Link) -> Int {
   @last_ticket
 }
 
-// Nobody passes an earlier link of the same chain, or busy branches could hold up their trunk
-// forever.
+// Nobody passes an earlier link of the same chain, or branches with much to do could hold up their
+// trunk forever.
 fn Line.may_start(self, ticket: Int) -> Bool {
   at = @waiting.find_where(place => place.ticket == ticket) else return false
   link = @waiting[at].link

@@ -10,7 +10,7 @@ import ./planner { Reason }
 import ./polls { learn_channel }
 import ./records { Records }
 import ./scans { scan_or_wait }
-import ./tries { Chance, Round, chances, first_plan, neighbors, take_steps }
+import ./tries { Chance, Try, chances, first_plan, neighbors, take_steps }
 
 pub fn look_after(config: Config, records: Records, link: Link) {
   policy = config.policy
@@ -69,15 +69,15 @@ pub fn look_after(config: Config, records: Records, link: Link) {
     // recovered or been shifted.
     is_outdated = (health.debt is not none or wanted.has(:closed_channel))
       and not wanted.all(reason => reasons_to_move(config, link).has(reason))
-    if is_outdated or holds.holds_work(config, link) {
+    if is_outdated or holds.holds_own_work(config, link) {
       postponed = []
       continue
     }
 
     busy = neighbors(config, link).filter(other => is_busy(config, other))
-    var round = Round { began: Clock.monotonic(), busy }
-    planning = first_plan(config, link, wanted, edit round)
-    awaited = if planning is :no_plan { chances(config, link, wanted, round) } else { [] }
+    var this_try = Try { began: Clock.monotonic(), busy }
+    planning = first_plan(config, link, wanted, edit this_try)
+    awaited = if planning is :no_plan { chances(config, link, wanted, this_try) } else { [] }
     is_postponed = match planning {
       :planned(reason, steps) => take_steps(config, records, link, reason, steps) is :postponed
       :no_plan => false
