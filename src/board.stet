@@ -33,19 +33,24 @@ pub shared port Board = Knowledge {
   finish,
 }
 
+// A move that isn't settled, and what has been learned of it since it began or was resumed.
+data OpenMove {
+  move: Move,
+  is_called_off: Bool = false,
+  reversed_at: MonotonicTime? = none,  // its latest reversal, or that of a rescue
+  is_saved_by_far_end: Bool = false,   // as far as is known
+}
+
 pub type Knowledge {
   policy: Policy,
   assignments: Assignments,
   healths: List<Health>,
-  open_moves: Map<LinkId, Move> = Map(),
-  called_off: Set<LinkId> = Set(),
-  reversed_at: Map<LinkId, MonotonicTime> = Map(),  // the latest reversal of an open move
-  saved_by_far_end: Set<LinkId> = Set(),            // as far as is known, in an open move
+  open_moves: Map<LinkId, OpenMove> = Map(),
   held_until: Map<LinkId, LocalTime> = Map(),
 }
   // A link holds two channels just while it has an open move, and they're that move's.
-  claim every link, move in @open_moves {
-    @assignments.held.get(link) == :moving(move.from, move.to)
+  claim every link, open in @open_moves {
+    @assignments.held.get(link) == :moving(open.move.from, open.move.to)
   }
   claim every link, held in @assignments.held { held is not :moving(_, _) or @open_moves.has(link) }
   // Only `finish` ends a move.
@@ -176,7 +181,7 @@ pub fn Knowledge.begin(edit self, link: LinkId, move: Move) -> Bool {
   claim if result { @open_move(link) == move }
 
   if not @assignments.reserve(link, move.from, move.to) { return false }
-  @open_moves[link] = move
+  @open_moves[link] = OpenMove { move }
   true
 }
 
@@ -184,34 +189,35 @@ pub fn Knowledge.resume(edit self, link: LinkId, move: Move) {
   claim @open_move(link) == move
 
   @assignments.resume(link, move.from, move.to)
-  @open_moves[link] = move
+  @open_moves[link] = OpenMove { move }
 }
 
 pub fn Knowledge.open_move(self, link: LinkId) -> Move? {
   claim if result is some(move) { @assignment(link) == :moving(move.from, move.to) }
 
-  @open_moves.get(link)
+  @open_moves.get(link)?.move
 }
 
 // Notes that the link's open move has touched no radio, and never will.
-pub fn Knowledge.call_off(edit self, link: LinkId) { @called_off.add(link) }
+pub fn Knowledge.call_off(edit self, link: LinkId) { @open_moves[link].is_called_off = true }
 
-pub fn Knowledge.is_called_off(self, link: LinkId) -> Bool { @called_off.has(link) }
+pub fn Knowledge.is_called_off(self, link: LinkId) -> Bool { @open_moves[link].is_called_off }
 
 // Notes that the reversals of the link's open move, or of a rescue, had all run out by this time.
 pub fn Knowledge.note_reversal(edit self, link: LinkId, at: MonotonicTime) {
-  @reversed_at[link] = at
+  @open_moves[link].reversed_at = at
 }
 
 // Notes whether the far end is known to have saved the channel of the link's open move.
 pub fn Knowledge.note_far_end(edit self, link: LinkId, has_saved: Bool) {
-  if has_saved { @saved_by_far_end.add(link) } else { @saved_by_far_end.swap_remove(link) }
+  @open_moves[link].is_saved_by_far_end = has_saved
 }
 
 // A link may be slow to come back on its old channel, and a rescue makes it start again.
 pub fn Knowledge.is_rescue_due(self, link: LinkId, now: MonotonicTime) -> Bool {
-  reversed_at = @reversed_at.get(link) else return true
-  @saved_by_far_end.has(link) or now - reversed_at >= @policy.reverse_after
+  open = @open_moves[link]
+  reversed_at = open.reversed_at else return true
+  open.is_saved_by_far_end or now - reversed_at >= @policy.reverse_after
 }
 
 pub fn Knowledge.finish(edit self, link: LinkId, outcome: Outcome) {
@@ -224,8 +230,5 @@ pub fn Knowledge.finish(edit self, link: LinkId, outcome: Outcome) {
 
   @assignments.finish(link, was_kept: outcome is :kept)
   @open_moves.swap_remove(link)
-  @called_off.swap_remove(link)
-  @reversed_at.swap_remove(link)
-  @saved_by_far_end.swap_remove(link)
   if outcome is :kept { @healths[link].end_debt() }
 }
