@@ -5,7 +5,7 @@ import ./closures { ClosedRange }
 import ./health { Health, Scan }
 import ./hours { LocalTime }
 import ./network { Link, LinkId }
-import ./planner { Outlook, Plan, Reason, Step }
+import ./planner { Outlook, Plan, Reason, Situation, Step, Try }
 import ./policy { Policy }
 import ./records { Move, Outcome }
 import ./status { Reading }
@@ -104,26 +104,20 @@ pub fn Knowledge.note_hold(edit self, link: LinkId, end: LocalTime) -> Bool {
   is_first
 }
 
-spec fn Knowledge.may_shift(
-  self,
-  link: LinkId,
-  left_alone: [LinkId],
-  since: MonotonicTime,
-) -> Bool {
-  not left_alone.has(link)
+spec fn Knowledge.may_shift(self, link: LinkId, this_try: Try) -> Bool {
+  not this_try.busy.has(link)
+    and not this_try.unscannable.has(link)
     and @healths.get(link) is some(health)
     and health.scan is some(scan)
-    and scan.made_at >= since
+    and scan.made_at >= this_try.began
 }
 
 // `last_words` is indexed by LinkId. A plan shifts only neighbors that have an outlook, so that
-// goes just to those that aren't `left_alone`, and have been scanned since `try_began`.
+// goes just to those that the try doesn't leave alone, and that have been scanned since it began.
 pub fn Knowledge.plan(
   self,
-  mover: LinkId,
+  this_try: Try,
   reason: Reason,
-  left_alone: [LinkId],
-  try_began: MonotonicTime,
   last_words: [Reading],
   closed: [ClosedRange],
   now: MonotonicTime,
@@ -131,19 +125,20 @@ pub fn Knowledge.plan(
   claim if result is some(:steps(steps)) { planner.keeps_off(steps, closed) }
   claim if result is some(:steps(steps)) {
     every step in steps {
-      step.link == mover or @may_shift(step.link, left_alone, try_began)
+      step.link == this_try.link or @may_shift(step.link, this_try)
     }
   }
 
   links = @assignments.links
   var outlooks = Map<LinkId, Outlook>(), scannable = Map<LinkId, List<Channel>>()
   for link in links {
-    invariant every id, _ in outlooks { id == mover or @may_shift(id, left_alone, try_began) }
+    invariant every id, _ in outlooks { id == this_try.link or @may_shift(id, this_try) }
 
-    if link.id == mover or (link.is_neighbor_of(links[mover]) and not left_alone.has(link.id)) {
+    is_neighbor = link.is_neighbor_of(links[this_try.link])
+    if link.id == this_try.link or (is_neighbor and not this_try.leaves_alone(link.id)) {
       health = @healths[link.id]
       taken = link.channels.filter(channel => @is_taken_by_hand(link, channel, last_words))
-      if link.id != mover and not health.is_scanned_since(try_began) {
+      if is_neighbor and not health.is_scanned_since(this_try.began) {
         scannable[link.id] = health.avoided(now) + taken
       } else if health.outlook(@policy, now) is some(outlook) {
         outlooks[link.id] = Outlook { ..outlook, avoided: outlook.avoided + taken }
@@ -151,11 +146,9 @@ pub fn Knowledge.plan(
     }
   }
 
-  match reason {
-    :poor => planner.plan(mover, @assignments, outlooks, scannable, closed, @policy)
-    :after_busy_hours | :closed_channel =>
-      :steps([try planner.plan_without_gain(mover, @assignments, outlooks, closed, @policy)])
-  }
+  Situation { links, held: @assignments.held, outlooks, scannable, closed, policy: @policy }.plan(
+    this_try.link, reason,
+  )
 }
 
 // Whether a neighbor's radio is in the way, on a channel that the keeper doesn't have down for it.

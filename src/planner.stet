@@ -1,6 +1,6 @@
 // Chooses where a poor link goes, and who makes room for it. A plan is only a proposal:
 // `Assignments.reserve` decides on each step when its time comes.
-import ./assignments { Assignment, Assignments }
+import ./assignments { Assignment }
 import ./channel { Channel }
 import ./closures { ClosedRange, is_closed }
 import ./network { Link, LinkId }
@@ -38,43 +38,62 @@ pub type Plan =
   | steps(List<Step>)   // in order, with the poor link's own last
   | scan_first(LinkId)  // the best plan may be to shift this neighbor
 
-// A plan that should cure the link beats one that only helps it. After that the one with fewer
-// steps wins, and then the best promise. `scannable` has the neighbors that would have an outlook
-// after a scan, each with the channels that it avoids.
-pub fn plan(
-  poor: LinkId,
-  assignments: Assignments,
-  outlooks: Map<LinkId, Outlook>,
-  scannable: Map<LinkId, List<Channel>>,
+// One try at moving a link.
+pub data Try {
+  link: LinkId,
+  began: MonotonicTime,
+  busy: List<LinkId>,              // the neighbors that were found busy
+  unscannable: List<LinkId> = [],  // the neighbors whose scan failed or has to wait
+}
+
+pub fn Try.leaves_alone(self, neighbor: LinkId) -> Bool {
+  @busy.has(neighbor) or @unscannable.has(neighbor)
+}
+
+// All that a plan goes by. `scannable` has the neighbors that would have an outlook after a scan,
+// each with the channels that it avoids.
+pub data Situation {
+  links: [Link],
+  held: List<Assignment>,
+  outlooks: read Map<LinkId, Outlook>,
+  scannable: read Map<LinkId, List<Channel>>,
   closed: [ClosedRange],
   policy: Policy,
-) -> Plan? {
-  claim if result is some(:steps(steps)) { keeps_off(steps, closed) }
+}
+
+pub fn Situation.plan(self, link: LinkId, reason: Reason) -> Plan? {
+  claim if result is some(:steps(steps)) { keeps_off(steps, @closed) }
   claim if result is some(:steps(steps)) {
-    every step in steps { outlooks.has(step.link) }
+    every step in steps { @outlooks.has(step.link) }
   }
 
-  situation = Situation {
-    links: assignments.links,
-    held: assignments.held,
-    outlooks,
-    closed,
-    policy,
+  match reason {
+    :poor => @plan_for_gain(link)
+    :after_busy_hours | :closed_channel => :steps([try @step_without_gain(link)])
+  }
+}
+
+// A plan that should cure the link beats one that only helps it. After that the one with fewer
+// steps wins, and then the best promise.
+fn Situation.plan_for_gain(self, poor: LinkId) -> Plan? {
+  claim if result is some(:steps(steps)) { keeps_off(steps, @closed) }
+  claim if result is some(:steps(steps)) {
+    every step in steps { @outlooks.has(step.link) }
   }
 
-  outlook = try outlooks.get(poor)
-  :on(from) = situation.held[poor] else return none
+  outlook = try @outlooks.get(poor)
+  :on(from) = @held[poor] else return none
 
   // A scan doesn't show our own radios, so it can't tell what leaving one of them would gain.
-  is_crowded = not situation.blockers(poor, from).is_empty()
-  goals = situation.prospects(poor)
-    .filter(prospect => is_crowded or prospect.snr >= outlook.snr() + policy.min_gain)
+  is_crowded = not @blockers(poor, from).is_empty()
+  goals = @prospects(poor)
+    .filter(prospect => is_crowded or prospect.snr >= outlook.snr() + @policy.min_gain)
     .sorted_by(
-      goal => (goal.snr < policy.poor_below, situation.blockers(poor, goal.step.to).size, -goal.snr)
+      goal => (goal.snr < @policy.poor_below, @blockers(poor, goal.step.to).size, -goal.snr)
     )
   for Prospect { step, .. } in goals {
-    if situation.worth_scanning(step, scannable) is some(neighbor) { return :scan_first(neighbor) }
-    if (copy situation).clear_the_way(step) is some(steps) { return :steps(steps) }
+    if @worth_scanning(step) is some(neighbor) { return :scan_first(neighbor) }
+    if (copy self).clear_the_way(step) is some(steps) { return :steps(steps) }
   }
 
   none
@@ -82,36 +101,15 @@ pub fn plan(
 
 // Returns the step to the free channel with the best promise, if that's good. It needs no gain,
 // since the link is leaving a closed channel, or noise that has gone for the night.
-pub fn plan_without_gain(
-  link: LinkId,
-  assignments: Assignments,
-  outlooks: Map<LinkId, Outlook>,
-  closed: [ClosedRange],
-  policy: Policy,
-) -> Step? {
-  claim if result is some(step) { not is_closed(step.to, closed) and step.link == link }
-
-  situation = Situation {
-    links: assignments.links,
-    held: assignments.held,
-    outlooks,
-    closed,
-    policy,
+fn Situation.step_without_gain(self, link: LinkId) -> Step? {
+  claim if result is some(step) {
+    not is_closed(step.to, @closed) and step.link == link and @outlooks.has(link)
   }
 
-  good = situation.prospects(link).filter(
-    prospect => prospect.snr >= policy.poor_below
-      and situation.blockers(link, prospect.step.to).is_empty()
+  good = @prospects(link).filter(
+    prospect => prospect.snr >= @policy.poor_below and @blockers(link, prospect.step.to).is_empty()
   )
   (try good.min_by(prospect => -prospect.snr)).step
-}
-
-data Situation {
-  links: [Link],
-  held: List<Assignment>,
-  outlooks: read Map<LinkId, Outlook>,
-  closed: [ClosedRange],
-  policy: Policy,
 }
 
 // A step, and the signal-to-noise ratio that the link's worse end is promised after it.
@@ -160,11 +158,11 @@ fn Situation.refuges(self, link: LinkId, wanted: Channel) -> List<Prospect> {
 
 // Returns a scannable neighbor that's in the way of `goal`. A scan cuts off villages, so that's
 // only if each one in the way would have somewhere to go, noise aside.
-fn Situation.worth_scanning(self, goal: Step, scannable: Map<LinkId, List<Channel>>) -> LinkId? {
+fn Situation.worth_scanning(self, goal: Step) -> LinkId? {
   leaving = @blockers(goal.link, goal.to)
   for link in leaving {
-    avoided: [Channel] = if scannable.has(link) {
-      scannable[link]
+    avoided: [Channel] = if @scannable.has(link) {
+      @scannable[link]
     } else {
       (try @outlooks.get(link)).avoided
     }
@@ -174,7 +172,7 @@ fn Situation.worth_scanning(self, goal: Step, scannable: Map<LinkId, List<Channe
     if not has_room { return none }
   }
 
-  leaving.first_where(link => scannable.has(link))
+  leaving.first_where(link => @scannable.has(link))
 }
 
 // Returns a shift for each neighbor that's in the way of `goal`, and then `goal` itself. The

@@ -1,4 +1,5 @@
 import random
+import ./assignments { Assignments }
 import ./samples { at, band, clinic, hill, market, school, tree, valley_links }
 
 const quiet = [-90, -90, -90, -90, -90]
@@ -9,8 +10,23 @@ fn alike(snr: Decibels, noise: Noise, avoided: [Channel] = []) -> Outlook {
 }
 
 // Plans with no neighbor left to scan.
-fn steps_for(poor: LinkId, all: Assignments, outlooks: Map<LinkId, Outlook>) -> List<Step>? {
-  match try plan(poor, all, outlooks, Map(), [], Policy {}) {
+fn steps_for(
+  link: LinkId,
+  all: Assignments,
+  outlooks: Map<LinkId, Outlook>,
+  reason: Reason = :poor,
+) -> List<Step>? {
+  scannable = Map<LinkId, List<Channel>>()
+  situation = Situation {
+    links: all.links,
+    held: all.held,
+    outlooks,
+    scannable,
+    closed: [],
+    policy: Policy {},
+  }
+
+  match try situation.plan(link, reason) {
     :steps(steps) => steps
     :scan_first(_) => panic("there's nobody to scan")
   }
@@ -131,5 +147,6 @@ test "after busy hours a link takes the quietest free, good channel, and shifts 
   for i, dbm in [-90, -99, -99, on_5240, on_5260] { noise[band[i]] = dbm }
   var outlooks = Map.of(valley_links(), link => (link.id, alike(30, noise)))
   outlooks[hill].avoided = [at(avoided)]
-  expect (plan_without_gain(hill, all, outlooks, [], Policy {})?.to.mhz else 0) == mhz
+  steps = steps_for(hill, all, outlooks, :after_busy_hours) else []
+  expect steps.map(step => (step.link, step.to.mhz)) == if mhz == 0 { [] } else { [(hill, mhz)] }
 }

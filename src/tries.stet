@@ -5,7 +5,7 @@ import ./config { Config }
 import ./holds { is_busy }
 import ./moves { StepResult }
 import ./network { Link, LinkId }
-import ./planner { Reason, Step }
+import ./planner { Reason, Step, Try }
 import ./preflight
 import ./records { Records }
 import ./scans { scan_or_wait }
@@ -13,12 +13,6 @@ import ./scans { scan_or_wait }
 pub fn neighbors(config: Config, link: Link) -> List<LinkId> {
   config.links.filter(other => other.is_neighbor_of(link)).map(other => other.id)
 }
-
-// One try at a plan. It leaves alone the neighbors that are busy, and those whose scan failed or
-// has to wait.
-pub data Try { began: MonotonicTime, busy: List<LinkId>, unscannable: List<LinkId> = [] }
-
-fn Try.left_alone(self) -> List<LinkId> { @busy + @unscannable }
 
 // What could give a plan to a link that found none.
 pub type Chance =
@@ -79,12 +73,8 @@ fn plan_move(config: Config, link: Link, reason: Reason, edit this_try: Try) -> 
   }
 
   loop {
-    left_alone = this_try.left_alone()
     last_words = config.radios.map(ends => ends.last_words())
-    now = Clock.monotonic()
-    plan = Board.plan(
-      link.id, reason, left_alone, this_try.began, last_words, config.closed, now,
-    ) else {
+    plan = Board.plan(this_try, reason, last_words, config.closed, Clock.monotonic()) else {
       Log.line("link {link.name}: {need}, and {lack} can be had")
       return :no_plan
     }

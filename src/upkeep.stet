@@ -6,11 +6,11 @@ import ./config { Config }
 import ./holds { is_busy }
 import ./moves
 import ./network { Link }
-import ./planner { Reason }
+import ./planner { Reason, Try }
 import ./polls { learn_channel }
 import ./records { Records }
 import ./scans { scan_or_wait }
-import ./tries { Chance, Try, chances, first_plan, neighbors, take_steps }
+import ./tries { Chance, chances, first_plan, neighbors, take_steps }
 
 pub fn look_after(config: Config, records: Records, link: Link) {
   policy = config.policy
@@ -75,7 +75,7 @@ pub fn look_after(config: Config, records: Records, link: Link) {
     }
 
     busy = neighbors(config, link).filter(other => is_busy(config, other))
-    var this_try = Try { began: Clock.monotonic(), busy }
+    var this_try = Try { link: link.id, began: Clock.monotonic(), busy }
     planning = first_plan(config, link, wanted, edit this_try)
     awaited = if planning is :no_plan { chances(config, link, wanted, this_try) } else { [] }
     is_postponed = match planning {
