@@ -8,8 +8,9 @@ with scenarios, Peers = Field { links: chain() }
 
 // Describes the links as they are, closes one range and starts a keeper.
 pub fn keeper_closing(low: Int, high: Int, policy: Str = `{}`) -> HostProcess {
-  rest = field.describe(Peers.links, policy)[1..]
-  write_file("network.json", "\{\"closed_mhz\":[\"{low}-{high}\"],{rest}")
+  var description = field.describe(Peers.links, policy)
+  description.closed_mhz = "[\"{low}-{high}\"]"
+  write_file("network.json", description.to_json())
   Peers.closed = [(low, high)]
   start_command("run")
 }

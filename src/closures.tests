@@ -1,7 +1,7 @@
 // `closed_mhz` in the description, and what `check` says of it.
-import json
 import server/scenarios { CommandResult, run_command }
-import ./main
+import ./descriptions { Description, link_entry }
+import ./scenes { with_description }
 
 with scenarios
 
@@ -13,20 +13,17 @@ fn with_closed(
   channels: [(Int, List<Int>)] = [(20, band), (20, band), (20, band)],
   scene: fn(),
 ) {
-  places = [("trunk", "town", "hill"), ("market", "hill", "market"), ("school", "town", "school")]
-  links = List.filled_by(3, i => {
-    ((name, near, far), (width, frequencies)) = (places[i], channels[i])
-    json.object()
-      .put("name", name)
-      .object("near", json.object().put("mast", near).put("url", "http://10.0.0.{2 * i + 1}/radio"))
-      .object("far", json.object().put("mast", far).put("url", "http://10.0.0.{2 * i + 2}/radio"))
-      .put("width", width)
-      .put("frequencies", frequencies)
-      .finish()
-  })
+  var links = [
+    link_entry("trunk", "town", "hill"),
+    link_entry("market", "hill", "market"),
+    link_entry("school", "town", "school"),
+  ]
+  for i, (width, frequencies) in channels {
+    links[i].width = width
+    links[i].frequencies = frequencies
+  }
 
-  description = "\{\"home\":\"town\",\"closed_mhz\":{closed_mhz},\"links\":[{links.join(",")}]}"
-  scenarios.run(main.main, autostart: false, files: [("network.json", description)], scene)
+  with_description(Description { links, closed_mhz }, scene)
 }
 
 fn expect_endings(trunk: Str, market: Str, school: Str) {

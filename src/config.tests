@@ -1,26 +1,19 @@
 // Which URLs are the same radio's.
-import json
 import server/scenarios { CommandResult, run_command }
-import ./main
+import ./descriptions { Description, link_entry }
+import ./scenes { with_description }
 
 with scenarios
 
-fn link_entry(name: Str, masts: [Str], urls: [Str]) -> Text {
-  json.object()
-    .put("name", name)
-    .object("near", json.object().put("mast", masts[0]).put("url", urls[0]))
-    .object("far", json.object().put("mast", masts[1]).put("url", urls[1]))
-    .put("width", 20)
-    .put("frequencies", [5180, 5200, 5220])
-    .finish()
-}
-
 // Runs a scene on a chain of two links, whose radios have these URLs.
 fn with_radios(urls: [Str; 4], scene: fn()) {
-  trunk = link_entry("trunk", ["town", "hill"], urls[..2])
-  market = link_entry("market", ["hill", "market"], urls[2..])
-  description = "\{\"home\":\"town\",\"links\":[{trunk},{market}]}"
-  scenarios.run(main.main, autostart: false, files: [("network.json", description)], scene)
+  var links = [link_entry("trunk", "town", "hill"), link_entry("market", "hill", "market")]
+  for i, edit link in links {
+    link.near_url = urls[2 * i]
+    link.far_url = urls[2 * i + 1]
+  }
+
+  with_description(Description { links }, scene)
 }
 
 fn refusal_of(url: Str) -> CommandResult {

@@ -3,6 +3,7 @@
 import json { Json }
 import random
 import server/scenarios { FakeResponse, PeerRequest, Peers, peer_address }
+import ./descriptions { Description, LinkEntry, link_entry }
 
 pub data FakeRadio {
   mhz: Int,
@@ -114,26 +115,16 @@ pub fn chain() -> Map<Text, FakeLink> {
   ])
 }
 
-// Returns the network.json for these links.
-pub fn describe(links: Map<Text, FakeLink>, policy: Str) -> Text {
-  air = peer_address("air")
-  entries = links.map(
-    (name, link) => json.object()
-      .put("name", name)
-      .object("near", json.object().put("mast", link.near_mast).put("url", "{air}/{name}/near"))
-      .object("far", json.object().put("mast", name).put("url", "{air}/{name}/far"))
-      .put("width", 20)
-      .put("frequencies", link.frequencies)
-      .put("busy_hours", link.busy_hours)
-      .finish()
-  )
-  offset = if links.all((_, link) => link.busy_hours.is_empty()) {
-    ""
-  } else {
-    `"utc_offset":"+00:00",`
-  }
+pub fn describe(links: Map<Text, FakeLink>, policy: Str) -> Description {
+  entries = links.map((name, link) => LinkEntry {
+    ..link_entry(name, link.near_mast, name, site: peer_address("air")),
+    frequencies: link.frequencies,
+    busy_hours: json.encode(link.busy_hours),
+  })
 
-  "\{\"home\":\"town\",{offset}\"policy\":{policy},\"links\":[{entries.join(",")}]}"
+  var description = Description { links: entries, policy }
+  if links.any((_, link) => not link.busy_hours.is_empty()) { description.utc_offset = `"+00:00"` }
+  description
 }
 
 pub Field is Peers {

@@ -1,48 +1,42 @@
 // Busy hours in the description, and the `hours` command.
-import json
 import random
 import time
 import server/scenarios { CommandResult, run_command }
-import ./main
+import ./descriptions { Description, link_entry }
 import ./samples
 import ./scenes
 
 with scenarios
 
-// Each text holds JSON values, or members of the top level.
-data Description {
-  top: Text = `"utc_offset":"+03:00",`,
-  trunk: Text = "",
-  market: Text = "",
-  clinic: Text = `"mon-fri 08:00-17:00"`,
-  school: Text = "",
+// What a description says of hours. The offset is JSON, and the rest are the items of JSON lists.
+data Given {
+  offset: Text? = `"+03:00"`,
+  top: Text? = none,
+  trunk: Text? = none,
+  market: Text? = none,
+  clinic: Text? = `"mon-fri 08:00-17:00"`,
+  school: Text? = none,
 }
 
-fn link_entry(name: Str, near_mast: Str, far_mast: Str, spans: Str) -> Text {
-  url = "http://10.0.0.1/{name}"
-  entry = json.object()
-    .put("name", name)
-    .object("near", json.object().put("mast", near_mast).put("url", "{url}/near"))
-    .object("far", json.object().put("mast", far_mast).put("url", "{url}/far"))
-    .put("width", 20)
-    .put("frequencies", [5180, 5200, 5220, 5240, 5260])
-    .finish()
-  if spans.is_empty() { entry } else { "\{\"busy_hours\":[{spans}],{entry[1..]}" }
-}
+fn list_of(items: Text?) -> Text? { "[{try items}]" }
 
-fn with_description(given: Description, scene: fn()) {
-  links = [
-    link_entry("trunk", "town", "hill", given.trunk),
-    link_entry("market", "hill", "market", given.market),
-    link_entry("clinic", "market", "clinic", given.clinic),
-    link_entry("school", "town", "school", given.school),
+fn with_hours(given: Given, scene: fn()) {
+  var links = [
+    link_entry("trunk", "town", "hill"),
+    link_entry("market", "hill", "market"),
+    link_entry("clinic", "market", "clinic"),
+    link_entry("school", "town", "school"),
   ]
-  text = "\{\"home\":\"town\",{given.top}\"links\":[{links.join(",")}]}"
-  scenarios.run(main.main, autostart: false, files: [("network.json", text)], scene)
+  for i, spans in [given.trunk, given.market, given.clinic, given.school] {
+    links[i].busy_hours = list_of(spans)
+  }
+
+  description = Description { links, utc_offset: given.offset, busy_hours: list_of(given.top) }
+  scenes.with_description(description, scene)
 }
 
-fn expect_refusal(given: Description, message: Str) {
-  with_description(given, () => {
+fn expect_refusal(given: Given, message: Str) {
+  with_hours(given, () => {
     for command in ["check", "history", "status", "run", "hours"] {
       refusal = run_command(command)
       expect refusal.exit_code == 2 and refusal.stdout == "" and refusal.stderr.contains(message)
@@ -74,42 +68,40 @@ test "every command refuses a malformed span" {
     "8",
     "null",
   )
-  on_top = Description { top: `"utc_offset":"+03:00","busy_hours":[` + span + "]," }
-  expect_refusal(each(Description { clinic: span }, on_top), "busy_hours")
+  expect_refusal(each(Given { clinic: span }, Given { top: span }), "busy_hours")
 }
 
 test "every command refuses a bad offset, even with no span" {
   offset = each(`"+14:01"`, `"-14:01"`, `"03:00"`, `"+3:00"`, `"+03:60"`, `"+03"`, `"Z"`, `""`, "3")
-  given = Description { top: "\"utc_offset\":{offset}," }
-  expect_refusal(each(copy given, Description { ..given, clinic: "" }), "utc_offset")
+  expect_refusal(each(Given { offset }, Given { offset, clinic: none }), "utc_offset")
 }
 
 test "any span needs an offset" {
-  expect_refusal(Description { top: "" }, "utc_offset")
-  expect_refusal(Description { top: `"busy_hours":["sat 06:00-14:00"],`, clinic: "" }, "utc_offset")
+  expect_refusal(Given { offset: none }, "utc_offset")
+  expect_refusal(Given { offset: none, top: `"sat 06:00-14:00"`, clinic: none }, "utc_offset")
 }
 
 test "an offset may be 14 hours either way, and a link may be free for just a minute" {
-  top = each(`"utc_offset":"+14:00",`, `"utc_offset":"-14:00",`)
-  with_description(Description { top, school: `"mon-sat 00:00-00:00","sun 00:00-23:59"` }, () => {
+  offset = each(`"+14:00"`, `"-14:00"`)
+  with_hours(Given { offset, school: `"mon-sat 00:00-00:00","sun 00:00-23:59"` }, () => {
     expect run_command("check").exit_code == 0
   })
 }
 
 test "the first link that is busy all week is refused" {
-  halves = Description { market: `"mon-sun 06:00-18:00"`, clinic: `"mon-sun 18:00-06:00"` }
+  halves = Given { market: `"mon-sun 06:00-18:00"`, clinic: `"mon-sun 18:00-06:00"` }
   expect_refusal(halves, "link trunk is never free")
-  expect_refusal(Description { school: `"thu-wed 09:30-09:30"` }, "link school is never free")
+  expect_refusal(Given { school: `"thu-wed 09:30-09:30"` }, "link school is never free")
 }
 
-fn expect_hours(given: Description, arguments: Str, lines: [Str]) {
-  with_description(given, () => {
+fn expect_hours(given: Given, arguments: Str, lines: [Str]) {
+  with_hours(given, () => {
     expect run_command("hours {arguments}") == CommandResult { stdout: lines.join("\n") + "\n" }
   })
 }
 
 test "a link is busy from the start of a span beyond it, and free from its end" {
-  given = Description { market: `"sat 06:00-14:00"` }
+  given = Given { market: `"sat 06:00-14:00"` }
   expect_hours(given, "--at " + each("2027-01-08T05:00:00Z", "2027-01-08T13:59:59.999Z"), [
     "trunk: busy until fri 17:00",
     "market: busy until fri 17:00",
@@ -125,10 +117,7 @@ test "a link is busy from the start of a span beyond it, and free from its end" 
 }
 
 test "spans that touch or overlap make one spell, in the description's own time" {
-  given = Description {
-    top: `"utc_offset":"-03:30","busy_hours":["mon-sun 17:00-22:00"],`,
-    market: `"fri 21:00-01:15"`,
-  }
+  given = Given { offset: `"-03:30"`, top: `"mon-sun 17:00-22:00"`, market: `"fri 21:00-01:15"` }
 
   expect_hours(given, "--at 2027-01-08T23:29:59+03:00", [
     "trunk: busy until sat 01:15",
@@ -139,7 +128,7 @@ test "spans that touch or overlap make one spell, in the description's own time"
 }
 
 test "days, spans and spells go on past the end of the week" {
-  given = Description { trunk: `"sat-mon 22:00-08:00"`, school: `"mon 00:00-00:00"` }
+  given = Given { trunk: `"sat-mon 22:00-08:00"`, school: `"mon 00:00-00:00"` }
   expect_hours(given, "--at 2027-01-10T21:30:00Z", [
     "trunk: busy until mon 17:00",
     "market: free until mon 08:00",
@@ -150,15 +139,11 @@ test "days, spans and spells go on past the end of the week" {
 
 test "with no spans every link is always free, and no offset is needed" {
   lines = ["trunk", "market", "clinic", "school"].map(name => "{name}: always free")
-  expect_hours(
-    Description { top: `"busy_hours":[],`, clinic: " " },
-    "",
-    lines.map(line => line[..]),
-  )
+  expect_hours(Given { offset: none, top: "", clinic: "" }, "", lines.map(line => line[..]))
 }
 
 test "hours answers for now unless it's given a time, which has to be a good one" {
-  with_description(Description {}, () => {
+  with_hours(Given {}, () => {
     scenes.set_clock("2027-01-08T16:59:00+03:00")
     expect run_command("hours").stdout.starts_with("trunk: busy until fri 17:00\n")
     scenarios.wait(1m)

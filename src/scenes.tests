@@ -1,16 +1,21 @@
 // Helpers for the tests that run the whole program.
 import time
 import server/scenarios { checkpoint, move_clock, run_command }
+import ./descriptions { Description }
 import ./field { FakeLink }
 import ./main
+
+pub fn with_description(description: Description, scene: fn()) {
+  text = description.to_json()
+  scenarios.run(main.main, autostart: false, files: [("network.json", text)], scene)
+}
 
 pub fn with_keeper(
   links: Map<Text, FakeLink> = field.valley_links(),
   policy: Str = `{"poor_polls":2}`,
   scene: fn(),
 ) {
-  description = field.describe(links, policy)
-  scenarios.run(main.main, autostart: false, files: [("network.json", description)], scene)
+  with_description(field.describe(links, policy), scene)
 }
 
 // Returns the lines that `history` prints, without their times.

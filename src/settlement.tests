@@ -267,8 +267,12 @@ test "renaming a link doesn't lose its interrupted move" {
     keeper.signal(:kill)
     wait(1s)
 
-    description = field.describe(field.valley_links(), `{}`)
-    write_file("network.json", description.replace(`"name":"market"`, `"name":"soko"`))
+    var description = field.describe(field.valley_links(), `{}`)
+    for edit link in description.links {
+      if link.name == "market" { link.name = "soko" }
+    }
+
+    write_file("network.json", description.to_json())
     refusal = run_command("run")
     expect refusal.exit_code == 1 and refusal.stderr.contains("market has a move to settle")
   })
