@@ -1,7 +1,7 @@
 // `closed_mhz` in the description, and what `check` says of it.
 import server/scenarios { CommandResult, run_command }
 import ./descriptions { Description, link_entry }
-import ./scenes { with_description }
+import ./scenes { expect_refusal, with_description }
 
 with scenarios
 
@@ -83,9 +83,7 @@ test "every command refuses a malformed range, and names closed_mhz" {
   )
   with_closed(closed_mhz, () => {
     for command in ["check", "history", "hours", "status", "run"] {
-      refusal = run_command(command)
-      expect refusal.exit_code == 2 and refusal.stdout == ""
-      expect refusal.stderr.contains("closed_mhz")
+      expect_refusal(command, 2, "closed_mhz")
     }
   })
 }

@@ -1,13 +1,54 @@
-// Which URLs are the same radio's.
-import server/scenarios { CommandResult, run_command }
+// Which descriptions are accepted: their shape, their policy and their URLs.
+import server/scenarios { CommandResult, run_command, write_file }
 import ./descriptions { Description, link_entry }
-import ./scenes { with_description }
+import ./scenes { expect_refusal, with_description }
 
 with scenarios
 
+const trunk = link_entry("trunk", "town", "hill")
+const market = link_entry("market", "hill", "market")
+const clinic = link_entry("clinic", "market", "clinic")
+
+test "links may be described in any order, and check keeps to it" {
+  with_description(Description { links: [trunk] }, () => {
+    links = [clinic, link_entry("school", "hill", "school"), trunk, market]
+    write_file("valley.json", Description { links }.to_json())
+    expect run_command("--network valley.json check") == CommandResult {
+      stdout: """
+        clinic: town > hill > market > clinic
+        school: town > hill > school
+        trunk: town > hill
+        market: town > hill > market
+
+        """,
+    }
+  })
+}
+
+test "a second way to a mast is refused" {
+  with_description(
+    Description { links: [trunk, market, link_entry("spare", "town", "market")] },
+    () => {
+      expect_refusal("check", 2, "link spare leads to a mast that is reached another way")
+    },
+  )
+}
+
+test "a link that nothing leads to is refused" {
+  with_description(Description { links: [trunk, clinic] }, () => {
+    expect_refusal("status", 2, "no chain of links leads from the home mast to link clinic")
+  })
+}
+
+test "a reversal time of over a day is refused" {
+  with_description(Description { links: [trunk], policy: `{"reversal_seconds":86401}` }, () => {
+    expect_refusal("run", 2, "reversal_seconds has to be from 1 to 86400")
+  })
+}
+
 // Runs a scene on a chain of two links, whose radios have these URLs.
 fn with_radios(urls: [Str; 4], scene: fn()) {
-  var links = [link_entry("trunk", "town", "hill"), link_entry("market", "hill", "market")]
+  var links = [trunk, market]
   for i, edit link in links {
     link.near_url = urls[2 * i]
     link.far_url = urls[2 * i + 1]

@@ -35,11 +35,10 @@ fn with_hours(given: Given, scene: fn()) {
   scenes.with_description(description, scene)
 }
 
-fn expect_refusal(given: Given, message: Str) {
+fn expect_all_refuse(given: Given, message: Str) {
   with_hours(given, () => {
     for command in ["check", "history", "status", "run", "hours"] {
-      refusal = run_command(command)
-      expect refusal.exit_code == 2 and refusal.stdout == "" and refusal.stderr.contains(message)
+      scenes.expect_refusal(command, 2, message)
     }
   })
 }
@@ -68,17 +67,17 @@ test "every command refuses a malformed span" {
     "8",
     "null",
   )
-  expect_refusal(each(Given { clinic: span }, Given { top: span }), "busy_hours")
+  expect_all_refuse(each(Given { clinic: span }, Given { top: span }), "busy_hours")
 }
 
 test "every command refuses a bad offset, even with no span" {
   offset = each(`"+14:01"`, `"-14:01"`, `"03:00"`, `"+3:00"`, `"+03:60"`, `"+03"`, `"Z"`, `""`, "3")
-  expect_refusal(each(Given { offset }, Given { offset, clinic: none }), "utc_offset")
+  expect_all_refuse(each(Given { offset }, Given { offset, clinic: none }), "utc_offset")
 }
 
 test "any span needs an offset" {
-  expect_refusal(Given { offset: none }, "utc_offset")
-  expect_refusal(Given { offset: none, top: `"sat 06:00-14:00"`, clinic: none }, "utc_offset")
+  expect_all_refuse(Given { offset: none }, "utc_offset")
+  expect_all_refuse(Given { offset: none, top: `"sat 06:00-14:00"`, clinic: none }, "utc_offset")
 }
 
 test "an offset may be 14 hours either way, and a link may be free for just a minute" {
@@ -90,8 +89,8 @@ test "an offset may be 14 hours either way, and a link may be free for just a mi
 
 test "the first link that is busy all week is refused" {
   halves = Given { market: `"mon-sun 06:00-18:00"`, clinic: `"mon-sun 18:00-06:00"` }
-  expect_refusal(halves, "link trunk is never free")
-  expect_refusal(Given { school: `"thu-wed 09:30-09:30"` }, "link school is never free")
+  expect_all_refuse(halves, "link trunk is never free")
+  expect_all_refuse(Given { school: `"thu-wed 09:30-09:30"` }, "link school is never free")
 }
 
 fn expect_hours(given: Given, arguments: Str, lines: [Str]) {

@@ -25,6 +25,13 @@ pub fn history() -> List<Text> {
   printed.stdout.lines().map(line => copy (line.cut(' ').1 else panic("a line has a time")))
 }
 
+pub fn expect_refusal(command: Str, exit_code: Int, message: Str) {
+  refusal = run_command(command)
+  expect refusal.exit_code == exit_code
+    and refusal.stdout == ""
+    and refusal.stderr.contains(message)
+}
+
 // Sets the machine's date to an RFC 3339 time.
 pub fn set_clock(to: Str) {
   move_clock((time.parse(to) else panic("it's a time")) - Moment.from_ms(checkpoint().at))
