@@ -5,8 +5,9 @@ import ./closures { ClosedRange }
 import ./health { Health, Scan }
 import ./hours { LocalTime }
 import ./network { Link, LinkId }
-import ./planner { Outlook, Plan, Reason, Situation, Step, Try }
+import ./planner { Outlook, Plan, Situation, Step, Try }
 import ./policy { Policy }
+import ./purposes { Reason }
 import ./records { Move, Outcome }
 import ./status { Reading }
 

@@ -1,8 +1,9 @@
 // What the polls and scans of one link add up to. None of it is saved, since a restart can measure
 // it again.
 import ./channel { Channel }
-import ./planner { Hearing, Noise, Outlook, Reason }
+import ./planner { Hearing, Noise, Outlook }
 import ./policy { Policy }
+import ./purposes { Reason }
 import ./status { Reading, Signals }
 
 // A link that stays poor while it's busy is owed a move. That falls due at its first measured poll

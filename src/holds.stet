@@ -3,6 +3,7 @@
 import ./board { Board }
 import ./config { Config }
 import ./network { Link, LinkId }
+import ./purposes { Purpose }
 
 spec fn was_free(link: Link) -> Bool { holds_if_busy(link: link) returned false }
 
@@ -14,8 +15,8 @@ spec fn allows_own_work(config: Config, link: Link) -> Bool {
   was_free(link) or was_urgent(config, link)
 }
 
-pub spec fn allows_work(config: Config, link: Link, is_shift: Bool) -> Bool {
-  if is_shift { was_free(link) } else { allows_own_work(config, link) }
+pub spec fn allows_work(config: Config, link: Link, purpose: Purpose<Link>?) -> Bool {
+  if purpose is some(:shift(_)) { was_free(link) } else { allows_own_work(config, link) }
 }
 
 pub fn is_busy(config: Config, link: LinkId) -> Bool { config.hours[link].is_busy(Clock.now()) }
@@ -29,10 +30,14 @@ pub fn holds_own_work(config: Config, link: Link) -> Bool {
 
 // Whether a scan or a move has to wait. Nothing is urgent enough to shift a busy neighbor, or to
 // scan it for that.
-pub fn holds_work(config: Config, link: Link, is_shift: Bool) -> Bool {
-  claim result == not allows_work(config, link, is_shift)
+pub fn holds_work(config: Config, link: Link, purpose: Purpose<Link>?) -> Bool {
+  claim result == not allows_work(config, link, purpose)
 
-  if is_shift { holds_if_busy(config, link) } else { holds_own_work(config, link) }
+  if purpose is some(:shift(_)) {
+    holds_if_busy(config, link)
+  } else {
+    holds_own_work(config, link)
+  }
 }
 
 // The log tells of a hold once in each busy spell.

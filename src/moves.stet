@@ -7,8 +7,10 @@ import ./config { Config }
 import ./holds
 import ./hours { Hours }
 import ./network { Link, LinkId }
-import ./planner { Reason, Step }
+import ./planner { Step }
+import ./policy { Decibels }
 import ./preflight
+import ./purposes { Purpose }
 import ./radio { Ends, Radio }
 import ./records { Move, Outcome, Records }
 import ./settlement
@@ -53,7 +55,7 @@ spec fn radios_show(config: Config, link: Link, move: Move, outcome: Outcome) ->
 // move, or they showed that outcome after the last order to them.
 spec fn is_true_record(config: Config, link: Link, move: Move) -> Bool {
   (any open: Move {
-    is_working_on(link, open) and move == Move { ..open, outcome: move.outcome }
+    is_working_on(link, open) and move.differs_only_in_outcome(open)
   })
     and if move.outcome is some(outcome) {
       (outcome is :kept and Trial.move_link returned none)
@@ -78,14 +80,20 @@ pub fn has_recovered(config: Config, link: Link) -> Bool {
     or config.radios[link.id].last_words().condition(config.policy.poor_below) is :good
 }
 
-// `reason` is the whole plan's. `makes_room_for` is the poor link, if this step only shifts its
-// neighbor.
+// Whether the move would no longer serve its purpose, given its link's signal now.
+fn is_needless(config: Config, purpose: Purpose<Link>, snr: Decibels) -> Bool {
+  match purpose {
+    :own(:poor) => snr >= config.policy.poor_below
+    :own(:after_busy_hours | :closed_channel) => false
+    :shift(poor) => has_recovered(config, poor)
+  }
+}
+
 pub fn take_step(
   config: Config,
   records: Records,
   step: Step,
-  reason: Reason,
-  makes_room_for: Link?,
+  purpose: Purpose<Link>,
 ) -> StepResult {
   proved require not is_closed(step.to, config.closed)
 
@@ -108,18 +116,20 @@ pub fn take_step(
       }
   }
 
+  // The record tells a shift from a link's own move, as the hours do below.
+  claim before Board.begin(_, move) { (move.purpose() is :shift(_)) == (purpose is :shift(_)) }
+
   // The hours allowed the move after the waits for its turn, a dark mast and the radios' answers.
-  claim before Board.begin(id, move) {
+  claim before Board.begin(id, _) {
     link = config.links[id]
-    is_shift = move.makes_room_for is not none
-    (after turns.wait_for(_) returned _ { holds.allows_work(config, link, is_shift) })
-      and (after preflight.before_move returned _ { holds.allows_work(config, link, is_shift) })
-      and after Radio.status returned _ { holds.allows_work(config, link, is_shift) }
+    (after turns.wait_for(_) returned _ { holds.allows_work(config, link, purpose) })
+      and (after preflight.before_move returned _ { holds.allows_work(config, link, purpose) })
+      and after Radio.status returned _ { holds.allows_work(config, link, purpose) }
   }
 
   // After those same waits, the latest measured poll of the link that a shift is for wasn't good.
   claim before Board.begin(_, _) {
-    if makes_room_for is some(poor) {
+    if purpose is :shift(poor) {
       (after turns.wait_for(_) returned _ { was_still_poor(config, poor) })
         and (after preflight.before_move returned _ { was_still_poor(config, poor) })
         and after Radio.status returned _ { was_still_poor(config, poor) }
@@ -135,10 +145,9 @@ pub fn take_step(
   claim Board.call_off never called or Ends.order never called
   claim before Board.call_off(id) { id == step.link }
 
-  is_shift = makes_room_for is not none
   turn = turns.wait_for(config.links[step.link]) else return :postponed
   if not Board.can_take(step) { return :postponed }  // A neighbor got there first.
-  if holds.holds_work(config, turn.link, is_shift) { return :postponed }
+  if holds.holds_work(config, turn.link, purpose) { return :postponed }
   if preflight.before_move(config, turn.link, step.to) is some(objection) {
     Log.line("link {turn.link.name}: not moving yet, since {objection}")
     return :postponed
@@ -147,27 +156,11 @@ pub fn take_step(
   // The link may have gone down, been changed, recovered or become busy since the plan was made.
   reading = config.radios[step.link].read_patiently()
   snr_before = reading.snr_on(step.from) else return :postponed
-  is_needless = if makes_room_for is some(poor) {
-    has_recovered(config, poor)
-  } else {
-    reason is :poor and snr_before >= config.policy.poor_below
-  }
-
-  if reading.is_changing() or is_needless { return :postponed }
-  if holds.holds_work(config, turn.link, is_shift) { return :postponed }
+  if reading.is_changing() or is_needless(config, purpose, snr_before) { return :postponed }
+  if holds.holds_work(config, turn.link, purpose) { return :postponed }
 
   id = "{uuid.v4(Random.bytes(16))}"
-  move = Move {
-    id,
-    began: Clock.now(),
-    from: step.from,
-    to: step.to,
-    makes_room_for: makes_room_for?.name,
-    is_after_busy_hours: reason is :after_busy_hours,
-    is_off_closed_channel: reason is :closed_channel,
-    snr_before,
-  }
-
+  move = Move(id, Clock.now(), step, purpose, snr_before)
   if not Board.begin(step.link, move) { return :postponed }
 
   // A signal to stop waits for the move, all of whose waits have limits of their own.
@@ -246,7 +239,7 @@ fn settle(config: Config, records: Records, turn: Turn, move: Move) {
 
 // Until the outcome is saved, a restart would take the link to hold both channels, so it does.
 fn close(records: Records, turn: Turn, move: Move, outcome: Outcome) {
-  records.save(turn, Move { ..move, outcome }) catch e {
+  records.save(turn, move.with_outcome(outcome)) catch e {
     return Log.line("link {turn.link.name}: the outcome of its move can't be recorded yet: {e}")
   }
 

@@ -5,6 +5,7 @@ import ./channel { Channel }
 import ./closures { ClosedRange, is_closed }
 import ./network { Link, LinkId }
 import ./policy { Decibels, Policy }
+import ./purposes { Reason }
 
 // What a scan found on each channel, in dBm.
 pub type Noise = Map<Channel, Decibels>
@@ -23,12 +24,6 @@ pub data Outlook { near: Hearing, far: Hearing, avoided: List<Channel> = [] }
 pub fn Outlook.snr(self) -> Decibels { min(@near.snr, @far.snr) }
 
 pub data Step { link: LinkId, from: Channel, to: Channel }
-
-// Why a link wants to move.
-pub type Reason =
-  | poor              // it stays poor
-  | after_busy_hours  // it did while it was busy, and no longer does
-  | closed_channel    // it's on one, whatever its signal
 
 pub spec fn keeps_off(steps: [Step], closed: [ClosedRange]) -> Bool {
   every step in steps { not is_closed(step.to, closed) }

@@ -3,30 +3,74 @@
 import io
 import json { Json }
 import ./channel { Channel }
+import ./network { Link }
+import ./planner { Step }
 import ./policy { Decibels, Policy }
+import ./purposes { Purpose }
 import ./turns { Turn }
 
 // A move is overridden if someone else puts the link on a third channel.
 pub type Outcome = kept | reversed | overridden
 
-pub data Move {
-  id: Text,
-  began: Moment,
-  from: Channel,
-  to: Channel,
+// The three private fields are how the files write a move's purpose.
+pub type Move {
+  pub id: Text,
+  pub began: Moment,
+  pub from: Channel,
+  pub to: Channel,
   makes_room_for: Text? = none,
   is_after_busy_hours: Bool = false,
   is_off_closed_channel: Bool = false,
+  pub snr_before: Decibels,
+  pub outcome: Outcome? = none,
+}
+
+Move is Json
+
+pub fn Move.new(
+  id: Str,
+  began: Moment,
+  step: Step,
+  purpose: Purpose<Link>,
   snr_before: Decibels,
-  outcome: Outcome? = none,
+) -> Move {
+  claim result.purpose() == match purpose {
+    :own(reason) => :own(reason)
+    :shift(poor) => :shift(poor.name)
+  }
+
+  Move {
+    id,
+    began,
+    from: step.from,
+    to: step.to,
+    makes_room_for: if purpose is :shift(poor) { poor.name } else { none },
+    is_after_busy_hours: purpose is :own(:after_busy_hours),
+    is_off_closed_channel: purpose is :own(:closed_channel),
+    snr_before,
+  }
+}
+
+pub fn Move.purpose(self) -> Purpose<Text> {
+  if @makes_room_for is some(name) { return :shift(name) }
+  if @is_off_closed_channel { return :own(:closed_channel) }
+  :own(if @is_after_busy_hours { :after_busy_hours } else { :poor })
+}
+
+pub fn Move.with_outcome(self, outcome: Outcome) -> Move { Move { ..self, outcome } }
+
+pub spec fn Move.differs_only_in_outcome(self, other: Move) -> Bool {
+  self == Move { ..other, outcome: @outcome }
 }
 
 // What the new channel has to reach in its test. Short of good, a poor link has to gain enough, and
 // a neighbor mustn't lose. After busy hours or off a closed channel, only good will do.
 pub fn Move.needed_snr(self, policy: Policy) -> Int {
-  if @is_after_busy_hours or @is_off_closed_channel { return policy.poor_below }
-  gain = if @makes_room_for is none { policy.min_gain } else { 0 }
-  min(@snr_before + gain, policy.poor_below)
+  match @purpose() {
+    :own(:poor) => min(@snr_before + policy.min_gain, policy.poor_below)
+    :own(:after_busy_hours | :closed_channel) => policy.poor_below
+    :shift(_) => min(@snr_before, policy.poor_below)
+  }
 }
 
 data LinkFile { moves: List<Move> }

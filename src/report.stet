@@ -64,18 +64,15 @@ fn inspect(config: Config, link: Link) -> (Condition, Text) {
 pub fn print_history(config: Config, records: Records) -> u8 {
   moves = config.links.flat_map(link => records.moves(link.name).map(move => (link.name, move)))
   for (link, move) in moves.sorted_by(((_, each_move)) => each_move.began) {
-    reason = if move.makes_room_for is some(other) {
-      "to make room for {other}"
-    } else if move.is_off_closed_channel {
-      "off a closed channel"
-    } else if move.is_after_busy_hours {
-      "after busy hours"
-    } else {
-      "at {move.snr_before} dB"
+    why = match move.purpose() {
+      :own(:poor) => "at {move.snr_before} dB"
+      :own(:after_busy_hours) => "after busy hours"
+      :own(:closed_channel) => "off a closed channel"
+      :shift(other) => "to make room for {other}"
     }
 
     outcome = move.outcome?.name else "not settled"
-    Console.print("{move.began} {link} {move.from} > {move.to} {reason}: {outcome}")
+    Console.print("{move.began} {link} {move.from} > {move.to} {why}: {outcome}")
   }
 
   0

@@ -6,14 +6,16 @@ import ./holds
 import ./network { Link }
 import ./planner { Noise }
 import ./preflight { Objection }
+import ./purposes { Purpose }
 import ./radio { End, Radio }
 import ./turns
 
 pub type ScanEnding = made | failed | held | waiting(Objection)
 
-// The log tells of each spell of waiting once.
-pub fn scan_or_wait(config: Config, link: Link, is_for_shift: Bool) -> ScanEnding {
-  ending = scan(config, link, is_for_shift)
+// `purpose` is that of the shift that the scan is for. A link's own scan has none, since it serves
+// whatever comes next. The log tells of each spell of waiting once.
+pub fn scan_or_wait(config: Config, link: Link, purpose: Purpose<Link>?) -> ScanEnding {
+  ending = scan(config, link, purpose)
   if ending is :waiting(objection) and not Board.health(link.id).is_scan_waiting {
     Log.line("link {link.name}: not scanning yet, since {objection}")
   }
@@ -23,7 +25,7 @@ pub fn scan_or_wait(config: Config, link: Link, is_for_shift: Bool) -> ScanEndin
 }
 
 // Finds the noise on each channel, at each end.
-fn scan(config: Config, link: Link, is_for_shift: Bool) -> ScanEnding {
+fn scan(config: Config, link: Link, purpose: Purpose<Link>?) -> ScanEnding {
   claim before Radio.scan(scanned, _, _) {
     ends = config.radios[link.id]
     (identical(scanned, ends.far) or identical(scanned, ends.near))
@@ -41,8 +43,8 @@ fn scan(config: Config, link: Link, is_for_shift: Bool) -> ScanEnding {
 
   // The hours allowed the scan after the waits for its turn and for the radios' answers.
   claim before Radio.scan(_, _, _) {
-    (after turns.wait_for(_) returned _ { holds.allows_work(config, link, is_for_shift) })
-      and after Radio.status returned _ { holds.allows_work(config, link, is_for_shift) }
+    (after turns.wait_for(_) returned _ { holds.allows_work(config, link, purpose) })
+      and after Radio.status returned _ { holds.allows_work(config, link, purpose) }
   }
 
   // A scan that has begun isn't held.
@@ -55,13 +57,13 @@ fn scan(config: Config, link: Link, is_for_shift: Bool) -> ScanEnding {
   // Neither silence nor a change elsewhere makes it wait.
   claim if result is :waiting(objection) { preflight.holds_up_scan(config, link, objection) }
 
-  if holds.holds_work(config, link, is_for_shift) { return :held }
+  if holds.holds_work(config, link, purpose) { return :held }
   if preflight.recalled_change(config, link) is some(objection) { return :waiting(objection) }
 
   _turn = turns.wait_for(link) else return :failed
   :on(current) = Board.assignment(link.id) else return :failed
   if preflight.before_scan(config, link) is some(objection) { return :waiting(objection) }
-  if holds.holds_work(config, link, is_for_shift) { return :held }  // All that took time.
+  if holds.holds_work(config, link, purpose) { return :held }  // All that took time.
 
   var channels = copy link.channels, near = Noise(), far = Noise()
   channels.push_unique(current)

@@ -5,8 +5,9 @@ import ./config { Config }
 import ./holds { is_busy }
 import ./moves { StepResult }
 import ./network { Link, LinkId }
-import ./planner { Reason, Step, Try }
+import ./planner { Step, Try }
 import ./preflight
+import ./purposes { Purpose, Reason }
 import ./records { Records }
 import ./scans { scan_or_wait }
 
@@ -108,7 +109,7 @@ fn scan_neighbor(config: Config, neighbor: Link, edit this_try: Try) {
     return this_try.unscannable.push(neighbor.id)
   }
 
-  match scan_or_wait(config, neighbor, is_for_shift: true) {
+  match scan_or_wait(config, neighbor, :shift(config.links[this_try.link])) {
     :made => {}
     :held => this_try.busy.push(neighbor.id)
     :failed | :waiting(_) => this_try.unscannable.push(neighbor.id)
@@ -126,13 +127,13 @@ pub fn take_steps(
   proved require planner.keeps_off(steps, config.closed)
 
   // Another link's step is always taken as a shift for this one, which no urgency excuses.
-  claim before moves.take_step(_, _, step, _, makes_room_for) {
-    step.link == link.id or makes_room_for == link
+  claim before moves.take_step(_, _, step, purpose) {
+    step.link == link.id or purpose == :shift(link)
   }
 
+  (own, shift): (Purpose<Link>, Purpose<Link>) = (:own(reason), :shift(link))
   for step in steps {
-    makes_room_for: Link? = if step.link == link.id { none } else { link }
-    ending = moves.take_step(config, records, step, reason, makes_room_for)
+    ending = moves.take_step(config, records, step, if step.link == link.id { own } else { shift })
     if ending is not :kept { return ending }
   }
 

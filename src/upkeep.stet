@@ -6,8 +6,9 @@ import ./config { Config }
 import ./holds { is_busy }
 import ./moves
 import ./network { Link }
-import ./planner { Reason, Try }
+import ./planner { Try }
 import ./polls { learn_channel }
+import ./purposes { Reason }
 import ./records { Records }
 import ./scans { scan_or_wait }
 import ./tries { Chance, chances, first_plan, neighbors, take_steps }
@@ -43,7 +44,7 @@ pub fn look_after(config: Config, records: Records, link: Link) {
     if health.is_scan_waiting
         or Clock.monotonic() >= scan_due
         or (not wanted.is_empty() and wanted != postponed) {
-      ending = scan_or_wait(config, link, is_for_shift: false)
+      ending = scan_or_wait(config, link, purpose: none)
       if ending is :held {
         postponed = []
         continue
