@@ -11,7 +11,29 @@ import ./purposes { Purpose, Reason }
 import ./records { Records }
 import ./scans { scan_or_wait }
 
-pub fn neighbors(config: Config, link: Link) -> List<LinkId> {
+pub type TryEnding =
+  | over(awaited: List<Chance>)  // it awaits nothing unless it found no plan
+  | postponed                    // it can be made again soon
+
+// Carries out the plan for the first of the reasons that has one.
+pub fn try_to_move(config: Config, records: Records, link: Link, reasons: [Reason]) -> TryEnding {
+  busy = neighbors(config, link).filter(other => is_busy(config, other))
+  var this_try = Try { link: link.id, began: Clock.monotonic(), busy }
+  for reason in reasons {
+    match plan_move(config, link, reason, edit this_try) {
+      :no_plan => continue
+      :postponed => return :postponed
+      :planned(steps) => {
+        ending = take_steps(config, records, link, reason, steps)
+        return if ending is :postponed { :postponed } else { :over([]) }
+      }
+    }
+  }
+
+  :over(chances(config, link, reasons, this_try))
+}
+
+fn neighbors(config: Config, link: Link) -> List<LinkId> {
   config.links.filter(other => other.is_neighbor_of(link)).map(other => other.id)
 }
 
@@ -22,7 +44,7 @@ pub type Chance =
   | first_answer(LinkId)                // a neighbor's channel is then known
   | poor_spell(LinkId)                  // the link itself may then make an ordinary move
 
-pub fn chances(config: Config, link: Link, reasons: [Reason], this_try: Try) -> List<Chance> {
+fn chances(config: Config, link: Link, reasons: [Reason], this_try: Try) -> List<Chance> {
   var found = List<Chance>()
   if reasons.has(:closed_channel) {
     unknown = neighbors(config, link).filter(other => Board.assignment(other) is :unknown)
@@ -46,17 +68,7 @@ pub fn Chance.has_come(self, config: Config) -> Bool {
   }
 }
 
-pub type Planning = planned(Reason, List<Step>) | no_plan | postponed
-
-// Makes a plan for the first of the reasons that has one.
-pub fn first_plan(config: Config, link: Link, reasons: [Reason], edit this_try: Try) -> Planning {
-  for reason in reasons {
-    planning = plan_move(config, link, reason, edit this_try)
-    if planning is not :no_plan { return planning }
-  }
-
-  :no_plan
-}
+type Planning = planned(List<Step>) | no_plan | postponed
 
 // Plans a move, and scans the neighbors that it has to know about. It logs why if there's no plan.
 fn plan_move(config: Config, link: Link, reason: Reason, edit this_try: Try) -> Planning {
@@ -81,7 +93,7 @@ fn plan_move(config: Config, link: Link, reason: Reason, edit this_try: Try) -> 
     }
 
     neighbor = match plan {
-      :steps(steps) => return :planned(reason, steps)
+      :steps(steps) => return :planned(steps)
       :scan_first(id) => config.links[id]
     }
 
@@ -117,7 +129,7 @@ fn scan_neighbor(config: Config, neighbor: Link, edit this_try: Try) {
 }
 
 // Takes the steps of a link's plan until one isn't kept.
-pub fn take_steps(
+fn take_steps(
   config: Config,
   records: Records,
   link: Link,
