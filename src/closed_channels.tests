@@ -1,24 +1,15 @@
 // Keeping off closed channels, on the simulated radios.
-import server/scenarios { HostProcess, Peers, becomes_true, start_command, wait, write_file }
+import server/scenarios { Peers, becomes_true, start_command, wait }
 import ./field { Dropouts, FakeLink, Field, chain, link_on }
-import ./scenes { history, with_keeper }
-import ./workday { hold_of, holds_logged, set_signals, skip_to, wait_until }
+import ./scenes { history, keeper_closing, with_keeper }
+import ./workday { hold_of, holds_logged, skip_to, wait_until }
 
 with scenarios, Peers = Field { links: chain() }
-
-// Describes the links as they are, closes one range and starts a keeper.
-pub fn keeper_closing(low: Int, high: Int, policy: Str = `{}`) -> HostProcess {
-  var description = field.describe(Peers.links, policy)
-  description.closed_mhz = "[\"{low}-{high}\"]"
-  write_file("network.json", description.to_json())
-  Peers.closed = [(low, high)]
-  start_command("run")
-}
 
 test "a poor link passes over a closed channel" {
   with_keeper(() => {
     _ = keeper_closing(5210, 5230)
-    set_signals("trunk", [9, 30, 30, 30, 30])
+    Peers.set_signals("trunk", [9, 30, 30, 30, 30])
     wait(30m, jumps: 200)
     expect history() == ["trunk 5180/20 > 5240/20 at 9 dB: kept"]
   })
@@ -27,7 +18,7 @@ test "a poor link passes over a closed channel" {
 test "a neighbor is shifted past the closed channels" {
   with_keeper(() => {
     _ = keeper_closing(5210, 5250)
-    set_signals("trunk", [9, 30, 9, 9, 9])
+    Peers.set_signals("trunk", [9, 30, 9, 9, 9])
     wait(30m, jumps: 200)
     expect history() == [
       "market 5200/20 > 5260/20 to make room for trunk: kept",
@@ -39,7 +30,7 @@ test "a neighbor is shifted past the closed channels" {
 test "a poor link stays if every way out needs a closed channel" {
   with_keeper(() => {
     keeper = keeper_closing(5210, 5270)
-    set_signals("trunk", [9, 30, 30, 30, 30])
+    Peers.set_signals("trunk", [9, 30, 30, 30, 30])
     wait(10m)
     expect Peers.events.is_empty()
     expect keeper.stderr().contains("link trunk: stays poor, and no quieter channel can be had")
@@ -53,9 +44,9 @@ test "an owed move passes over a closed channel" {
     give_clinic_hours()
     skip_to("16:00:00")
     _ = keeper_closing(5210, 5230)
-    set_signals("trunk", [9, 30, 30, 20, 25])
+    Peers.set_signals("trunk", [9, 30, 30, 20, 25])
     wait(6m)
-    set_signals("trunk", [30, 30, 30, 20, 25])
+    Peers.set_signals("trunk", [30, 30, 30, 20, 25])
     wait(1m)
     skip_to("17:00:00")
     wait(3m)
@@ -104,7 +95,7 @@ const no_way_off = "link market: is on a closed channel, and no other good chann
 
 test "a link leaves a closed channel for the quietest free one, whatever its signal" {
   with_keeper(() => {
-    set_signals("market", [30, each(30, 9, 2), 20, 25, 18])
+    Peers.set_signals("market", [30, each(30, 9, 2), 20, 25, 18])
     _ = keeper_closing(5190, 5210, each(`{}`, `{"poor_polls":1,"retry_seconds":0}`))
     wait(3m)
     expect history() == ["{way_off}: kept"]
@@ -115,14 +106,14 @@ test "a link leaves a closed channel for the quietest free one, whatever its sig
 
 test "a link with no good channel stays, says why, and tries again after each pause" {
   with_keeper(() => {
-    set_signals("market", [30, 30, 14, 14, 14])
+    Peers.set_signals("market", [30, 30, 14, 14, 14])
     keeper = keeper_closing(5190, 5210)
     for tries in 1..=2 {
       wait(if tries == 1 { 15m } else { 5m }, jumps: 200)
       expect keeper.stderr().count(no_way_off) == tries
     }
 
-    set_signals("market", [30, 30, 14, 14, 20])
+    Peers.set_signals("market", [30, 30, 14, 14, 20])
     wait(11m)
     expect Peers.events.is_empty()
     wait(3m)
@@ -132,7 +123,7 @@ test "a link with no good channel stays, says why, and tries again after each pa
 
 test "a move off a closed channel is kept only if it's good, and the next try goes elsewhere" {
   with_keeper(() => {
-    set_signals("market", [30, each(30, 7), 20, 25, 18])
+    Peers.set_signals("market", [30, each(30, 7), 20, 25, 18])
     Peers.links["market"].hidden_noise[5240] = -74
     _ = keeper_closing(5190, 5210)
     wait(18m, jumps: 200)
@@ -156,7 +147,7 @@ test "with no good channel free, only a link that stays poor takes a gain or shi
       ([20, 30, 9, 9, 9], []),
     )
     Peers.links.swap_remove("clinic")
-    set_signals("trunk", signals)
+    Peers.set_signals("trunk", signals)
     keeper = keeper_closing(5170, 5190, `{"poor_polls":2}`)
     wait(5m)
     expect keeper.stderr().count(no_way_off.replace("market", "trunk")) == 1
@@ -168,10 +159,10 @@ test "a link leaves a closed channel once its busy hours end, for that reason ev
   with_keeper(() => {
     give_clinic_hours()
     skip_to("16:00:00")
-    set_signals("market", [30, each(30, 9), 20, 25, 18])
+    Peers.set_signals("market", [30, each(30, 9), 20, 25, 18])
     keeper = keeper_closing(5190, 5210)
     wait(10m)
-    if each(true, false) { set_signals("market", [30, 30, 20, 25, 18]) }
+    if each(true, false) { Peers.set_signals("market", [30, 30, 20, 25, 18]) }
 
     wait_until("16:59:59")
     expect Peers.events.is_empty() and Peers.scans.is_empty()
@@ -187,7 +178,7 @@ test "an urgent link leaves a closed channel though it's busy" {
   with_keeper(() => {
     give_clinic_hours()
     skip_to("10:00:00")
-    set_signals("market", [30, 5, 20, 25, 18])
+    Peers.set_signals("market", [30, 5, 20, 25, 18])
     _ = keeper_closing(5190, 5210)
     wait(7m)
     expect history() == ["{way_off}: kept"]
@@ -216,13 +207,13 @@ test "a link that is shifted off a closed channel while it waits for its scan do
     // So the shift has its turn long before it begins.
     Peers.links["clinic"].far.is_powered = false
     Peers.links["market"] = FakeLink { ..link_on("trunk", 5205), frequencies: [5240, 5260] }
-    set_signals("market", [30, 30, 14, 14, 14])
+    Peers.set_signals("market", [30, 30, 14, 14, 14])
     Peers.links["market"].noise[5205] = -74
     Peers.links["trunk"].frequencies = [5180, 5200]
     _ = keeper_closing(5210, 5215, `{"retry_seconds":0}`)
-    set_signals("trunk", [9, 30, 9, 9, 9])
+    Peers.set_signals("trunk", [9, 30, 9, 9, 9])
     expect becomes_true(10m, () => Peers.events.has("market far tune"))
-    set_signals("market", [30, 30, 14, 15, 30])
+    Peers.set_signals("market", [30, 30, 14, 15, 30])
     wait(8m, jumps: 200)
     expect history() == [
       "market 5205/20 > 5240/20 to make room for trunk: kept",
@@ -247,7 +238,7 @@ test "a link that's set to a closed channel doesn't wait out the pause after its
   with_keeper(() => {
     Peers.links["clinic"] = link_on("market", 5620)
     has_channel = each(true, false)
-    if not has_channel { set_signals("clinic", [9, 9, 9, 9, 9]) }
+    if not has_channel { Peers.set_signals("clinic", [9, 9, 9, 9, 9]) }
     _ = keeper_closing(5600, 5650)
     wait(3m)
     expect history().size == if has_channel { 1 } else { 0 }
@@ -262,7 +253,7 @@ test "a link that's set to a closed channel doesn't wait out the pause after its
 
 test "a link leaves a closed channel as soon as its neighbors' channels are known" {
   with_keeper(() => {
-    set_signals("market", [30, 30, 20, 25, 18])
+    Peers.set_signals("market", [30, 30, 20, 25, 18])
     Peers.links["clinic"].near.is_powered = false
     keeper = keeper_closing(5190, 5210)
     wait(5m)
@@ -276,7 +267,7 @@ test "a link leaves a closed channel as soon as its neighbors' channels are know
 
 test "a try that found no way off a closed channel doesn't put off an ordinary move" {
   with_keeper(() => {
-    set_signals("market", [5, 5, 5, 12, 5])
+    Peers.set_signals("market", [5, 5, 5, 12, 5])
     _ = keeper_closing(5190, 5210)
     wait(6m)
     expect history() == ["market 5200/20 > 5240/20 at 5 dB: kept"]
@@ -285,7 +276,7 @@ test "a try that found no way off a closed channel doesn't put off an ordinary m
 
 test "a poor link with nowhere to go still pauses between its tries" {
   with_keeper(() => {
-    set_signals("market", [9, 9, 9, 9, 9])
+    Peers.set_signals("market", [9, 9, 9, 9, 9])
     keeper = keeper_closing(5190, 5210)
     wait(19m, jumps: 200)
     expect keeper.stderr().count(no_way_off) == 2  // at the start, and once it has stayed poor
@@ -298,7 +289,7 @@ test "a channel that keeps dropping out is left, whether or not the old one is c
   with_keeper(chain(), `{}`, () => {
     Peers.fails_at_once = each(true, false)
     is_closed = each(true, false)
-    set_signals("market", [30, if is_closed { 30 } else { 13 }, 30, 25, 25])
+    Peers.set_signals("market", [30, if is_closed { 30 } else { 13 }, 30, 25, 25])
     Peers.links["market"].dropouts[5220] = Dropouts { down: 50s, up: 15s }
     _ = if is_closed { keeper_closing(5190, 5210) } else { start_command("run") }
     wait(30m, jumps: 200)

@@ -2,7 +2,7 @@
 import server/scenarios { HostProcess, Peers, becomes_true, start_command, wait }
 import ./field { Field, link_on }
 import ./scenes { history, set_clock, with_keeper }
-import ./workday { keeper_at, set_signals, skip_to, wait_until }
+import ./workday { keeper_at, skip_to, wait_until }
 
 with scenarios, Peers = Field { links: workday.links() }
 
@@ -11,7 +11,7 @@ const owed_move = "trunk 5180/20 > 5240/20 after busy hours"
 // The trunk has stayed poor since 10:00, and it's now 15:00.
 fn poor_day() -> HostProcess {
   keeper = keeper_at("10:00:00")
-  set_signals("trunk", [9, 30, 20, 25, 30])
+  Peers.set_signals("trunk", [9, 30, 20, 25, 30])
   wait(6m)
   skip_to("15:00:00")
   keeper
@@ -54,10 +54,10 @@ test "an owed move needs a good signal, takes the first of equals, and otherwise
   with_keeper(workday.links(), `{}`, () => {
     snr = each(14, 15)
     keeper = poor_day()
-    set_signals("trunk", [30, 30, snr, snr, 30])
+    Peers.set_signals("trunk", [30, 30, snr, snr, 30])
     skip_to("17:00:00")
     wait(2m)
-    set_signals("trunk", [30, 30, 30, 30, 30])
+    Peers.set_signals("trunk", [30, 30, 30, 30, 30])
     wait(1h, jumps: 200)
     if snr == 15 {
       expect history() == ["trunk 5180/20 > 5220/20 after busy hours: kept"]
@@ -73,7 +73,7 @@ test "an owed move is kept only if it's good, even if the link has just dipped, 
     _ = poor_day()
     recover()
     skip_to("17:00:00")
-    set_signals("trunk", [each(30, 7), 30, 20, 25, 30])
+    Peers.set_signals("trunk", [each(30, 7), 30, 20, 25, 30])
     Peers.links["trunk"].hidden_noise[5240] = -74
     wait(2m)
     recover()
@@ -86,11 +86,11 @@ test "an ordinary move in the evening ends the debt, even if it fails or finds n
   with_keeper(workday.links(), `{}`, () => {
     _ = poor_day()
     has_channel = each(true, false)
-    set_signals("trunk", [9, 9, 9, if has_channel { 25 } else { 9 }, 9])
+    Peers.set_signals("trunk", [9, 9, 9, if has_channel { 25 } else { 9 }, 9])
     Peers.links["trunk"].hidden_noise[5240] = -69
     skip_to("17:00:00")
     wait(5m)
-    set_signals("trunk", [30, 30, 30, 30, 30])
+    Peers.set_signals("trunk", [30, 30, 30, 30, 30])
     wait(1h, jumps: 200)
     expect history().size == if has_channel { 1 } else { 0 }
     expect history().all(line => line == "trunk 5180/20 > 5240/20 at 9 dB: reversed")
@@ -100,7 +100,7 @@ test "an ordinary move in the evening ends the debt, even if it fails or finds n
 test "an urgent move that fails leaves the debt, and its channel is avoided" {
   with_keeper(workday.links(), `{}`, () => {
     _ = keeper_at("15:00:00")
-    set_signals("trunk", [5, 30, 25, 20, 30])
+    Peers.set_signals("trunk", [5, 30, 25, 20, 30])
     Peers.links["trunk"].hidden_noise[5220] = -65
     wait(10m)
     recover()
@@ -114,7 +114,7 @@ test "a short dip owes nothing, and a technician's move or a restart ends the de
     match each(0..4) {
       0 => {
         _ = keeper_at("10:00:00")
-        set_signals("trunk", [9, 30, 20, 25, 30])
+        Peers.set_signals("trunk", [9, 30, 20, 25, 30])
         wait(4m)
       }
       1 => {
@@ -149,7 +149,7 @@ test "a shift for a neighbor ends the debt" {
     skip_to("17:00:00")
     wait(2m)
     Peers.links["trunk"].far.ignores = []
-    set_signals("school", [30, 5, 5, 5, 5])
+    Peers.set_signals("school", [30, 5, 5, 5, 5])
     wait(1h, jumps: 200)
     expect history().filter(line => line.starts_with("trunk"))
       == ["trunk 5180/20 > 5240/20 to make room for school: kept"]
@@ -186,7 +186,7 @@ test "a link that recovers while its evening move waits is scanned again for the
     skip_to("17:00:00")
     expect becomes_true(2m, () => Peers.scans == ["trunk", "trunk"])
     wait(1m)
-    set_signals("trunk", [30, 30, 20, 14, 30])
+    Peers.set_signals("trunk", [30, 30, 20, 14, 30])
     wait(9m)
     expect history() == ["trunk 5180/20 > 5220/20 after busy hours: kept"]
   })

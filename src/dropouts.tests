@@ -2,13 +2,12 @@
 import server/scenarios { Peers, becomes_true, start_command, wait }
 import ./field { Dropouts, Field, chain }
 import ./scenes { history, with_keeper }
-import ./workday { set_signals }
 
 with scenarios, Peers = Field { links: chain() }
 
 // Starts a keeper, which takes the market to 5220 for its own sake or the trunk's.
 fn begin_test(is_shift: Bool = false) {
-  if is_shift { set_signals("trunk", [9, 30, 9, 9, 9]) } else { Peers.jam("market") }
+  if is_shift { Peers.set_signals("trunk", [9, 30, 9, 9, 9]) } else { Peers.jam("market") }
   _ = start_command("run")
   expect becomes_true(3m, () => Peers.events.has("market near tune"))
 }

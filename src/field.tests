@@ -207,6 +207,11 @@ pub fn Field.jam(edit self, name: Str) {
   link.noise[link.near.mhz] = signal_dbm - 5
 }
 
+// Sets what each of the link's channels gives, in dB: 5180, 5200, 5220, 5240 and 5260.
+pub fn Field.set_signals(edit self, name: Str, snrs: [Int; 5]) {
+  for i, snr in snrs { @links[name].noise[5180 + 20 * i] = signal_dbm - snr }
+}
+
 // Each end takes this long to scan, and the link is down meanwhile.
 pub fn Field.drop_in_scans(edit self, name: Str, time: Duration) {
   edit link = @links[name]

@@ -1,9 +1,8 @@
 // Work that busy hours put off, on the simulated radios.
 import server/scenarios { Peers, becomes_true, start_command, wait }
-import ./field { Field, link_on }
-import ./samples
-import ./scenes { history, set_clock, with_keeper }
-import ./workday { hold_of, holds_logged, keeper_at, set_signals, skip_to, wait_until }
+import ./field { Field }
+import ./scenes { history, set_clock, tree_of_links, with_keeper }
+import ./workday { hold_of, holds_logged, keeper_at, skip_to, wait_until }
 
 with scenarios, Peers = Field { links: workday.links() }
 
@@ -37,7 +36,7 @@ test "each busy spell that holds work is logged, even one that ends at the same 
 test "a usable trunk is left alone all day, and moves just after closing time" {
   with_keeper(workday.links(), `{}`, () => {
     keeper = keeper_at("10:00:00")
-    set_signals("trunk", [6, 30, 30, 30, 30])
+    Peers.set_signals("trunk", [6, 30, 30, 30, 30])
     wait_until("16:59:59")
     expect Peers.scans == ["school", "school"] and Peers.events.is_empty()
     expect keeper.stderr().count(hold_of("trunk")) == 1
@@ -51,13 +50,13 @@ test "a move that waited for a dark mast doesn't begin, and is planned afresh in
   with_keeper(workday.links(), `{"retry_seconds":86400}`, () => {
     Peers.links["clinic"].far.is_powered = false
     keeper = keeper_at("07:30:00")
-    set_signals("trunk", [9, 30, 30, 30, 30])
+    Peers.set_signals("trunk", [9, 30, 30, 30, 30])
     expect becomes_true(6m, () => Peers.scans == ["trunk", "trunk"])
     skip_to("07:59:00")
     wait(10m)
     expect Peers.events.is_empty() and holds_logged(keeper) == [hold_of("trunk")]
 
-    set_signals("trunk", [9, 30, 9, 30, 30])
+    Peers.set_signals("trunk", [9, 30, 9, 30, 30])
     skip_to("17:00:00")
     wait(5m)
     expect history() == ["trunk 5180/20 > 5240/20 at 9 dB: kept"]
@@ -91,7 +90,7 @@ test "a move that has begun is finished, and its rescue comes as soon as with no
   if each(false, true) { Peers.links["clinic"].busy_hours = [] }
   with_keeper(copy Peers.links, `{}`, () => {
     _ = keeper_at("07:30:00")
-    set_signals("trunk", [9, 30, 30, 30, 30])
+    Peers.set_signals("trunk", [9, 30, 30, 30, 30])
     Peers.links["trunk"].near.ignores = ["confirm"]
     expect becomes_true(6m, () => Peers.events.has("trunk far arm"))
     skip_to(each("07:59:00", "07:59:59"))
@@ -109,7 +108,7 @@ test "a move that has begun is finished, and its rescue comes as soon as with no
 test "a keeper that starts in busy hours polls, and rescues a mast" {
   with_keeper(workday.links(), `{}`, () => {
     first = keeper_at("07:30:00")
-    set_signals("trunk", [9, 30, 30, 30, 30])
+    Peers.set_signals("trunk", [9, 30, 30, 30, 30])
     Peers.links["trunk"].near.ignores = ["confirm"]
     expect becomes_true(6m, () => Peers.events.has("trunk far confirm"))
     first.signal(:kill)
@@ -128,7 +127,7 @@ test "an urgent link moves after ten polls, and not again in the evening" {
   (snr, policy) = each((5, `{}`), (9, `{"urgent_below_db":10}`))
   with_keeper(workday.links(), policy, () => {
     _ = keeper_at("10:00:00")
-    set_signals("trunk", [snr, 30, 30, 30, 30])
+    Peers.set_signals("trunk", [snr, 30, 30, 30, 30])
     wait(4m + 25s)
     expect Peers.scans.is_empty()
     wait(90s)
@@ -144,7 +143,7 @@ test "an urgent link moves after ten polls, and not again in the evening" {
 test "an urgent link still waits for a technician" {
   with_keeper(workday.links(), `{}`, () => {
     _ = keeper_at("10:00:00")
-    set_signals("trunk", [5, 30, 30, 30, 30])
+    Peers.set_signals("trunk", [5, 30, 30, 30, 30])
     Peers.arm_by_hand("clinic", 9m)
     wait(8m)
     expect Peers.scans.is_empty() and Peers.events.is_empty()
@@ -157,10 +156,10 @@ test "a link that stops being urgent while it waits for a dark mast isn't moved"
   with_keeper(workday.links(), `{}`, () => {
     Peers.links["clinic"].far.is_powered = false
     keeper = keeper_at("10:00:00")
-    set_signals("trunk", [5, 30, 30, 30, 30])
+    Peers.set_signals("trunk", [5, 30, 30, 30, 30])
     expect becomes_true(6m, () => Peers.scans == ["trunk", "trunk"])
     wait(1m)
-    set_signals("trunk", [6, 30, 30, 30, 30])
+    Peers.set_signals("trunk", [6, 30, 30, 30, 30])
     wait(10m)
     expect Peers.events.is_empty() and holds_logged(keeper) == [hold_of("trunk")]
   })
@@ -170,7 +169,7 @@ test "a neighbor that becomes busy while its shift waits is shifted in the eveni
   with_keeper(workday.links(), `{"retry_seconds":86400}`, () => {
     Peers.links["clinic"].far.is_powered = false
     keeper = keeper_at("07:30:00")
-    set_signals("school", [30, 5, 5, 5, 5])
+    Peers.set_signals("school", [30, 5, 5, 5, 5])
     expect becomes_true(6m, () => Peers.scans == ["school", "school"])
     skip_to("07:59:00")
     wait(10m)
@@ -192,7 +191,7 @@ test "an urgent link waits for the busy neighbor in its way, and no longer" {
       _ = keeper_at("10:00:00")
     }
 
-    set_signals("trunk", [5, 30, 5, 5, 5])
+    Peers.set_signals("trunk", [5, 30, 5, 5, 5])
     wait(10m)
     skip_to("16:55:00")
     wait_until("16:59:59")
@@ -210,7 +209,7 @@ test "the plan is the best that leaves busy neighbors alone" {
   with_keeper(workday.links(), `{}`, () => {
     _ = keeper_at("10:00:00")
     school_has_a_cure = each(false, true)
-    set_signals("trunk", [5, 30, 5, 12, if school_has_a_cure { 20 } else { 5 }])
+    Peers.set_signals("trunk", [5, 30, 5, 12, if school_has_a_cure { 20 } else { 5 }])
     wait(10m)
     if school_has_a_cure {
       expect history() == [
@@ -226,7 +225,7 @@ test "the plan is the best that leaves busy neighbors alone" {
 test "a link that has nowhere to go tries once more when its neighbor is free, and then pauses" {
   with_keeper(workday.links(), `{"retry_seconds":86400}`, () => {
     keeper = keeper_at("16:30:00")
-    set_signals("school", [5, 5, 5, 5, 5])
+    Peers.set_signals("school", [5, 5, 5, 5, 5])
     wait_until("17:30:00")
     expect keeper.stderr().count("link school: stays poor") == 2
   })
@@ -235,8 +234,8 @@ test "a link that has nowhere to go tries once more when its neighbor is free, a
 test "a busy neighbor isn't shifted even if it's urgent itself" {
   with_keeper(workday.links(), `{}`, () => {
     _ = keeper_at("10:00:00")
-    set_signals("trunk", [5, 5, 5, 5, 5])
-    set_signals("school", [30, 5, 5, 5, 5])
+    Peers.set_signals("trunk", [5, 5, 5, 5, 5])
+    Peers.set_signals("school", [30, 5, 5, 5, 5])
     wait(30m)
     expect Peers.scans.has("trunk") and Peers.events.is_empty()
   })
@@ -265,18 +264,16 @@ fn work_begun(names: [Text]) -> List<(Int, Int)> {
 }
 
 test "nothing begins on a busy link, and every poor link is cured in the end" (morning: Morning) {
-  Peers.links = Map()
-  for i, given in samples.tree(morning.parents) {
-    near_mast = if given.near_mast == "m0" { "town" } else { given.near_mast }
-    var link = link_on(near_mast, 5180 + 20 * i)
+  Peers.links = tree_of_links(morning.parents)
+  names = Peers.links.keys()
+  for i, name in names {
+    edit link = Peers.links[name]
     link.frequencies = [5180 + 20 * i, 5500 + 20 * i]
     if i == morning.busy { link.busy_hours = ["fri 08:00-17:00"] }
     if morning.is_poor[i] { link.noise[link.near.mhz] = -69 }
     if morning.has_slow_scans { link.far.scan_takes = 20s }
-    Peers.links[given.far_mast] = link
   }
 
-  names = Peers.links.keys()
   busy =
     names.filter(name => name == names[morning.busy] or Peers.leads_to(name, names[morning.busy]))
   with_keeper(copy Peers.links, `{"poor_polls":2,"retry_seconds":86400}`, () => {

@@ -1,9 +1,7 @@
 // Which channel a link gets when its ends hear different things, on the simulated radios.
 import server/scenarios { Peers, run_command, start_command, wait }
-import ./closed_channels { keeper_closing }
 import ./field { Field, chain }
-import ./scenes { history, with_keeper }
-import ./workday { set_signals }
+import ./scenes { history, keeper_closing, with_keeper }
 
 with scenarios, Peers = Field { links: chain() }
 
@@ -42,7 +40,7 @@ test "every kind of move goes to the channel that really is best" (near: Hearing
     (before, after) = (market.snr_on(5200), market.snr_on(best))
 
     kind = each(Kind.all)
-    if kind is :shift { set_signals("trunk", [9, 30, 9, 9, 9]) }
+    if kind is :shift { Peers.set_signals("trunk", [9, 30, 9, 9, 9]) }
     _ = if kind is :off_closed_channel {
       keeper_closing(5190, 5210)
     } else {

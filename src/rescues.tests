@@ -2,7 +2,6 @@
 import server/scenarios { HostProcess, Peers, becomes_true, start_command, wait }
 import ./field { Field, chain }
 import ./scenes { history, with_keeper }
-import ./workday { set_signals }
 
 with scenarios, Peers = Field { links: chain() }
 
@@ -12,7 +11,7 @@ fn rescues(keeper: HostProcess) -> Int { keeper.stderr().count("looking for the 
 
 // Returns a keeper that has just sent the trunk's far end to 5220.
 fn keeper_moving_trunk(comes_back_after: Duration = 0s) -> HostProcess {
-  set_signals("trunk", [13, 30, 30, 30, 30])
+  Peers.set_signals("trunk", [13, 30, 30, 30, 30])
   Peers.links["trunk"].comes_back_after = comes_back_after
   keeper = start_command("run")
   expect becomes_true(7m, () => Peers.events.has("trunk far tune"))
@@ -133,7 +132,7 @@ test "a link whose far radio only stops answering is left working, and its move 
   with_keeper(chain(), `{}`, () => {
     is_retuned = each(false, true)
     if not is_retuned { Peers.links["trunk"].far.ignores = ["arm"] }
-    set_signals("trunk", [13, 30, 30, 30, 30])
+    Peers.set_signals("trunk", [13, 30, 30, 30, 30])
     keeper = start_command("run")
     expect becomes_true(7m, () => keeper.stderr().contains("link trunk: moving"))
     if is_retuned {

@@ -1,9 +1,7 @@
 // Scans beside a technician's change, on the simulated radios.
 import server/scenarios { HostProcess, Peers, becomes_true, start_command, wait }
 import ./field { FakeLink, Field, link_on }
-import ./samples
-import ./scenes { history, with_keeper }
-import ./workday { set_signals }
+import ./scenes { history, tree_of_links, with_keeper }
 
 //     town ─┬─ trunk ── market ── clinic
 //           └─ school
@@ -230,12 +228,7 @@ type LinkNumber = Int where 0 <= it < 5
 data Visit { parents: [u8; 5], link: LinkNumber, is_far: Bool, delay: u8, falls_silent: Bool }
 
 test "a change holds up just the scans that could cut it off, until it's over" (visit: Visit) {
-  Peers.links = Map()
-  for i, given in samples.tree(visit.parents) {
-    near_mast = if given.near_mast == "m0" { "town" } else { given.near_mast }
-    Peers.links[given.far_mast] = link_on(near_mast, 5180 + 20 * i)
-  }
-
+  Peers.links = tree_of_links(visit.parents)
   names = Peers.links.keys()
   changing = names[visit.link]
   with_keeper(copy Peers.links, `{"scan_seconds":100}`, () => {
@@ -268,15 +261,15 @@ test "whatever put off a link's move, its next poor spell is planned from a new 
     }
 
     keeper = start_command("run")
-    set_signals("market", [9, 9, 30, 25, 25])
+    Peers.set_signals("market", [9, 9, 30, 25, 25])
     wait(if cause is :by_technician { 8m } else { 7m })
     expect Peers.scans.count(name => name == "market") == 4
-    set_signals("market", [30, 30, 30, 25, 25])
+    Peers.set_signals("market", [30, 30, 30, 25, 25])
     wait(2h, jumps: 300)
     expect history().is_empty()
 
     Peers.links["clinic"].far.is_powered = true
-    set_signals("market", [5, 5, 0, 25, 25])
+    Peers.set_signals("market", [5, 5, 0, 25, 25])
     wait(7m)
     expect history() == ["market 5200/20 > 5240/20 at 5 dB: kept"]
     expect not keeper.stderr().contains("no quieter channel")

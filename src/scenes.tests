@@ -1,9 +1,25 @@
 // Helpers for the tests that run the whole program.
 import time
-import server/scenarios { checkpoint, move_clock, run_command }
+import server/scenarios {
+  HostProcess, Peers, checkpoint, move_clock, run_command, start_command, write_file,
+}
 import ./descriptions { Description }
 import ./field { FakeLink }
 import ./main
+import ./samples
+
+with scenarios, Peers = field.valley()
+
+// Makes a tree of any shape from generated numbers, in which each link has a channel of its own.
+pub fn tree_of_links(parents: [u8]) -> Map<Text, FakeLink> {
+  var links = Map<Text, FakeLink>()
+  for i, given in samples.tree(parents) {
+    near_mast = if given.near_mast == "m0" { "town" } else { given.near_mast }
+    links[given.far_mast] = field.link_on(near_mast, 5180 + 20 * i)
+  }
+
+  links
+}
 
 pub fn with_description(description: Description, scene: fn()) {
   text = description.to_json()
@@ -16,6 +32,15 @@ pub fn with_keeper(
   scene: fn(),
 ) {
   with_description(field.describe(links, policy), scene)
+}
+
+// Describes the links as they are, closes one range and starts a keeper.
+pub fn keeper_closing(low: Int, high: Int, policy: Str = `{}`) -> HostProcess {
+  var description = field.describe(Peers.links, policy)
+  description.closed_mhz = "[\"{low}-{high}\"]"
+  write_file("network.json", description.to_json())
+  Peers.closed = [(low, high)]
+  start_command("run")
 }
 
 // Returns the lines that `history` prints, without their times.

@@ -2,7 +2,6 @@
 import server/scenarios { HostProcess, Peers, becomes_true, start_command, wait }
 import ./field { FakeLink, Field, link_on }
 import ./scenes { history, set_clock, with_keeper }
-import ./workday { set_signals }
 
 // The trunk's only other channel is the market's.
 fn tight_chain() -> Map<Text, FakeLink> {
@@ -21,10 +20,10 @@ fn market_shifted(to: Int, from: Int = 5200) -> Text {
 
 test "a neighbor is shifted at the first try, though its channels were noisy at its last scan" {
   with_keeper(tight_chain(), `{}`, () => {
-    set_signals("market", [30, 30, 9, 9, 9])
+    Peers.set_signals("market", [30, 30, 9, 9, 9])
     _ = start_command("run")
     wait(5m)
-    set_signals("market", [30, 30, 30, 30, 30])
+    Peers.set_signals("market", [30, 30, 30, 30, 30])
     wait(5m)
     Peers.jam("trunk")
     wait(7m)
@@ -36,7 +35,7 @@ test "a neighbor isn't shifted to channels that have died since its last scan" {
   with_keeper(tight_chain(), `{}`, () => {
     _ = start_command("run")
     wait(1h, jumps: 200)
-    set_signals("market", [30, 30, 0, 0, 30])
+    Peers.set_signals("market", [30, 30, 0, 0, 30])
     wait(1h, jumps: 200)
     Peers.jam("trunk")
     wait(7m)
@@ -69,7 +68,7 @@ table Quality | snr: Int {
 data Weather { then: [Quality; 3], now: [Quality; 3], trunk_has: Quality, scan_fails: Bool }
 
 fn set_market(qualities: [Quality; 3]) {
-  set_signals("market", [30, 30, qualities[0].snr, qualities[1].snr, qualities[2].snr])
+  Peers.set_signals("market", [30, 30, qualities[0].snr, qualities[1].snr, qualities[2].snr])
 }
 
 test "a shift goes by the noise as it is now, and a neighbor is scanned only at need" (w: Weather) {
@@ -195,7 +194,7 @@ test "a shift that's held up isn't scanned for over and over, but is once more b
     expect keeper.stderr()
       .contains("link school: not moving yet, since link trunk is in the middle")
 
-    set_signals("market", [30, 30, 30, 0, 30])
+    Peers.set_signals("market", [30, 30, 30, 0, 30])
     Peers.confirm_by_hand("trunk")
     wait(3m)
     expect scans_of("market") == 2
@@ -221,9 +220,9 @@ test "no neighbor is shifted for a link that recovers while the shift waits for 
     Peers.links["clinic"].far.is_powered = false
     _ = start_command("run")
     wait(5m)
-    set_signals("trunk", [9, 30, 30, 30, 30])
+    Peers.set_signals("trunk", [9, 30, 30, 30, 30])
     wait(6m)
-    set_signals("trunk", [30, 30, 30, 30, 30])
+    Peers.set_signals("trunk", [30, 30, 30, 30, 30])
     wait(10m)
     expect history().is_empty()
   })

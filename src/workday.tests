@@ -36,11 +36,6 @@ pub fn keeper_at(time_of_day: Str) -> HostProcess {
   keeper
 }
 
-// What each of the link's channels gives, in dB: 5180, 5200, 5220, 5240 and 5260.
-pub fn set_signals(name: Str, snrs: [Int; 5]) {
-  for i, snr in snrs { Peers.links[name].noise[5180 + 20 * i] = -60 - snr }
-}
-
 pub fn holds_logged(keeper: HostProcess) -> List<Text> {
   keeper.stderr().lines().filter(line => line.contains("waiting, since")).map(line => copy line)
 }
