@@ -1,6 +1,7 @@
 // Keeping off closed channels, on the simulated radios.
 import server/scenarios { Peers, becomes_true, start_command, wait }
 import ./field { Dropouts, FakeLink, Field, chain, link_on }
+import ./open_moves { interrupt_move_after }
 import ./scenes { history, keeper_closing, with_keeper }
 import ./workday { hold_of, holds_logged, skip_to, wait_until }
 
@@ -52,17 +53,6 @@ test "an owed move passes over a closed channel" {
     wait(3m)
     expect history() == ["trunk 5180/20 > 5260/20 after busy hours: kept"]
   })
-}
-
-// Kills a keeper in its move of the market to 5220, once that order has got through.
-fn interrupt_move_after(order: Str) {
-  Peers.jam("market")
-  Peers.links["market"].near.ignores = ["confirm"]
-  first = start_command("run")
-  expect becomes_true(3m, () => Peers.events.has("market {order}"))
-  first.signal(:kill)
-  wait(1s)
-  Peers.links["market"].near.ignores = []
 }
 
 test "a mast is rescued though its channel has been closed since the move began, and then leaves" {

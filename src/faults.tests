@@ -3,6 +3,7 @@
 import random
 import server/scenarios { HostProcess, Peers, becomes_true, set_peer, start_command, wait }
 import ./field { FakeLink, Field, link_on }
+import ./open_moves { deliver_confirmations, hold_move_open }
 import ./scenes { history, with_keeper }
 
 // The hill link's only quiet channel is the market's, so it takes two moves on one chain.
@@ -102,9 +103,8 @@ test "a stop amid faults reports success just if it leaves every link whole and 
   with_keeper(crowded_chain(), impatient, () => {
     keeper = start_command("run")
     (name, order) = (each("market", "hill"), each("far tune", "near tune", "far confirm"))
-    Peers.links[name].near.ignores = ["confirm"]  // The move mustn't end before the signal.
-    expect becomes_true(5m, () => Peers.events.has("{name} {order}"))
-    Peers.links[name].near.ignores = []
+    hold_move_open(name, 5m, order)  // It mustn't end before the signal.
+    deliver_confirmations(name)
     set_peer("air", :flaky(each(30, 60, 80, 100)))
     keeper.signal(:term)
 

@@ -1,6 +1,7 @@
 // Work that busy hours put off, on the simulated radios.
 import server/scenarios { Peers, becomes_true, start_command, wait }
 import ./field { Field }
+import ./open_moves { deliver_confirmations, hold_move_open, interrupt }
 import ./scenes { history, set_clock, tree_of_links, with_keeper }
 import ./workday { hold_of, holds_logged, keeper_at, skip_to, wait_until }
 
@@ -91,11 +92,10 @@ test "a move that has begun is finished, and its rescue comes as soon as with no
   with_keeper(copy Peers.links, `{}`, () => {
     _ = keeper_at("07:30:00")
     Peers.set_signals("trunk", [9, 30, 30, 30, 30])
-    Peers.links["trunk"].near.ignores = ["confirm"]
-    expect becomes_true(6m, () => Peers.events.has("trunk far arm"))
+    hold_move_open("trunk", 6m, "far arm")
     skip_to(each("07:59:00", "07:59:59"))
     wait(149s)
-    Peers.links["trunk"].near.ignores = []
+    deliver_confirmations("trunk")
 
     // The reversal is waited out for 150 s, and then come two rounds of questions.
     wait(30s)
@@ -109,12 +109,9 @@ test "a keeper that starts in busy hours polls, and rescues a mast" {
   with_keeper(workday.links(), `{}`, () => {
     first = keeper_at("07:30:00")
     Peers.set_signals("trunk", [9, 30, 30, 30, 30])
-    Peers.links["trunk"].near.ignores = ["confirm"]
-    expect becomes_true(6m, () => Peers.events.has("trunk far confirm"))
-    first.signal(:kill)
-    wait(1s)
+    hold_move_open("trunk", 6m)
+    interrupt(first, "trunk")
 
-    Peers.links["trunk"].near.ignores = []
     skip_to("10:00:00")
     second = start_command("run")
     wait(4m)

@@ -1,6 +1,7 @@
 // The keeper beside technicians and power cuts, on the simulated radios.
 import server/scenarios { Peers, becomes_true, start_command, wait }
 import ./field
+import ./open_moves { deliver_confirmations, half_confirmed_move }
 import ./scenes { history, with_keeper }
 
 with scenarios, Peers = field.valley()
@@ -226,30 +227,24 @@ test "a mast that goes dark in the keeper's own change only delays its trunk, ev
 
 test "a rescue doesn't wait for a radio that only the rescue can bring back" {
   with_keeper(() => {
-    Peers.jam("market")
-    Peers.links["market"].near.ignores = ["confirm"]
-    keeper = start_command("run")
-    expect becomes_true(3m, () => Peers.events.has("market far confirm"))
+    keeper = half_confirmed_move()
     Peers.arm_by_hand("clinic", 2m)
     wait(2m)
     expect keeper.stderr().contains("link clinic: changing")
 
-    Peers.links["market"].near.ignores = []
+    deliver_confirmations("market")
     expect becomes_true(2m, () => Peers.channel_of("market") == 5240)
   })
 }
 
 test "a rescue waits for a technician's change too" {
   with_keeper(() => {
-    Peers.jam("market")
-    Peers.links["market"].near.ignores = ["confirm"]
-    _ = start_command("run")
-    expect becomes_true(3m, () => Peers.events.has("market far confirm"))
+    _ = half_confirmed_move()
     Peers.arm_by_hand("hill", 4m)
     wait(230s)
     expect Peers.events.last() == "market far confirm"
 
-    Peers.links["market"].near.ignores = []
+    deliver_confirmations("market")
     wait(2m)
     expect Peers.channel_of("market") == 5240
   })

@@ -1,6 +1,7 @@
 // When a rescue may begin, on the simulated radios.
 import server/scenarios { HostProcess, Peers, becomes_true, start_command, wait }
 import ./field { Field, chain }
+import ./open_moves { deliver_confirmations, hold_move_open, interrupt, lose_confirmations }
 import ./scenes { history, with_keeper }
 
 with scenarios, Peers = Field { links: chain() }
@@ -34,9 +35,9 @@ test "a slow link keeps a good channel, after one rescue if its near end wasn't 
     Peers.fails_at_once = true
     keeper = keeper_moving_trunk(comes_back_after: 65s)
     is_lost = each(false, true)
-    if is_lost { Peers.links["trunk"].near.ignores = ["confirm"] }
+    if is_lost { lose_confirmations("trunk") }
     wait(2m)
-    Peers.links["trunk"].near.ignores = []
+    deliver_confirmations("trunk")
 
     // The far end is known to have saved the channel, so its rescue doesn't wait.
     wait(100s)
@@ -94,9 +95,8 @@ test "a link that's back within a reversal time always gets that time" (bad: Bad
 test "a far end that a technician puts back isn't taken to have the new channel for ever" {
   with_keeper(chain(), `{}`, () => {
     Peers.fails_at_once = true
-    Peers.links["trunk"].near.ignores = ["confirm"]
     keeper = keeper_moving_trunk(comes_back_after: 65s)
-    expect becomes_true(2m, () => Peers.events.has("trunk far confirm"))
+    hold_move_open("trunk", 2m)
     Peers.links["trunk"].far.mhz = 5180
     Peers.links["trunk"].far.saved = 5180
     wait(10m)
@@ -107,13 +107,10 @@ test "a far end that a technician puts back isn't taken to have the new channel 
 test "a stranded mast is rescued though nobody heard it save the channel, even in a stop" {
   with_keeper(chain(), `{}`, () => {
     Peers.fails_at_once = each(true, false)
-    Peers.links["trunk"].near.ignores = ["confirm"]
     first = keeper_moving_trunk(comes_back_after: each(0s, 65s))
-    expect becomes_true(2m, () => Peers.events.has("trunk far confirm"))
-    first.signal(:kill)
-    wait(2m)
+    hold_move_open("trunk", 2m)
+    interrupt(first, "trunk", dead_for: 2m)
 
-    Peers.links["trunk"].near.ignores = []
     keeper = start_command("run")
     wait(each(1s, 200s))
     is_stopped = each(false, true)

@@ -1,6 +1,7 @@
 // Scans beside a technician's change, on the simulated radios.
 import server/scenarios { HostProcess, Peers, becomes_true, start_command, wait }
 import ./field { FakeLink, Field, link_on }
+import ./open_moves { deliver_confirmations, hold_move_open }
 import ./scenes { history, tree_of_links, with_keeper }
 
 //     town ─┬─ trunk ── market ── clinic
@@ -183,10 +184,9 @@ test "a waiting scan holds up no poll, and no move or rescue on its chain" {
     expect waits_logged(keeper) == [trunk_waits, market_waits]
 
     Peers.jam("school")
-    Peers.links["school"].near.ignores = ["confirm"]
-    expect becomes_true(16s, () => Peers.events.has("school far arm"))
+    hold_move_open("school", 16s, "far arm")
     wait(149s)
-    Peers.links["school"].near.ignores = []
+    deliver_confirmations("school")
     expect becomes_true(25s, () => Peers.channel_of("school") == 5240)
     expect keeper.stderr().contains("link school: looking for the far end")
 

@@ -3,6 +3,9 @@ import server/scenarios {
   Peers, becomes_true, run_command, set_disk_fault, start_command, wait, write_file,
 }
 import ./field
+import ./open_moves {
+  deliver_confirmations, half_confirmed_move, interrupt, interrupt_move_after, lose_confirmations,
+}
 import ./scenes { history, with_keeper }
 
 with scenarios, Peers = field.valley()
@@ -74,14 +77,7 @@ test "a mast that goes dark in a move holds both channels until it's back" {
 
 test "a keeper that is killed between the two confirmations rescues the mast when it restarts" {
   with_keeper(() => {
-    Peers.jam("market")
-    Peers.links["market"].near.ignores = ["confirm"]
-    first = start_command("run")
-    expect becomes_true(3m, () => Peers.events.has("market far confirm"))
-    first.signal(:kill)
-    wait(each(1s, 5m))
-
-    Peers.links["market"].near.ignores = []
+    interrupt_move_after("far confirm", dead_for: each(1s, 5m))
     Peers.jam("hill")
     _ = start_command("run")
     wait(442s)
@@ -97,12 +93,10 @@ test "a restart finds the interrupted move behind the link's earlier ones" {
     expect becomes_true(3m, () => Peers.channel_of("market") == 5240)
 
     Peers.jam("market")
-    Peers.links["market"].near.ignores = ["confirm"]
+    lose_confirmations("market")
     expect becomes_true(3m, () => Peers.links["market"].far.saved == 5260)
-    first.signal(:kill)
-    wait(1s)
+    interrupt(first, "market")
 
-    Peers.links["market"].near.ignores = []
     _ = start_command("run")
     wait(5m)
     expect Peers.channel_of("market") == 5260
@@ -112,13 +106,10 @@ test "a restart finds the interrupted move behind the link's earlier ones" {
 
 test "a rescue takes any signal, however weak" {
   with_keeper(() => {
-    Peers.jam("market")
-    Peers.links["market"].near.ignores = ["confirm"]
-    _ = start_command("run")
-    expect becomes_true(3m, () => Peers.events.has("market far confirm"))
+    _ = half_confirmed_move()
     Peers.links["market"].noise[5240] = -61
     wait(2m)
-    Peers.links["market"].near.ignores = []
+    deliver_confirmations("market")
     wait(2m)
     expect Peers.channel_of("market") == 5240
   })
@@ -126,27 +117,21 @@ test "a rescue takes any signal, however weak" {
 
 test "a rescue works over a link that loses most calls" {
   with_keeper(() => {
-    Peers.jam("market")
-    Peers.links["market"].near.ignores = ["confirm"]
-    _ = start_command("run")
-    expect becomes_true(3m, () => Peers.events.has("market far confirm"))
+    _ = half_confirmed_move()
     Peers.links["market"].loss_percent = 85
     wait(2m)
-    Peers.links["market"].near.ignores = []
+    deliver_confirmations("market")
     expect becomes_true(10m, () => Peers.channel_of("market") == 5240)
   })
 }
 
 test "a rescue holds on to a far end that it hears, however briefly and however late" {
   with_keeper(() => {
-    Peers.jam("market")
-    Peers.links["market"].near.ignores = ["confirm"]
-    _ = start_command("run")
-    expect becomes_true(3m, () => Peers.events.has("market far confirm"))
+    _ = half_confirmed_move()
     Peers.links["market"].loss_percent = 100
     expect becomes_true(5m, () => Peers.events.count(event => event == "market near tune") == 2)
 
-    Peers.links["market"].near.ignores = []
+    deliver_confirmations("market")
     wait(20s * each(0..5))
     Peers.links["market"].loss_percent = 0
     wait(8s)  // That's a lost call's time limit, and the pause before the next.
@@ -228,20 +213,17 @@ test "a move that couldn't be recorded gets no rescue, but the link's next move 
 
     set_disk_fault(:ok)
     Peers.links["market"].far.is_powered = true
-    Peers.links["market"].near.ignores = ["confirm"]
+    lose_confirmations("market")
     expect becomes_true(8m, () => Peers.events.count(event => event == "market near tune") == 2)
   })
 }
 
 test "a full disk holds up no rescue, and the outcome is recorded once there's room" {
   with_keeper(() => {
-    Peers.jam("market")
-    Peers.links["market"].near.ignores = ["confirm"]
-    _ = start_command("run")
-    expect becomes_true(3m, () => Peers.events.has("market far confirm"))
+    _ = half_confirmed_move()
     set_disk_fault(:full)
     wait(2m)
-    Peers.links["market"].near.ignores = []
+    deliver_confirmations("market")
     wait(3m)
     expect Peers.channel_of("market") == 5240
     expect history() == ["{the_move}: not settled"]

@@ -1,20 +1,12 @@
 // Rule 5 at a stop: the keeper is told to stop while a move is open.
 import server/scenarios { HostProcess, Peers, becomes_true, start_command, wait }
 import ./field
+import ./open_moves { deliver_confirmations, half_confirmed_move, interrupt_move_after }
 import ./scenes { history, with_keeper }
 
 with scenarios, Peers = field.valley()
 
 const the_move = "market 5200/20 > 5240/20 at 5 dB"
-
-// Returns a keeper whose move the far end has confirmed, while the near end hears no confirmation.
-fn half_confirmed_move() -> HostProcess {
-  Peers.jam("market")
-  Peers.links["market"].near.ignores = ["confirm"]
-  keeper = start_command("run")
-  expect becomes_true(3m, () => Peers.events.has("market far confirm"))
-  keeper
-}
 
 test "a stop waits for a second rescue, if the first one fails" {
   with_keeper(() => {
@@ -22,7 +14,7 @@ test "a stop waits for a second rescue, if the first one fails" {
     keeper.signal(each(:term, :int, :hup))
     expect becomes_true(8m, () => Peers.events.count(event => event == "market near arm") == 3)
 
-    Peers.links["market"].near.ignores = []
+    deliver_confirmations("market")
     expect keeper.wait_for_exit(1m) == 0
     expect Peers.channel_of("market") == 5240
     expect history() == ["{the_move}: kept"]
@@ -43,7 +35,7 @@ test "a stop that can't settle a move says so, starts no other, and leaves it to
     expect history() == ["{the_move}: not settled"]
     expect Peers.links["market"].near.armed is none
 
-    Peers.links["market"].near.ignores = []
+    deliver_confirmations("market")
     _ = start_command("run")
     expect becomes_true(7m, () => Peers.channel_of("market") == 5240)
   })
@@ -51,10 +43,7 @@ test "a stop that can't settle a move says so, starts no other, and leaves it to
 
 test "a stop just after a restart still waits out the interrupted move, and settles it" {
   with_keeper(() => {
-    half_confirmed_move().signal(:kill)
-    wait(3m)
-
-    Peers.links["market"].near.ignores = []
+    interrupt_move_after("far confirm", dead_for: 3m)
     keeper = start_command("run")
     wait(1s)
     keeper.signal(:term)
