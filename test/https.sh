@@ -1,13 +1,12 @@
 #!/bin/sh
 # Runs the built program on radios that have their own certificates, and ask for a token.
 set -eu
+. "$(dirname "$0")/helpers.sh"
 
 if ! command -v openssl > /dev/null; then
   echo "it needs openssl, to make certificates" > "$SKIP_FILE"
   exit 0
 fi
-
-demo=$(dirname "$0")/../demo
 
 certify() {
   name=$1
@@ -35,16 +34,6 @@ refused() {
   tee -a log < refusal
   test "$code" = "$1"
   grep -q "$2" refusal
-}
-
-# Waits for a command of the keeper's to print a line.
-await() {
-  for _ in $(seq 150); do
-    if "$PROGRAM" "$1" | grep -q "$2"; then return; fi
-    sleep 0.3
-  done
-  echo "$1 never printed '$2'"
-  exit 1
 }
 
 export RADIO_TOKEN=sesame

@@ -1,20 +1,10 @@
 #!/bin/sh
 # Runs the built program, $PROGRAM, on the demo's radios. It starts in an empty folder.
 set -eu
+. "$(dirname "$0")/helpers.sh"
 
-demo=$(dirname "$0")/../demo
 sed "s/:8470/:$PORT/; s/\"reversal_seconds\": 10/\"reversal_seconds\": 60/" \
   "$demo/network.json" > network.json
-
-# Waits for a command of the keeper's to print a line.
-await() {
-  for _ in $(seq 150); do
-    if "$PROGRAM" "$1" | grep -q "$2"; then return; fi
-    sleep 0.3
-  done
-  echo "$1 never printed '$2'"
-  exit 1
-}
 
 "$PROGRAM" check | grep -qx 'clinic: town > hill > market > clinic'
 
