@@ -3,6 +3,7 @@ import server/scenarios { Peers, becomes_true, start_command, wait }
 import ./field { Dropouts, FakeLink, Field, chain, link_on }
 import ./open_moves { interrupt_move_after }
 import ./scenes { history, keeper_closing, with_keeper }
+import ./timing { first_try_after, move_limit, poll_interval }
 import ./workday { hold_of, holds_logged, skip_to, wait_until }
 
 with scenarios, Peers = Field { links: chain() }
@@ -65,7 +66,7 @@ test "a mast is rescued though its channel has been closed since the move began,
     expect history() == ["market 5200/20 > 5220/20 at 5 dB: kept"]
 
     Peers.closed = [(5210, 5230)]
-    wait(142s)
+    wait(first_try_after + move_limit)
     expect history()[1..] == ["market 5220/20 > 5240/20 off a closed channel: kept"]
   })
 }
@@ -175,6 +176,9 @@ test "an urgent link leaves a closed channel though it's busy" {
   })
 }
 
+// One poll hears of the link's channel, and it begins to move within another.
+const leaves_within = poll_interval * 2 + move_limit
+
 test "a link that a technician sets to a closed channel leaves it once that change is over" {
   with_keeper(() => {
     _ = keeper_closing(5600, 5650)
@@ -187,7 +191,7 @@ test "a link that a technician sets to a closed channel leaves it once that chan
     wait(5m)
     expect Peers.events.is_empty()
     for is_far in [true, false] { Peers.confirm_by_hand("clinic", is_far) }
-    wait(112s)
+    wait(leaves_within)
     expect history() == ["clinic 5620/20 > 5180/20 off a closed channel: kept"]
   })
 }
@@ -217,7 +221,10 @@ test "when a whole network is on closed channels, every link gets off them" {
     Peers.links = field.valley_links()
     for _, edit link in Peers.links { link.frequencies += [5280] }
     _ = keeper_closing(5170, 5230, `{"poll_seconds":4}`)
-    simulate(only: [], () => wait(186s))
+
+    // The hill, the market and the clinic move one after another, and the school alongside. The
+    // rest is for the first try, and for planning again when a neighbor has taken a channel.
+    simulate(only: [], () => wait(move_limit * 3 + 30s))
     expect history().size == 4
     expect history().all(line => line.ends_with("off a closed channel: kept"))
     expect Peers.most_changing_at_once == 2
@@ -235,7 +242,7 @@ test "a link that's set to a closed channel doesn't wait out the pause after its
 
     mhz = if has_channel { 5620 } else { 5640 }
     Peers.links["clinic"] = link_on("market", mhz)
-    wait(112s)
+    wait(leaves_within)
     expect history().size == if has_channel { 2 } else { 1 }
     expect history().last() == "clinic {mhz}/20 > 5180/20 off a closed channel: kept"
   })

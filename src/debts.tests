@@ -109,25 +109,27 @@ test "an urgent move that fails leaves the debt, and its channel is avoided" {
   })
 }
 
+type NoDebt = short_dip | moved_by_hand | moved_by_hand_and_back | restart
+
 test "a short dip owes nothing, and a technician's move or a restart ends the debt" {
   with_keeper(workday.links(), `{}`, () => {
-    match each(0..4) {
-      0 => {
+    match each(NoDebt.all) {
+      :short_dip => {
         _ = keeper_at("10:00:00")
         Peers.set_signals("trunk", [9, 30, 20, 25, 30])
         wait(4m)
       }
-      1 => {
+      :moved_by_hand => {
         _ = poor_day()
         Peers.links["trunk"] = link_on("town", 5220)
       }
-      2 => {
+      :moved_by_hand_and_back => {
         _ = poor_day()
         Peers.links["trunk"] = link_on("town", 5220)
         wait(1m)
         Peers.links["trunk"] = link_on("town", 5180)
       }
-      else => {
+      :restart => {
         poor_day().signal(:kill)
         wait(1s)
         _ = start_command("run")

@@ -5,6 +5,7 @@ import server/scenarios { HostProcess, Peers, becomes_true, set_peer, start_comm
 import ./field { FakeLink, Field, link_on }
 import ./open_moves { deliver_confirmations, hold_move_open }
 import ./scenes { history, with_keeper }
+import ./timing { first_try_after, move_takes, poll_interval }
 
 // The hill link's only quiet channel is the market's, so it takes two moves on one chain.
 fn crowded_chain() -> Map<Text, FakeLink> {
@@ -51,8 +52,10 @@ test "whatever fails, no mast stays stranded and the record is true" {
   set_time_limit(120s)
   with_keeper(crowded_chain(), impatient, () => {
     keeper = start_command("run")
-    wait(85s)
-    simulate(() => wait(124s))
+
+    // The faults cover the shift, the move and the poll after them, with 5 s more at each end.
+    wait(first_try_after - 5s)
+    simulate(() => wait(5s + move_takes * 2 + poll_interval + 5s))
     expect_recovery(keeper)
   })
 }
@@ -74,7 +77,10 @@ test "the keeper may be killed at any point of two moves" {
   set_time_limit(120s)
   with_keeper(crowded_chain(), impatient, () => {
     keeper = start_command("run")
-    wait(88s + 2s * each(0..47))
+
+    // Steps of 2 s go from just before the first move to just after the second.
+    steps = (move_takes * 2 + 10s).seconds() / 2
+    wait(first_try_after - 2s + 2s * each(0..steps))
     keeper.signal(:kill)
     wait(1s)
     expect_recovery(keeper)

@@ -3,6 +3,7 @@ import server/scenarios { Peers, becomes_true, start_command, wait }
 import ./field { Field }
 import ./open_moves { deliver_confirmations, hold_move_open, interrupt }
 import ./scenes { history, set_clock, tree_of_links, with_keeper }
+import ./timing { reversal_waited_out, silent_questions }
 import ./workday { hold_of, holds_logged, keeper_at, skip_to, wait_until }
 
 with scenarios, Peers = Field { links: workday.links() }
@@ -94,11 +95,11 @@ test "a move that has begun is finished, and its rescue comes as soon as with no
     Peers.set_signals("trunk", [9, 30, 30, 30, 30])
     hold_move_open("trunk", 6m, "far arm")
     skip_to(each("07:59:00", "07:59:59"))
-    wait(149s)
+    wait(reversal_waited_out - 1s)
     deliver_confirmations("trunk")
 
-    // The reversal is waited out for 150 s, and then come two rounds of questions.
-    wait(30s)
+    // Once the reversal has been waited out, the link's radios are asked, and then those around it.
+    wait(silent_questions * 2)
     expect Peers.events.count(event => event == "trunk near arm") == 1
     wait(5s)
     expect history() == ["trunk 5180/20 > 5220/20 at 9 dB: kept"]

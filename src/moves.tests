@@ -2,6 +2,7 @@
 import server/scenarios { Peers, becomes_true, start_command, wait }
 import ./field
 import ./scenes { history, with_keeper }
+import ./timing { move_limit }
 
 with scenarios, Peers = field.valley()
 
@@ -35,13 +36,13 @@ test "any one order may be lost, and the move is still kept" {
   })
 }
 
-test "a move is kept only if it gains enough, up to its fifth reading" {
+test "a move whose signal falls during its test is kept only if it still gains enough" {
   with_keeper(() => {
     (snr, outcome) = each((11, "kept"), (10, "reversed"))
     Peers.jam("market")
     _ = start_command("run")
     expect becomes_true(3m, () => Peers.events.has("market near tune"))
-    wait(8500ms)  // The readings are 2 s apart.
+    wait(8500ms)  // The readings are 2 s apart, so four have been good.
     Peers.links["market"].noise[5240] = -60 - snr
     wait(3m)
     expect history() == ["market 5200/20 > 5240/20 at 5 dB: {outcome}"]
@@ -153,7 +154,7 @@ test "of two neighbors that go for the last free channel at once, just one gets 
     wait(15s)
     expect Peers.events.is_empty()
     expect simulate(only: [], () => becomes_true(1m, () => not Peers.events.is_empty()))
-    wait(52s)
+    wait(move_limit)
     expect history().size == 1 and history()[0].ends_with("> 5240/20 at 5 dB: kept")
   })
 }

@@ -3,6 +3,7 @@ import server/scenarios { HostProcess, Peers, becomes_true, start_command, wait 
 import ./field { FakeLink, Field, link_on }
 import ./open_moves { deliver_confirmations, hold_move_open }
 import ./scenes { history, tree_of_links, with_keeper }
+import ./timing { move_limit, poll_interval, reversal_waited_out, silent_questions }
 
 //     town ─┬─ trunk ── market ── clinic
 //           └─ school
@@ -77,7 +78,7 @@ test "a dark mast holds up a scan only for as long as asking takes" {
   with_keeper(two_branches(), () => {
     Peers.links["clinic"].far.is_powered = false
     keeper = start_command("run")
-    wait(30s + 15s * 2 + 1s)  // The first poll interval, and then each link's questions
+    wait(poll_interval + silent_questions * 2 + 1s)  // The trunk asks, and then the market.
     expect scanned() == ["market", "school", "trunk"] and Peers.scans.size == 6
     expect waits_logged(keeper).is_empty()
   })
@@ -154,8 +155,10 @@ test "a move that needs a neighbor's first scan is made soon after the change th
     wait(5m)
     expect Peers.events.is_empty()
 
+    // It may take a poll each to hear that the change is over, to learn the clinic's channel, to
+    // scan the neighbor and to try again. Then come the shift and the move.
     Peers.confirm_by_hand("clinic", is_far: false)
-    wait(224s)
+    wait(poll_interval * 4 + move_limit * 2)
     expect Peers.channel_of(poor) == wanted
   })
 }
@@ -185,7 +188,7 @@ test "a waiting scan holds up no poll, and no move or rescue on its chain" {
 
     Peers.jam("school")
     hold_move_open("school", 16s, "far arm")
-    wait(149s)
+    wait(reversal_waited_out - 1s)
     deliver_confirmations("school")
     expect becomes_true(25s, () => Peers.channel_of("school") == 5240)
     expect keeper.stderr().contains("link school: looking for the far end")
@@ -205,7 +208,7 @@ test "dark masts on other branches don't delay a scan" {
 
   with_keeper(copy Peers.links, `{"poll_seconds":2}`, () => {
     _ = start_command("run")
-    wait(2s * 2 + 15s + 1s)
+    wait(2s * 2 + silent_questions + 1s)
     expect Peers.scans.size == 16
   })
 }

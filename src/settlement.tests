@@ -7,6 +7,9 @@ import ./open_moves {
   deliver_confirmations, half_confirmed_move, interrupt, interrupt_move_after, lose_confirmations,
 }
 import ./scenes { history, with_keeper }
+import ./timing {
+  first_try_after, move_limit, reversal_time, reversal_waited_out, silent_questions,
+}
 
 with scenarios, Peers = field.valley()
 
@@ -80,7 +83,10 @@ test "a keeper that is killed between the two confirmations rescues the mast whe
     interrupt_move_after("far confirm", dead_for: each(1s, 5m))
     Peers.jam("hill")
     _ = start_command("run")
-    wait(442s)
+
+    // The link is given time to come back, and then its own radios and those around it are asked.
+    rescue_begins = reversal_waited_out + reversal_time + silent_questions * 2
+    wait(rescue_begins + first_try_after + move_limit)
     expect history() == ["{the_move}: kept", "hill 5180/20 > 5200/20 at 5 dB: kept"]
     expect run_command("status").exit_code == 0
   })

@@ -3,6 +3,7 @@ import server/scenarios { HostProcess, Peers, becomes_true, start_command, wait 
 import ./field
 import ./open_moves { deliver_confirmations, half_confirmed_move, interrupt_move_after }
 import ./scenes { history, with_keeper }
+import ./timing { reversal_time, reversal_waited_out }
 
 with scenarios, Peers = field.valley()
 
@@ -47,7 +48,7 @@ test "a stop just after a restart still waits out the interrupted move, and sett
     keeper = start_command("run")
     wait(1s)
     keeper.signal(:term)
-    wait(145s + 2m)  // The link is then given a reversal time to come back.
+    wait(reversal_waited_out + reversal_time - 5s)  // The link is given time to come back.
     expect Peers.events.last() == "market far confirm"
 
     expect keeper.wait_for_exit(2m) == 0
