@@ -1,36 +1,19 @@
 # Wireless Channel Keeper
 
-Moves a rural network's radio links away from interference, without stranding a mast.
+The keeper moves a rural network's radio links away from interference, without stranding a mast. It's
+for a provider that reaches villages through chains of links and manages each radio over those same
+links, where a bad change of channel can cut off the radio that would have to undo it.
 
-The keeper polls every link, and now and then scans for quieter channels. When a link stays poor it
-plans a move, shifting a neighbor first if it has to. It arms both radios' timed reversals, retunes
-the far end and then the near one, tests the link, confirms the change and records how it ended.
-Separate branches move at the same time. If the far end kept a change that the near end reversed,
-the keeper takes the near end after it, even after a crash. That's a *rescue*.
-
-A channel *promises* each end its present signal-to-noise ratio, plus how much quieter the channel is
-there. A link is promised the lower of its two, and the *quietest* channel is the one with the best
-promise. A neighbor is scanned afresh before it's shifted, and only if no free channel would do as
-much. If that scan fails or has to wait, the plan does without that neighbor. No shift begins for a
-link that has recovered.
-
-A test lasts a quarter of `reversal_seconds` from when the link comes up, but ends three quarters of
-that time into the move at the latest. It needs five readings, all good enough. It fails if a radio
-says that it hears no signal once the link has come up, and lost calls don't count against it.
-
-A rescue takes the link down, so none begins while the near end hears a signal on the old channel. The
-move then stays `not settled` until the far radio answers. A rescue also waits until the link has had
-a whole `reversal_seconds` to come back since the latest reversal, unless the far end is known to have
-saved the new channel.
-
-A scan may drop its link, so it waits while one of the link's radios, or one beyond it, is in the
-middle of a technician's change. The log says `not scanning yet` once, and the scan is tried again
-every `poll_seconds`. A move that needs the scan waits too.
+It watches every link, and moves one that stays poor to a quieter channel. Both radios are first told
+to go back by themselves unless the change is confirmed, and the keeper confirms it only after a test.
 
 Radios have to speak the small HTTP protocol in [PROTOCOL.md](PROTOCOL.md). So far only simulated
 ones have.
 
 ## Try it
+
+This builds the keeper and runs it for ten seconds on three pretend links, one of which is jammed. Run
+it from the top of the project. It needs python3.
 
     stet build
     python3 demo/radios.py demo/network.json 15 hill &    # pretend radios, with hill jammed
@@ -39,24 +22,37 @@ ones have.
     timeout 10 tmp/main --network demo/network.json run
     tmp/main --network demo/network.json history
 
-The history has a time, and then:
+`status` shows that the hill link is poor:
+
+    hill: poor on 5180/20, 5 dB
+    market: good on 5200/20, 30 dB
+    clinic: good on 5180/20, 30 dB
+
+`run` logs what it does about that, and records its moves in the folder `data`. The hill's only other
+channel was the market's, so `history` lists two moves, each after its time:
 
     market 5200/20 > 5220/20 to make room for hill: kept
     hill 5180/20 > 5200/20 at 5 dB: kept
 
-| Command | What it does |
-|-|-|
-| `run` | Keeps the links until it's stopped, and logs to standard error. Have it restarted if it dies, since a move that was cut short may need it. |
-| `check` | Checks the network's description, and lists each link's route and closed frequencies. Calls no radio. |
-| `status` | Asks every link how it is. Exits with 1 unless all are good. |
-| `hours` | Says until when each link is busy or free, now or `--at` an RFC 3339 time. Calls no radio. |
-| `history` | Lists the moves that are recorded in `--data`, which is `data` by default. |
+## Running it
+
+For a network of your own, write a `network.json` as the next section says, try it with `check` and
+`status`, and then leave `run` running. Every command takes `--network` for a description with another
+name, and `--data` for another folder of records. There are five commands:
+
+- `run` keeps the links until it's stopped, and logs to standard error. Have it restarted if it dies,
+  since a move that was cut short may need it.
+- `check` checks the network's description, and lists each link's route and closed frequencies. It
+  calls no radio.
+- `status` asks every link how it is. It exits with 1 unless all are good.
+- `hours` says until when each link is busy or free, now or `--at` an RFC 3339 time. It calls no radio.
+- `history` lists the moves that are recorded in `--data`, which is `data` by default.
 
 A mistake in the command line or the description exits with 2, and any other failure with 1.
 
 Ctrl-C, SIGTERM or SIGHUP lets the moves under way finish. If one is then not settled, the keeper
-goes on starting rescues for five reversal times. If that fails too, it names the links and exits
-with 1: a mast may be stranded until it runs again. So a stop can take about 20 minutes at the
+goes on starting [rescues](#rescues) for five reversal times. If that fails too, it names the links and
+exits with 1: a mast may be stranded until it runs again. So a stop can take about 20 minutes at the
 default `reversal_seconds`, and a service manager should allow for that. A second Ctrl-C kills it.
 
 ## Describing a network
@@ -83,6 +79,50 @@ names a PEM file, for radios whose certificates are your own. `policy` may set a
 | `reversal_seconds` | 120 | How long a radio waits for a confirmation. Other time limits follow it |
 | `retry_seconds` | 900 | The pause after a link has tried to move, or a scan has failed |
 | `avoid_seconds` | 21600 | How long a link avoids a channel that failed its test |
+
+## How a link is moved
+
+The keeper polls every link, and now and then scans for quieter channels. When a link stays poor it
+scans it and plans a move. That's a *try*. It then arms both radios' timed reversals, retunes the far
+end and then the near one, tests the link, confirms the change and records how it ended.
+
+A link's *chain* is the links that lead to it and those beyond it. The links of one chain take
+*turns*, so the keeper scans or changes only one of them at a time. Separate branches move at the same
+time.
+
+### Scans
+
+A scan may drop its link, so it waits while one of the link's radios, or one beyond it, is in the
+middle of a technician's change. The log says `not scanning yet` once, and the scan is tried again
+every `poll_seconds`. A move that needs the scan waits too.
+
+### Choosing a channel
+
+A channel *promises* each end its present signal-to-noise ratio, plus how much quieter the channel is
+there. A link is promised the lower of its two, and the *quietest* channel is the one with the best
+promise.
+
+A link's *neighbors* share a mast with it, and it can't take a channel that overlaps one of theirs. So
+the keeper may *shift* a neighbor first, but only if no free channel would do as much. It scans that
+neighbor afresh. If that scan fails or has to wait, the plan does without that neighbor. No shift
+begins for a link that has recovered.
+
+### Testing the channel
+
+A test lasts a quarter of `reversal_seconds` from when the link comes up, but ends three quarters of
+that time into the move at the latest. It needs five readings, all good enough. It fails if a radio
+says that it hears no signal once the link has come up, and lost calls don't count against it.
+
+### Rescues
+
+A move is `not settled` until its outcome is known. The far end may have kept a change that the near
+end reversed, which strands its mast. So the keeper takes the near end to the new channel to look for
+it, even after a crash. That's a *rescue*.
+
+A rescue takes the link down, so none begins while the near end hears a signal on the old channel. The
+move then stays `not settled` until the far radio answers. A rescue also waits until the link has had
+a whole `reversal_seconds` to come back since the latest reversal, unless the far end is known to have
+saved the new channel.
 
 ## Busy hours
 
@@ -158,50 +198,129 @@ slowest link takes.
   longer change there, if no poll heard of it.
 - If the data folder is removed and made again while the keeper runs, a second keeper can start on it.
 
-## How sure it is
+## What is proved and what is only tested
 
-The rules are numbered as in [NOTES.md](NOTES.md). The table uses these words:
+The rules are numbered as in [NOTES.md](NOTES.md). A radio's *last word* is the latest status that it
+gave, unless that was in one of the keeper's own changes.
 
-- A link's *chain* is the links that lead to it and those beyond it. Its *neighbors* share a mast
-  with it.
-- A link has its *turn* while the keeper is working on it.
-- A *rescue* takes a link's near end to the new channel of a move that isn't settled, to look for the
-  far end there.
-- A radio's *last word* is the latest status that it gave, unless that was in one of the keeper's own
-  changes.
+1. **Both ends answer.** It's proved that no confirmation is sent, in a move or a rescue, until both of
+   that link's radios have answered on the new channel.
 
-| Rule | Proved | Only tested |
-|-|-|-|
-| 1. Both ends answer | No confirmation is sent, in a move or a rescue, until both of that link's radios have answered on the new channel. | That a move has five readings that are good enough, and how long its test lasts. |
-| 2. No overlap | A link is retuned only to a channel that it has reserved, and holds its old one until the move is settled. It can't reserve one that overlaps a channel which the keeper has down for a neighbor. The neighbors' radios are asked first, and none answers that it's on an overlapping channel, or would go back to one. A move heeds their last words too, but a rescue doesn't. | That the keeper catches up with a technician's changes, and with its own records after a restart. |
-| 3. Nothing beyond is changing | A link is moved or rescued only in its turn, while no other link of its chain has one. The radios of the chain's other links are asked within that turn, and none answers that it's changing. A move heeds their last words too. If a radio is silent, a move waits once and asks again, and may then go ahead. A rescue doesn't wait. | That this wait, and a turn, last until the reversals have run out, also after a restart. That a scan keeps its turn to its end. |
-| 4. Armed, far end first | In a move, no radio is retuned until both have said that they're armed. The far end's order is sent first, though it may be lost. A rescue retunes only the near end, once that is armed. Nothing else arms, retunes or confirms a radio. | That a move fits in the time before its reversal. |
-| 5. No stranded mast | The near end is confirmed only after the far end has confirmed, or in a rescue has said that it has saved the new channel. A near end that is back on the old channel, with no signal and a silent far end, is judged to need a rescue. | That the rescue comes and works, under lost and late calls, kills, power cuts and a failing disk. That a stop settles every move or exits with 1. |
-| 6. A true record | A move is saved before it's tried. Its outcome is saved only if both ends confirmed it, or both showed that outcome, with no change under way, after the last order to them. Only then is a channel freed: the old one if the move was kept, and otherwise the new one. Each save lists the move once, and keeps the other moves that were read from the file. | That every move gets an outcome in the end, and that the files read back, also after a power cut. A move's reason, and all that `history` prints. |
-| 7. No scan amid a change | No radio is scanned until its link's radios and all those beyond have been asked, within the link's turn, and none answers that it's changing. Their last words are heeded too, before each end's scan. | That a technician's confirmation then gets through. |
-| 8. A scan that waited is made | A scan waits for a change only if a radio of its link, or one beyond, tells of a change in its answer or its last word. It takes no turn if a last word already tells of one. | That it's tried again and made, and logged once. That it holds up no poll, move or rescue of another link. |
-| 9. Nothing begins on a busy link | No scan or move begins unless the link was found free, or urgent, after its turn came and the radios were asked. For a neighbor's shift, or a scan that's made for one, only free will do. Given the spans, a link counts as busy in every minute of its own, the top level's and those beyond it. | That the keeper is given every span in the description, each for the right link. Working out the local time, and when a link is urgent. That plans leave busy neighbors alone, and that a neighbor's scan is marked as being for a shift. |
-| 10. Hours only put work off | The hours are never looked at to finish, settle or rescue a move that has begun. Nor do they stop a scan once its first end has been scanned. | That a link is busy at no other time, and when a busy spell ends. That work which waited starts soon after, and is logged once. That a rescue comes as soon as with no hours. Everything about owed moves. |
-| 11. No move to a closed channel | No move or shift to a closed channel is planned or made. A channel counts as closed just if some of its width lies inside one of the ranges. This doesn't cover the rescue of a move from before a restart. And if a move off a closed channel fails, the radios go back there by themselves. | Reading the ranges, and what `check` lists. That after a restart a stranded mast is rescued on a newly closed channel, and a move that needs no rescue doesn't go back there. Everything about leaving a closed channel. |
-| 12. Nothing closed, nothing changed | Nothing. | That the tests which close nothing end as before, and that old records open. |
-| 13. Time to come back | Nothing. | That a rescue waits, also after a restart and in a stop, and that it doesn't for a far end that's known to have saved the channel. |
-| 14. No rescue of a working link | A reading in which the near end hears a signal is never judged to need a rescue. The near end is asked again before each of a rescue's orders to retune it, and none is sent if it answers that it has a signal on another channel. | That its latest answer stands if it's silent then. |
-| 15. No dropout in a test | No move or shift is confirmed if, after one of its test's readings showed the link to be up, a radio said in a later one that it hears nothing. | That the channel is then avoided, and that lost calls don't fail a test. |
-| 16. Fresh and needed shifts | A plan shifts only neighbors whose scans are dated from the start of its try on. No shift begins unless the poor link's latest measured poll was found not to be good, after the shift's turn came and the radios were asked. | Dating scans and tries, and keeping the latest poll. Which neighbors are scanned, and that a link tries again after a scan that failed or waited. |
+   It's only tested that a move has five readings that are good enough, and how long its test lasts.
+
+2. **Neighbors don't overlap.** It's proved that a link is retuned only to a channel that it has
+   reserved, and holds its old one until the move is settled. It can't reserve one that overlaps a
+   channel which the keeper has down for a neighbor. The neighbors' radios are asked first, and none
+   answers that it's on an overlapping channel, or would go back to one. A move heeds their last words
+   too, but a rescue doesn't.
+
+   It's only tested that the keeper catches up with a technician's changes, and with its own records
+   after a restart.
+
+3. **Nothing beyond is changing.** It's proved that a link is moved or rescued only in its turn, while
+   no other link of its chain has one. The radios of the chain's other links are asked within that
+   turn, and none answers that it's changing. A move heeds their last words too. If a radio is silent,
+   a move waits once and asks again, and may then go ahead. A rescue doesn't wait.
+
+   It's only tested that this wait, and a turn, last until the reversals have run out, also after a
+   restart, and that a scan keeps its turn to its end.
+
+4. **Both ends are armed, and the far end goes first.** It's proved that in a move no radio is retuned
+   until both have said that they're armed. The far end's order is sent first, though it may be lost. A
+   rescue retunes only the near end, once that is armed. Nothing else arms, retunes or confirms a radio.
+
+   It's only tested that a move fits in the time before its reversal.
+
+5. **No mast stays stranded.** It's proved that the near end is confirmed only after the far end has
+   confirmed, or in a rescue has said that it has saved the new channel. A near end that is back on the
+   old channel, with no signal and a silent far end, is judged to need a rescue.
+
+   It's only tested that the rescue comes and works, under lost and late calls, kills, power cuts and a
+   failing disk, and that a stop settles every move or exits with 1.
+
+6. **The record is true.** It's proved that a move is saved before it's tried. Its outcome is saved only
+   if both ends confirmed it, or both showed that outcome, with no change under way, after the last
+   order to them. Only then is a channel freed: the old one if the move was kept, and otherwise the new
+   one. Each save lists the move once, and keeps the other moves that were read from the file.
+
+   It's only tested that every move gets an outcome in the end, and that the files read back, also after
+   a power cut. A move's reason, and all that `history` prints, are only tested too.
+
+7. **No scan comes amid a change.** It's proved that no radio is scanned until its link's radios and all
+   those beyond have been asked, within the link's turn, and none answers that it's changing. Their last
+   words are heeded too, before each end's scan.
+
+   It's only tested that a technician's confirmation then gets through.
+
+8. **A scan that waited is made.** It's proved that a scan waits for a change only if a radio of its
+   link, or one beyond, tells of a change in its answer or its last word. It takes no turn if a last
+   word already tells of one.
+
+   It's only tested that the scan is tried again and made, that its wait is logged once, and that it
+   holds up no poll, move or rescue of another link.
+
+9. **Nothing begins on a busy link.** It's proved that no scan or move begins unless the link was found
+   free, or urgent, after its turn came and the radios were asked. For a neighbor's shift, or a scan
+   that's made for one, only free will do. Given the spans, a link counts as busy in every minute of its
+   own, the top level's and those beyond it.
+
+   It's only tested that the keeper is given every span in the description, each for the right link,
+   that plans leave busy neighbors alone, and that a neighbor's scan is marked as being for a shift.
+   Working out the local time, and when a link is urgent, are only tested too.
+
+10. **Busy hours only put work off.** It's proved that the hours are never looked at to finish, settle
+    or rescue a move that has begun. Nor do they stop a scan once its first end has been scanned.
+
+    It's only tested that a link is busy at no other time, and when a busy spell ends. It's also only
+    tested that work which waited starts soon after and is logged once, and that a rescue comes as soon
+    as with no hours. Everything about owed moves is only tested.
+
+11. **No link moves to a closed channel.** It's proved that no move or shift to a closed channel is
+    planned or made. A channel counts as closed just if some of its width lies inside one of the ranges.
+    This doesn't cover the rescue of a move from before a restart. And if a move off a closed channel
+    fails, the radios go back there by themselves.
+
+    It's only tested that after a restart a stranded mast is rescued on a newly closed channel, and that
+    a move which needs no rescue doesn't go back there. Reading the ranges, what `check` lists and
+    everything about leaving a closed channel are only tested too.
+
+12. **Old records still open.** This is only tested.
+
+13. **A rescue leaves alone a link that works, or may be coming back.** It's proved that a reading in
+    which the near end hears a signal is never judged to need a rescue. The near end is asked again
+    before each of a rescue's orders to retune it, and none is sent if it answers that it has a signal
+    on another channel.
+
+    It's only tested that the near end's latest answer stands if it's silent then. It's also only tested
+    that a rescue waits for the link to come back, even after a restart and in a stop, and that it
+    doesn't wait for a far end that's known to have saved the channel.
+
+14. **A dropout fails a test.** It's proved that no move or shift is confirmed if, after one of its
+    test's readings showed the link to be up, a radio said in a later one that it hears nothing.
+
+    It's only tested that the channel is then avoided, and that lost calls don't fail a test.
+
+15. **Shifts are fresh and needed.** It's proved that a plan shifts only neighbors whose scans are dated
+    from the start of its try on. No shift begins unless the poor link's latest measured poll was found
+    not to be good, after the shift's turn came and the radios were asked.
+
+    It's only tested that scans and tries get the right dates, that the latest poll is kept, and that
+    what the link's radios have said since counts too. So is which neighbors are scanned, and that a
+    link tries again after a scan that failed or waited.
 
 A keeper that never scanned or moved a link would pass the proofs. That it does is only tested. So
 are these, which several rules rely on: when a link counts as poor, which channel it gets, remembering
 last words, which URL is which radio's, the command line, and each call's path and JSON, including the
 channel and the reversal time that a radio is sent.
 
-The simulated radios check rules 1 to 3 at every retuning or confirmation, rule 7 at every scan, rules
-13 and 14 at every rescue, and rule 11 at every retuning except a rescue on a newly closed channel.
+The simulated radios check rules 1 to 3 at every retuning or confirmation, rule 7 at every scan, rule
+13 at every rescue, and rule 11 at every retuning except a rescue on a newly closed channel.
 The scripts in test/ run the built program, also over https with `ca_file` and `RADIO_TOKEN`, and need
 python3 and openssl.
 
-Checked at run time: the description, including that its links form a tree. The keeper also stops
-with a panic if it would end a move that isn't under way, or take a radio's word for the channel of a
-link that it's moving.
+The description is checked at run time, including that its links form a tree. The keeper also stops
+with a panic if it would end or go on with a move that isn't under way, or take a radio's word for the
+channel of a link that it's moving.
 
 All of it assumes that the radios keep to PROTOCOL.md, and that the description is true. Rules 2, 3
 and 7 can miss a technician's work that the keeper doesn't hear of in time (see NOTES.md). Rules 9

@@ -335,7 +335,7 @@ fn Field.tune(edit self, name: Str, is_far: Bool, request: PeerRequest) -> FakeR
   for (low, high) in @closed { expect mhz + 10 <= low or mhz - 10 >= high }  // Rule 11
   near = copy @links[name].near
   if @links[name].is_rescue(request.text_at("change")) and near.mhz != mhz {
-    expect not near.told_of_signal  // Rule 14
+    expect not near.told_of_signal  // Rule 13
   }
 
   masts: List<Text> = [name, @links[name].near_mast]
